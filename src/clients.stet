@@ -1,0 +1,124 @@
+// Serves every connection in one loop. Each round answers at most one line from each client, so
+// one that sends a great many doesn't hold up the others.
+import conns { Conns }
+import net
+import streams
+import tasks
+import server/mailbox
+import ./owner { Requests }
+import ./protocol
+
+const limits = conns.Limits {
+  max_unsent_bytes: 64 << 10,
+  max_connections: 256,
+  idle_timeout: 1h,
+  write_timeout: 60s,
+}
+
+type Client {
+  id: Int,
+  lines: streams.LineReader = streams.LineReader.new_fail_fast(protocol.max_line_size),
+  input: List<u8> = [],
+  has_backlog: Bool = false,  // It may have sent lines that haven't been answered.
+  has_finished_sending: Bool = false,
+  is_closing: Bool = false,
+  held_reply: Text? = none,  // A reply that didn't fit behind those that it has yet to read.
+}
+
+type Clients {
+  sockets: Conns<Int> = Conns<Int>.new(limits),
+  by_id: Map<Int, Client> = Map(),
+  last_id: Int = 0,
+}
+
+// Serves until the task is canceled.
+pub fn serve(listener: net.Conn) {
+  var clients = Clients {}
+  while not tasks.is_canceled() {
+    clients.wait(listener)
+    while clients.sockets.next() is some(event) { clients.handle(event) }
+    for _, edit client in clients.by_id { client.take_turn(edit clients.sockets) }
+  }
+
+  clients.close_all()
+}
+
+fn Clients.wait(edit self, listener: net.Conn) {
+  timeout = if @by_id.any((_, client) => client.is_ready()) { 0s } else { forever }
+  tasks.limit_waits(timeout, () => @sockets.wait_and_accept([listener.id()]))
+}
+
+fn Clients.handle(edit self, take event: conns.Event<Int>) {
+  match take event {
+    :accepted(socket, _) => {
+      @last_id += 1
+      if @sockets.add(@last_id, socket) { @by_id[@last_id] = Client { id: @last_id } }
+    }
+    :data(id, bytes) => {
+      edit client = @by_id.get(id) else panic("a connection has a client until it closes")
+      client.input.extend(bytes)
+      client.has_backlog = true
+      @sockets.pause(id, true)  // No more is read until these lines have been answered.
+    }
+    :read_closed(id) => {
+      edit client = @by_id.get(id) else panic("a connection has a client until it closes")
+      client.has_finished_sending = true
+      client.has_backlog = true
+    }
+    :writable(id) => {
+      edit client = @by_id.get(id) else panic("a connection has a client until it closes")
+      if client.held_reply.take() is some(reply) { client.send(edit @sockets, reply) }
+    }
+    :closed(id, _) => _ = @by_id.swap_remove(id)
+  }
+}
+
+// Gives the replies that are still waiting a moment to go out.
+fn Clients.close_all(edit self) {
+  for _, edit client in @by_id { client.close(edit @sockets, "") }
+  tasks.uncanceled(1s, () => {
+    while not @sockets.is_empty() and not tasks.is_canceled() {
+      @sockets.wait()
+      while @sockets.next() is not none {}
+    }
+  })
+}
+
+fn Client.is_ready(self) -> Bool { @has_backlog and @held_reply is none and not @is_closing }
+
+fn Client.take_turn(edit self, edit sockets: Conns<Int>) {
+  if not @is_ready() { return }
+
+  // A last line without its newline is dropped, since it may be a command that was cut short.
+  has_line = @lines.next_from_buffer(edit @input, ended: false) catch _ {
+    return @close(edit sockets, "error line_too_long\n")
+  }
+
+  if not has_line {
+    @has_backlog = false
+    sockets.pause(@id, false)
+    if @has_finished_sending { @close(edit sockets, "") }
+    return
+  }
+
+  // The client may be speaking another protocol, as a web page that posts to this port would.
+  request = protocol.parse(@lines.line()) else return @close(edit sockets, "error bad_command\n")
+
+  // The owner only stops answering when the server is shutting down.
+  reply = mailbox.call(Requests, request) catch _ { return @close(edit sockets, "") }
+  @send(edit sockets, protocol.format(reply))
+}
+
+fn Client.send(edit self, edit sockets: Conns<Int>, take reply: Text) {
+  if sockets.send(@id, reply) is :full { @held_reply = reply }
+}
+
+// Closes the connection once its replies and `last_words` have gone out, and answers it no more.
+fn Client.close(edit self, edit sockets: Conns<Int>, last_words: Str) {
+  rest = (@held_reply.take() else "") + last_words
+  sockets.set_max_unsent(@id, sockets.unsent_bytes(@id) + rest.size)
+  _ = sockets.send(@id, rest)
+  sockets.pause(@id, false)
+  sockets.close(@id)
+  @is_closing = true
+}

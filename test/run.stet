@@ -1,0 +1,56 @@
+// Checks the built server for what a simulation can't show: real sockets, speed and size.
+// It runs with the program's path in PROGRAM and a free port in PORT.
+import exec
+import net
+import settings
+import streams
+import unix
+
+type Client { socket: net.Conn, lines: streams.LineReader = streams.LineReader.new(1 << 20) }
+
+fn Client.new(port: net.Port) -> Client { Client { socket: net.connect("127.0.0.1", port) } }
+
+fn Client.send(self, line: Str) { @socket.add("{line}\n") }
+
+fn Client.receive(edit self) -> Text {
+  if not @socket.next_line(edit @lines) { panic("the server closed the connection") }
+  @lines.line().utf8_lossy()
+}
+
+fn check_start(line: Str, start: Str) {
+  if not line.starts_with(start) { panic("expected {start}, but got {line}") }
+}
+
+fn check_many_clients(port: net.Port) {
+  var clients = List<Client>()
+  for _ in 0..200 { clients.push(Client.new(port)) }
+  for client in clients { client.send("position") }
+  for edit client in clients { check_start(client.receive(), "position ") }
+}
+
+// A client that has closed its sending side still gets its replies, but not for half a line.
+fn check_half_close(port: net.Port) {
+  var client = Client.new(port)
+  client.socket.add("position\nposition\nposition")
+  Net.shutdown(client.socket)
+  for _ in 0..2 { check_start(client.receive(), "position ") }
+  if client.socket.next_line(edit client.lines) { panic("half a line was answered") }
+}
+
+fn main() {
+  program = Env.get("PROGRAM") else panic("PROGRAM isn't set")
+  port = settings.port("PORT") else panic("PORT isn't set")
+  command = exec.any_program(program, ["--listen", "127.0.0.1:{port}"])
+  :started(server) = exec.start(command, exec.Start { output: :pipe, error: :inherit })
+    else panic("the server didn't start")
+  if Exec.stream(server, :output)?.next() is none { panic("the server didn't start") }
+
+  check_many_clients(port)
+  check_half_close(port)
+
+  // On Windows, :term is a kill.
+  stopped = exec.stop(server, :term, 10s)
+  if stopped is not :exited(0) and Process.system() is not :windows {
+    panic("the server didn't stop cleanly")
+  }
+}
