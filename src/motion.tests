@@ -1,8 +1,6 @@
-const speeds = Speeds { azimuth: 600, elevation: 300 }
+import ./samples { at }
 
-fn at(time: Second, azimuth: direction.Azimuth, elevation: direction.Elevation) -> Waypoint {
-  Waypoint { time, direction: Direction { azimuth, elevation } }
-}
+const speeds = Speeds { azimuth: 600, elevation: 300 }
 
 test "each axis may move right up to its own limit" {
   expect speeds.can_move(at(10, 0, 0), at(12, 1200, 600))

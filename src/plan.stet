@@ -1,0 +1,180 @@
+// Turns a track into commands that the mount can follow, and so decides whether the pass is
+// flipped.
+//
+// Flipping all of a pass would leave its azimuth changes as they were. So a plan starts upright,
+// and may turn over on any hop from one point to a later one. A hop may also leave out points
+// inside the keyhole, where the azimuth can change too fast for either way of pointing.
+import ./direction { zenith }
+import ./motion { Speeds, Waypoint, is_within_limits }
+import ./track { Track }
+
+// The keyhole is the sky that's less than this far from the zenith.
+pub type Keyhole = Int where 0 <= it <= zenith
+
+pub type Plan { pub readonly speeds: Speeds, pub readonly commands: List<Waypoint> }
+  claim @commands.size >= 1
+  claim can_follow(@speeds, @commands)
+
+// The waypoints are in order, and the mount can get from each to the next.
+pub spec fn can_follow(speeds: Speeds, waypoints: [Waypoint]) -> Bool {
+  every i in 1..waypoints.size {
+    waypoints[i - 1].time < waypoints[i].time
+      and is_within_limits(speeds, waypoints[i - 1], waypoints[i])
+  }
+}
+
+pub fn Plan.first(self) -> Waypoint { @commands[0] }
+
+pub fn Plan.last(self) -> Waypoint { @commands[@commands.size - 1] }
+
+pub fn Plan.is_flipped(self) -> Bool {
+  @commands.any(command => command.direction.is_over_the_top())
+}
+
+pub spec fn aims_at(command: Waypoint, point: Waypoint) -> Bool {
+  command.time == point.time
+    and (command.direction == point.direction or command.direction == point.direction.flipped())
+}
+
+pub spec fn may_leave_out(keyhole: Keyhole, point: Waypoint) -> Bool {
+  9000 - point.direction.elevation < keyhole
+}
+
+// Returns the plan that leaves out the fewest points, and of those the one that turns over least.
+// Returns none if there's no way to follow the track.
+pub fn plan_pass(track: Track, speeds: Speeds, keyhole: Keyhole) -> Plan? {
+  claim if result is some(plan) {
+    plan.speeds == speeds and plan.first() == track.first() and aims_at(plan.last(), track.last())
+  }
+
+  claim if result is some(plan) {
+    every command in plan.commands {
+      any point in track.points { aims_at(command, point) }
+    }
+  }
+
+  claim if result is some(plan) {
+    every point in track.points {
+      may_leave_out(keyhole, point) or any command in plan.commands { aims_at(command, point) }
+    }
+  }
+
+  // A pass that the mount can follow upright is followed just as it was predicted.
+  claim if can_follow(speeds, track.points) {
+    result is some(plan) and plan.commands == track.points
+  }
+
+  points = track.points
+  hops = best_hops(points, speeds, keyhole)
+  var commands: List<Waypoint> = [points[0]], at = 0, is_flipped = false
+  while at < points.size - 1 {
+    invariant 0 <= at < points.size and commands.size >= 1 and commands[0] == points[0]
+    invariant commands[commands.size - 1] == flip_if(is_flipped, points[at])
+    invariant can_follow(speeds, commands)
+    invariant every command in commands {
+      any point in points { aims_at(command, point) }
+    }
+
+    invariant every i in 0..=at {
+      may_leave_out(keyhole, points[i]) or any command in commands { aims_at(command, points[i]) }
+    }
+
+    invariant if can_follow(speeds, points) { not is_flipped and commands == points[..at + 1] }
+
+    hop = try hops[at]
+    at = hop.to
+    is_flipped = is_flipped != hop.turns_over
+    commands.push(flip_if(is_flipped, points[at]))
+  }
+
+  Plan { speeds, commands }
+}
+
+// The first move of the best route from one point to the end of the pass, and that route's cost.
+data Hop { to: Size, turns_over: Bool, cost: Cost }
+
+data Cost { skipped: Int = 0, turnovers: Int = 0 }
+Cost is Ordered
+
+spec fn is_possible(
+  hop: Hop,
+  points: [Waypoint],
+  from: Int,
+  speeds: Speeds,
+  keyhole: Keyhole,
+) -> Bool {
+  0 <= from < hop.to < points.size
+    and is_within_limits(speeds, points[from], flip_if(hop.turns_over, points[hop.to]))
+    and every i in from + 1..hop.to { may_leave_out(keyhole, points[i]) }
+}
+
+spec fn is_free_step(hop: Hop?, from: Int) -> Bool {
+  hop is some(step)
+    and step.to == from + 1
+    and not step.turns_over
+    and step.cost.skipped == 0
+    and step.cost.turnovers == 0
+}
+
+// Works back from the end. A move between flipped points takes just as long as between upright
+// ones, so the best hop from a point doesn't depend on which way up the dish is when it gets there.
+fn best_hops(points: [Waypoint], speeds: Speeds, keyhole: Keyhole) -> List<Hop?> {
+  claim result.size == points.size
+  claim every i in 0..points.size {
+    if result[i] is some(hop) { is_possible(hop, points, i, speeds, keyhole) }
+  }
+
+  claim if can_follow(speeds, points) {
+    every i in 0..points.size - 1 { is_free_step(result[i], i) }
+  }
+
+  var hops: List<Hop?> = List.filled(points.size, none)
+  for from in reverse 0..points.size { hops[from] = best_hop(points, from, hops, speeds, keyhole) }
+
+  hops
+}
+
+fn best_hop(
+  points: [Waypoint],
+  from: Size,
+  hops: [Hop?],
+  speeds: Speeds,
+  keyhole: Keyhole,
+) -> Hop? {
+  require from < points.size, hops.size == points.size
+  claim if result is some(hop) { is_possible(hop, points, from, speeds, keyhole) }
+
+  var best: Hop? = none
+  for to in from + 1..points.size {
+    invariant every i in from + 1..to { may_leave_out(keyhole, points[i]) }
+    invariant if best is some(hop) { is_possible(hop, points, from, speeds, keyhole) }
+
+    skipped = to - from - 1
+    if best is some(found) and found.cost.skipped < skipped { break }
+
+    cost_after: Cost? = if to == points.size - 1 { Cost {} } else { hops[to]?.cost }
+    if cost_after is some(after)
+        and needs_turnover(speeds, points[from], points[to]) is some(turns_over) {
+      cost = Cost {
+        skipped: after.skipped + skipped,
+        turnovers: after.turnovers + if turns_over { 1 } else { 0 },
+      }
+
+      if best is not some(found) or cost < found.cost { best = Hop { to, turns_over, cost } }
+    }
+
+    if points[to].direction.elevation <= zenith - keyhole { break }
+  }
+
+  best
+}
+
+// Returns none if the move can't be made either way.
+fn needs_turnover(speeds: Speeds, from: Waypoint, to: Waypoint) -> Bool? {
+  if speeds.can_move(from, to) { return false }
+  if speeds.can_move(from, flip_if(true, to)) { true } else { none }
+}
+
+fn flip_if(is_flipped: Bool, point: Waypoint) -> Waypoint {
+  if is_flipped { Waypoint { ..point, direction: point.direction.flipped() } } else { point }
+}

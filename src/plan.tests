@@ -1,0 +1,96 @@
+import random
+import ./samples { at, flyover }
+
+const usual_speeds = Speeds { azimuth: 600, elevation: 600 }
+
+fn usual_plan(take points: List<Waypoint>) -> Plan? { plan_pass(Track(points), usual_speeds, 1500) }
+
+test "a pass that the azimuth can keep up with stays upright" {
+  points = flyover(0, each(1000, 4500, 8000))
+  expect usual_plan(points)?.commands == points
+}
+
+test "a pass through the zenith goes over the top, and its azimuth stays put" {
+  points = [at(0, 9000, 8500), at(1, 9000, 8900), at(2, 27_000, 8700), at(3, 27_000, 8300)]
+  expect usual_plan(points)?.commands
+    == [at(0, 9000, 8500), at(1, 9000, 8900), at(2, 9000, 9300), at(3, 9000, 9700)]
+}
+
+test "a pass at the keyhole's edge spins, and one nearer the zenith flips" {
+  (peak, is_flipped, skipped) = each((8100, false, 8), (8300, false, 14), (8400, true, 13))
+  plan = usual_plan(flyover(0, peak)) else panic("it can be followed")
+  expect plan.is_flipped() == is_flipped
+  expect plan.commands.size == 241 - skipped
+}
+
+test "a low orbit can be followed however high it peaks" {
+  for peak in 500..=9000 by 10 {
+    plan = usual_plan(flyover(0, peak)) else panic("no plan for {peak}")
+    expect plan.commands.size >= 241 - 15
+  }
+}
+
+test "only points inside the keyhole are left out" {
+  track = Track([at(0, 0, 8000), at(1, 9000, 8000), at(2, 0, 8000)])
+  expect plan_pass(track, usual_speeds, 1000) is none
+  expect plan_pass(track, usual_speeds, 1001)?.commands == [at(0, 0, 8000), at(2, 0, 8000)]
+}
+
+test "a flip is no use if the elevation can't get there" {
+  expect usual_plan([at(0, 0, 8700), at(1, 18_000, 8700)]) is not none
+  expect usual_plan([at(0, 0, 8700), at(1, 18_000, 8699)]) is none
+}
+
+// Tries every way to point at, flip or leave out each point from `next` on, and returns the least
+// number left out and then of turnovers. It calls none of the planner's code.
+fn best_by_trying_all(
+  points: [Waypoint],
+  next: Int,
+  last: Waypoint,
+  was_flipped: Bool,
+) -> (Int, Int)? {
+  point = points.get(next) else return (0, 0)
+  var costs = List<(Int, Int)>()
+  if point.direction.elevation > 7500 and next < points.size - 1 {
+    if best_by_trying_all(points, next + 1, last, was_flipped) is some(rest) {
+      costs.push((rest.0 + 1, rest.1))
+    }
+  }
+
+  flipped =
+    at(point.time, (point.direction.azimuth + 18_000) % 36_000, 18_000 - point.direction.elevation)
+  for (command, is_flipped) in [(point, false), (flipped, true)] {
+    reach = 600 * (command.time - last.time)
+    clockwise = (command.direction.azimuth - last.direction.azimuth).floor_mod(36_000)
+    if clockwise > reach and 36_000 - clockwise > reach { continue }
+    if (command.direction.elevation - last.direction.elevation).abs() > reach { continue }
+    rest = best_by_trying_all(points, next + 1, command, is_flipped) else continue
+    costs.push((rest.0, rest.1 + if is_flipped == was_flipped { 0 } else { 1 }))
+  }
+
+  costs.min()
+}
+
+// The elevations stop short of the zenith, so that a command's elevation shows if it's flipped.
+test "no other plan leaves out fewer points or turns over less" {
+  var rng = random.new(1), outcomes = Set<(Bool, Bool, Bool)>()
+  for _ in 0..5000 {
+    var points = List<Waypoint>(), time = 0
+    for _ in 0..=rng.below(7) {
+      time += 1 + rng.below(12)
+      points.push(at(time, rng.below(60) * 600, 7200 + rng.below(6) * 300))
+    }
+
+    plan = usual_plan(points)
+    cost = plan.map(found => (points.size - found.commands.size, count_turnovers(found)))
+    expect cost == best_by_trying_all(points, 1, points[0], false)
+    outcomes.add((cost is none, (cost?.0 else 0) > 0, (cost?.1 else 0) > 0))
+  }
+
+  expect outcomes.size == 5
+}
+
+fn count_turnovers(plan: Plan) -> Int {
+  sides = plan.commands.map(command => command.direction.elevation > 9000)
+  sides.chunks_by(side => side).size - 1
+}

@@ -1,0 +1,23 @@
+// Helpers that several modules' tests share.
+import ./direction { Azimuth, Direction, Elevation }
+import ./motion { Second, Waypoint }
+
+pub fn at(time: Second, azimuth: Azimuth, elevation: Elevation) -> Waypoint {
+  Waypoint { time, direction: Direction { azimuth, elevation } }
+}
+
+// Returns a point a second for a satellite 420 km up, which flies east in a straight line for four
+// minutes and is `peak` high when it's due north. At the zenith it moves a degree a second.
+pub fn flyover(start: Second, peak: Elevation) -> List<Waypoint> {
+  up = 420.0
+  north = up / (F64(peak) / 100.0).to_radians().tan()
+  List.filled_by(241, i => {
+    east = 7.66 * F64(i - 120)
+    azimuth = hundredths(east.atan2(north)).floor_mod(36_000)
+    at(start + i, azimuth, hundredths(up.atan2(east.hypot(north))))
+  })
+}
+
+fn hundredths(radians: F64) -> Int {
+  (radians.to_degrees() * 100.0).round().to_int() else panic("an angle is finite")
+}
