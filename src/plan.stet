@@ -12,7 +12,7 @@ import ./track { Track }
 pub type Keyhole = Int where 0 <= it <= zenith
 
 pub type Plan { pub readonly speeds: Speeds, pub readonly commands: List<Waypoint> }
-  claim @commands.size >= 1
+  claim @commands.size >= 1 and @commands[0].time <= @commands[@commands.size - 1].time
   claim can_follow(@speeds, @commands)
 
 // The waypoints are in order, and the mount can get from each to the next.
@@ -20,6 +20,17 @@ pub spec fn can_follow(speeds: Speeds, waypoints: [Waypoint]) -> Bool {
   every i in 1..waypoints.size {
     waypoints[i - 1].time < waypoints[i].time
       and is_within_limits(speeds, waypoints[i - 1], waypoints[i])
+  }
+}
+
+// The mount can get from any command to any later one.
+pub proof fn skip_ahead(plan: Plan, from: Int, to: Int) {
+  require 0 <= from <= to < plan.commands.size
+  claim is_within_limits(plan.speeds, plan.commands[from], plan.commands[to])
+
+  if from < to {
+    skip_ahead(plan, from, to - 1)
+    motion.shortcut(plan.speeds, plan.commands[from], plan.commands[to - 1], plan.commands[to])
   }
 }
 

@@ -1,9 +1,5 @@
 import random
-import ./samples { at, flyover }
-
-const usual_speeds = Speeds { azimuth: 600, elevation: 600 }
-
-fn usual_plan(take points: List<Waypoint>) -> Plan? { plan_pass(Track(points), usual_speeds, 1500) }
+import ./samples { at, flyover, usual_plan, usual_speeds }
 
 test "a pass that the azimuth can keep up with stays upright" {
   points = flyover(0, each(1000, 4500, 8000))

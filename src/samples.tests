@@ -1,6 +1,8 @@
 // Helpers that several modules' tests share.
 import ./direction { Azimuth, Direction, Elevation }
-import ./motion { Second, Waypoint }
+import ./motion { Second, Speeds, Waypoint }
+import ./plan { Plan, plan_pass }
+import ./track { Track }
 
 pub fn at(time: Second, azimuth: Azimuth, elevation: Elevation) -> Waypoint {
   Waypoint { time, direction: Direction { azimuth, elevation } }
@@ -20,4 +22,10 @@ pub fn flyover(start: Second, peak: Elevation) -> List<Waypoint> {
 
 fn hundredths(radians: F64) -> Int {
   (radians.to_degrees() * 100.0).round().to_int() else panic("an angle is finite")
+}
+
+pub const usual_speeds = Speeds { azimuth: 600, elevation: 600 }
+
+pub fn usual_plan(take points: List<Waypoint>) -> Plan? {
+  plan_pass(Track(points), usual_speeds, 1500)
 }

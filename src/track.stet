@@ -6,7 +6,9 @@ const max_seconds = 24 * 3600  // A mistyped time mustn't take the mount for yea
 
 pub type Track { pub readonly points: List<Waypoint> }
   claim 1 <= @points.size <= max_points
-  claim every j in 0..@points.size { every i in 0..j { @points[i].time < @points[j].time } }
+  claim every j in 0..@points.size {
+    every i in 0..j { @points[i].time < @points[j].time }
+  }
   claim every point in @points { point.direction.elevation <= 9000 }
 
 pub type Flaw = no_points | too_many_points | bad_point | out_of_order | too_long

@@ -1,0 +1,76 @@
+// The accepted passes, in the order that they'll be tracked.
+import ./motion { Second, Speeds, is_within_limits }
+import ./plan { Plan }
+
+// `key` is the secret that cancels it, and `skipped` is how many points its plan leaves out.
+pub data Booking { id: Int, name: Text, key: Text, plan: Plan, skipped: Int }
+
+pub type Schedule { pub readonly speeds: Speeds, pub readonly bookings: List<Booking> = [] }
+  claim every booking in @bookings { booking.plan.speeds == @speeds }
+
+  // Each pass ends in time for the mount to slew to the start of every later one.
+  claim every j in 0..@bookings.size {
+    every i in 0..j {
+      leaves_time_for(@speeds, @bookings[i].plan, @bookings[j].plan)
+    }
+  }
+
+pub spec fn leaves_time_for(speeds: Speeds, earlier: Plan, later: Plan) -> Bool {
+  earlier.last().time < later.first().time
+    and is_within_limits(speeds, earlier.last(), later.first())
+}
+
+pub spec fn collide(speeds: Speeds, a: Plan, b: Plan) -> Bool {
+  not leaves_time_for(speeds, a, b) and not leaves_time_for(speeds, b, a)
+}
+
+// Said without the slew: the dish is never promised to two passes in the same second.
+pub proof fn no_second_is_booked_twice(schedule: Schedule, i: Int, j: Int, time: Second) {
+  require 0 <= i < j < schedule.bookings.size
+  claim not (schedule.bookings[i].covers(time) and schedule.bookings[j].covers(time))
+}
+
+pub fn Booking.covers(self, time: Second) -> Bool {
+  @plan.first().time <= time <= @plan.last().time
+}
+
+pub fn Schedule.new(speeds: Speeds) -> Schedule { Schedule { speeds } }
+
+pub data Collision { id: Int }
+
+// Fails with the earliest pass that's in the way.
+pub fn Schedule.add(edit self, take booking: Booking) fails Collision {
+  require booking.plan.speeds == @speeds
+  claim fails == any other in old @bookings { collide(@speeds, other.plan, (old booking).plan) }
+  claim if fails { @bookings == old @bookings } else { @bookings.has(old booking) }
+  claim every other in old @bookings { @bookings.has(other) }
+  claim every other in @bookings { other == old booking or (old @bookings).has(other) }
+
+  var position = 0
+  for i, other in @bookings {
+    invariant 0 <= position <= i
+    invariant every k in 0..position { leaves_time_for(@speeds, @bookings[k].plan, booking.plan) }
+    invariant every k in position..i { leaves_time_for(@speeds, booking.plan, @bookings[k].plan) }
+
+    if fits_before(@speeds, other.plan, booking.plan) {
+      position = i + 1
+    } else if not fits_before(@speeds, booking.plan, other.plan) {
+      fail Collision { id: other.id }
+    }
+  }
+
+  @bookings.insert(position, booking)
+}
+
+fn fits_before(speeds: Speeds, earlier: Plan, later: Plan) -> Bool {
+  claim result == leaves_time_for(speeds, earlier, later)
+
+  earlier.last().time < later.first().time and speeds.can_move(earlier.last(), later.first())
+}
+
+// Forgets the passes that ended before `now`.
+pub fn Schedule.drop_finished(edit self, now: Second) {
+  claim @bookings == (old @bookings).filter(booking => booking.plan.last().time >= now)
+
+  @bookings.retain(booking => booking.plan.last().time >= now)
+}
