@@ -40,3 +40,10 @@ pub fn turn_between(from: Azimuth, to: Azimuth) -> Int {
     turn
   }
 }
+
+// Returns the direction after the azimuth has turned by `turn` and the elevation risen by `rise`.
+pub fn Direction.moved(self, turn: Int, rise: Int) -> Direction {
+  require -half_turn <= turn <= half_turn, -@elevation <= rise <= half_turn - @elevation
+
+  Direction { azimuth: (@azimuth + turn).floor_mod(full_turn), elevation: @elevation + rise }
+}

@@ -34,3 +34,81 @@ pub proof fn shortcut(speeds: Speeds, from: Waypoint, via: Waypoint, to: Waypoin
   require is_within_limits(speeds, from, via), is_within_limits(speeds, via, to)
   claim is_within_limits(speeds, from, to)
 }
+
+// Returns where the dish is at `now` if it heads for `to` at full speed, and waits once it's there.
+pub fn Speeds.slew(self, from: Waypoint, to: Waypoint, now: Second) -> Waypoint {
+  require from.time <= now <= to.time
+  claim result.time == now and is_within_limits(self, from, result)
+  claim if is_within_limits(self, from, to) { is_within_limits(self, result, to) }
+
+  seconds = now - from.time
+  turn = turn_between(from.direction.azimuth, to.direction.azimuth)
+  rise = to.direction.elevation - from.direction.elevation
+  direction = from.direction.moved(
+    turn.clamp(-@azimuth * seconds, @azimuth * seconds),
+    rise.clamp(-@elevation * seconds, @elevation * seconds),
+  )
+
+  Waypoint { time: now, direction }
+}
+
+// Returns where the dish is at `now` if both axes move evenly from one waypoint to the other.
+pub fn between(from: Waypoint, to: Waypoint, now: Second) -> Waypoint {
+  require from.time <= now <= to.time, from.time < to.time
+  claim result.time == now
+  claim if now == from.time { result == from }
+  claim if now == to.time { result == to }
+
+  turn = turn_between(from.direction.azimuth, to.direction.azimuth)
+  rise = to.direction.elevation - from.direction.elevation
+  elapsed = now - from.time
+  whole = to.time - from.time
+  direction = from.direction.moved(share(turn, elapsed, whole), share(rise, elapsed, whole))
+  Waypoint { time: now, direction }
+}
+
+fn share(angle: Int, elapsed: Second, whole: Second) -> Int {
+  require -18_000 <= angle <= 18_000, elapsed <= whole, whole > 0
+  claim min(angle, 0) <= result <= max(angle, 0)
+
+  angle * elapsed / whole
+}
+
+// Rounding never makes an even move faster than the limit.
+pub proof fn between_is_within_limits(
+  speeds: Speeds,
+  from: Waypoint,
+  to: Waypoint,
+  earlier: Second,
+  later: Second,
+) {
+  require is_within_limits(speeds, from, to), from.time < to.time
+  require from.time <= earlier <= later <= to.time
+  claim is_within_limits(speeds, between(from, to, earlier), between(from, to, later))
+
+  turn = turn_between(from.direction.azimuth, to.direction.azimuth)
+  rise = to.direction.elevation - from.direction.elevation
+  whole = to.time - from.time
+  share_is_within_limit(speeds.azimuth, turn, earlier - from.time, later - from.time, whole)
+  share_is_within_limit(speeds.elevation, rise, earlier - from.time, later - from.time, whole)
+}
+
+proof fn share_is_within_limit(
+  speed: Speed,
+  angle: Int,
+  earlier: Second,
+  later: Second,
+  whole: Second,
+) {
+  require -18_000 <= angle <= 18_000, angle.abs() <= speed * whole
+  require earlier <= later <= whole, whole > 0
+  claim (share(angle, later, whole) - share(angle, earlier, whole)).abs()
+    <= speed * (later - earlier)
+
+  size = angle.abs()
+  reach = speed * (later - earlier)
+  prove size * (later - earlier) <= reach * whole
+  prove size * later <= size * earlier + reach * whole
+  prove size * later / whole <= size * earlier / whole + reach
+  prove size * earlier / whole <= size * later / whole
+}

@@ -5,7 +5,7 @@
 // and may turn over on any hop from one point to a later one. A hop may also leave out points
 // inside the keyhole, where the azimuth can change too fast for either way of pointing.
 import ./direction { zenith }
-import ./motion { Speeds, Waypoint, is_within_limits }
+import ./motion { Second, Speeds, Waypoint, is_within_limits }
 import ./track { Track }
 
 // The keyhole is the sky that's less than this far from the zenith.
@@ -27,6 +27,7 @@ pub spec fn can_follow(speeds: Speeds, waypoints: [Waypoint]) -> Bool {
 pub proof fn skip_ahead(plan: Plan, from: Int, to: Int) {
   require 0 <= from <= to < plan.commands.size
   claim is_within_limits(plan.speeds, plan.commands[from], plan.commands[to])
+  claim plan.commands[from].time + (to - from) <= plan.commands[to].time
 
   if from < to {
     skip_ahead(plan, from, to - 1)
@@ -40,6 +41,80 @@ pub fn Plan.last(self) -> Waypoint { @commands[@commands.size - 1] }
 
 pub fn Plan.is_flipped(self) -> Bool {
   @commands.any(command => command.direction.is_over_the_top())
+}
+
+// Returns where the dish has to be at `time`. Outside the pass, that's its first or last command.
+pub fn Plan.waypoint_at(self, time: Second) -> Waypoint {
+  claim if time <= @first().time { result == @first() }
+  claim if time >= @last().time { result == @last() }
+  claim if @first().time <= time <= @last().time { result.time == time }
+
+  if time <= @first().time { return @first() }
+  if time >= @last().time { return @last() }
+  leg = @leg_at(time)
+  motion.between(@commands[leg], @commands[leg + 1], time)
+}
+
+fn Plan.leg_at(self, time: Second) -> Size {
+  require @first().time <= time < @last().time
+  claim result + 1 < @commands.size and @commands[result].time <= time < @commands[result + 1].time
+
+  var leg = 0
+  while @commands[leg + 1].time <= time { leg += 1 }
+  leg
+}
+
+pub proof fn meets_each_command(plan: Plan, index: Int) {
+  require 0 <= index < plan.commands.size
+  claim plan.waypoint_at(plan.commands[index].time) == plan.commands[index]
+
+  time = plan.commands[index].time
+  skip_ahead(plan, 0, index)
+  skip_ahead(plan, index, plan.commands.size - 1)
+  if plan.first().time < time < plan.last().time {
+    leg = plan.leg_at(time)
+    if leg < index { skip_ahead(plan, leg + 1, index) } else { skip_ahead(plan, index, leg) }
+  }
+}
+
+proof fn is_on_leg(plan: Plan, leg: Int, time: Second) {
+  require 0 <= leg < plan.commands.size - 1
+  require plan.commands[leg].time <= time <= plan.commands[leg + 1].time
+  claim plan.waypoint_at(time) == motion.between(plan.commands[leg], plan.commands[leg + 1], time)
+
+  meets_each_command(plan, leg)
+  meets_each_command(plan, leg + 1)
+  skip_ahead(plan, 0, leg)
+  skip_ahead(plan, leg + 1, plan.commands.size - 1)
+  if plan.commands[leg].time < time < plan.commands[leg + 1].time {
+    found = plan.leg_at(time)
+    if found < leg { skip_ahead(plan, found + 1, leg) }
+    if leg < found { skip_ahead(plan, leg + 1, found) }
+  }
+}
+
+pub proof fn stays_within_limits(plan: Plan, earlier: Second, later: Second) {
+  require earlier <= later
+  decreases later - earlier
+  claim is_within_limits(plan.speeds, plan.waypoint_at(earlier), plan.waypoint_at(later))
+
+  from = max(earlier, plan.first().time)
+  to = min(later, plan.last().time)
+  if from < to {
+    leg = plan.leg_at(from)
+    leg_end = plan.commands[leg + 1]
+    stop = min(to, leg_end.time)
+    is_on_leg(plan, leg, from)
+    is_on_leg(plan, leg, stop)
+    motion.between_is_within_limits(plan.speeds, plan.commands[leg], leg_end, from, stop)
+    stays_within_limits(plan, stop, later)
+    motion.shortcut(
+      plan.speeds,
+      plan.waypoint_at(earlier),
+      plan.waypoint_at(stop),
+      plan.waypoint_at(later),
+    )
+  }
 }
 
 pub spec fn aims_at(command: Waypoint, point: Waypoint) -> Bool {
