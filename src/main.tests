@@ -18,7 +18,7 @@ fn now() -> Int { checkpoint().at / 1000 }
 test "the dish starts out looking north" with scenarios {
   with_server(() => {
     time = now()
-    expect send("ann", "position\r\n") == "position {time},0,0\n"
+    expect send("ann", "position\r\n") == "position {time},0,0 idle\n"
   })
 }
 

@@ -1,15 +1,118 @@
-// The simulated mount.
+// The simulated mount: its dish, and the passes that it has promised to track.
 import ./direction { Direction }
-import ./motion { Second, Waypoint }
+import ./motion { Second, Speeds, Waypoint, is_within_limits, shortcut }
+import ./plan { Keyhole, plan_pass, stays_within_limits }
+import ./schedule { Booking, Schedule }
+import ./track { Track }
 
-pub type Mount { pub readonly dish: Waypoint }
+const max_bookings = 1000
+
+pub type Mount {
+  pub readonly dish: Waypoint,
+  pub readonly schedule: Schedule,
+  pub readonly keyhole: Keyhole,
+  last_id: Int = 0,
+}
+  // The dish is on the pass that's under way, and can be at the start of each other one in time.
+  claim every booking in @schedule.bookings { is_on_course(@dish, booking) }
+
+spec fn is_on_course(dish: Waypoint, booking: Booking) -> Bool {
+  is_within_limits(booking.plan.speeds, dish, booking.plan.waypoint_at(dish.time))
+}
+
+// When the time of an accepted command comes, the dish is there.
+pub proof fn obeys_each_command(mount: Mount, booking: Booking, index: Int) {
+  require mount.schedule.bookings.has(booking), 0 <= index < booking.plan.commands.size
+  require booking.plan.commands[index].time == mount.dish.time
+  claim mount.dish == booking.plan.commands[index]
+
+  plan.meets_each_command(booking.plan, index)
+}
 
 // The dish starts out looking north, at the horizon.
-pub fn Mount.new(now: Second) -> Mount {
-  Mount { dish: Waypoint { time: now, direction: Direction { azimuth: 0, elevation: 0 } } }
+pub fn Mount.new(speeds: Speeds, keyhole: Keyhole, now: Second) -> Mount {
+  dish = Waypoint { time: now, direction: Direction { azimuth: 0, elevation: 0 } }
+  Mount { dish, schedule: Schedule(speeds), keyhole }
+}
+
+pub type Rejection = too_fast | too_soon | collides(id: Int) | full
+
+// Plans a pass, and accepts it if the mount can fit it in.
+pub fn Mount.book(edit self, name: Str, key: Str, track: Track) -> Booking fails Rejection {
+  claim @dish == old @dish
+  claim every other in old @schedule.bookings { @schedule.bookings.has(other) }
+  claim if fails { @schedule.bookings == old @schedule.bookings }
+  claim if succeeds {
+    @schedule.bookings.has(result) and plan_pass(track, @schedule.speeds, @keyhole) == result.plan
+  }
+
+  if @schedule.bookings.size >= max_bookings { fail Rejection.full }
+  start = track.first()
+  if start.time <= @dish.time or not @schedule.speeds.can_move(@dish, start) {
+    fail Rejection.too_soon
+  }
+
+  planned = plan_pass(track, @schedule.speeds, @keyhole) else fail Rejection.too_fast
+  skipped = track.points.size - planned.commands.size
+  booking = Booking { id: @last_id + 1, name, key, plan: planned, skipped }
+  @schedule.add(booking) catch collision { fail Rejection.collides(collision.id) }
+  @last_id = booking.id
+  booking
 }
 
 // Brings the mount up to `now`. If the clock was set back, the mount waits for it to catch up.
 pub fn Mount.advance(edit self, now: Second) {
-  if now > @dish.time { @dish.time = now }
+  claim @dish.time == max(old @dish.time, now)
+  claim is_within_limits(@schedule.speeds, old @dish, @dish)
+  claim every booking in old @schedule.bookings {
+    booking.plan.last().time < now or @schedule.bookings.has(booking)
+  }
+
+  while @dish.time < now {
+    invariant @schedule.speeds == old @schedule.speeds and @dish.time <= max(old @dish.time, now)
+    invariant is_within_limits(@schedule.speeds, old @dish, @dish)
+
+    spec before = @dish
+    @follow_next_pass(now)
+    proof shortcut(@schedule.speeds, old @dish, before, @dish)
+  }
+}
+
+// Moves on to `now`, or to the end of the next pass if that's over by then.
+fn Mount.follow_next_pass(edit self, now: Second) {
+  require @dish.time < now
+  claim @schedule.speeds == old @schedule.speeds
+  claim @dish.time <= now and is_within_limits(@schedule.speeds, old @dish, @dish)
+  claim every booking in old @schedule.bookings {
+    booking.plan.last().time < now or @schedule.bookings.has(booking)
+  }
+
+  next = @schedule.bookings.first() else {
+    @dish.time = now
+    return
+  }
+
+  target = next.plan.waypoint_at(now)
+  proof stays_within_limits(next.plan, @dish.time, now)
+  proof shortcut(@schedule.speeds, @dish, next.plan.waypoint_at(@dish.time), target)
+  if target.time < now {
+    @dish = target
+    @schedule.remove(0)
+    return
+  }
+
+  @dish = @schedule.speeds.slew(@dish, target, now)
+  proof stays_within_limits(next.plan, now, next.plan.last().time)
+  proof shortcut(@schedule.speeds, @dish, target, next.plan.last())
+  prove every i in 1..@schedule.bookings.size { is_on_course(@dish, @schedule.bookings[i]) } by {
+    shortcut(@schedule.speeds, @dish, next.plan.last(), @schedule.bookings[i].plan.first())
+  }
+}
+
+pub type Activity = idle | slewing(id: Int) | waiting(id: Int) | tracking(id: Int)
+
+pub fn Mount.activity(self) -> Activity {
+  next = @schedule.bookings.first() else return :idle
+  if next.covers(@dish.time) { return :tracking(next.id) }
+  if @dish.direction == next.plan.first().direction { :waiting(next.id) } else { :slewing(next.id) }
 }

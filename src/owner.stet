@@ -1,14 +1,15 @@
 // The one task that holds the mount. It answers requests one at a time, so they never interleave.
 import server/mailbox
-import ./motion { Second }
+import ./motion { Second, Speeds }
 import ./mount { Mount }
+import ./plan { Keyhole }
 import ./protocol { Reply, Request }
 
 pub shared port Requests = mailbox.Mailbox<Request, Reply>
 
 // Answers requests until the task is canceled.
-pub fn run() {
-  var mount = Mount.new(now())
+pub fn run(speeds: Speeds, keyhole: Keyhole) {
+  var mount = Mount(speeds, keyhole, now())
   mailbox.serve(Requests, request => {
     mount.advance(now())
     answer(mount, request)
@@ -21,6 +22,6 @@ fn now() -> Second {
 
 fn answer(mount: Mount, request: Request) -> Reply {
   match request {
-    :position => :position(mount.dish)
+    :position => :position(mount.dish, mount.activity())
   }
 }

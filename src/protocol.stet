@@ -1,11 +1,12 @@
 // The lines that clients send and receive. README.md describes them.
 import ./motion { Waypoint }
+import ./mount { Activity }
 
 pub const max_line_size = 128 << 10
 
 pub type Request = position
 
-pub type Reply = position(Waypoint)
+pub type Reply = position(Waypoint, Activity)
 
 // Returns none for a line that isn't a command.
 pub fn parse(line: [u8]) -> Request? {
@@ -17,7 +18,16 @@ pub fn parse(line: [u8]) -> Request? {
 
 pub fn format(reply: Reply) -> Text {
   match reply {
-    :position(dish) => "position {format_waypoint(dish)}\n"
+    :position(dish, activity) => "position {format_waypoint(dish)} {format_activity(activity)}\n"
+  }
+}
+
+fn format_activity(activity: Activity) -> Text {
+  match activity {
+    :idle => "idle"
+    :slewing(id) => "slewing {id}"
+    :waiting(id) => "waiting {id}"
+    :tracking(id) => "tracking {id}"
   }
 }
 

@@ -68,9 +68,9 @@ fn fits_before(speeds: Speeds, earlier: Plan, later: Plan) -> Bool {
   earlier.last().time < later.first().time and speeds.can_move(earlier.last(), later.first())
 }
 
-// Forgets the passes that ended before `now`.
-pub fn Schedule.drop_finished(edit self, now: Second) {
-  claim @bookings == (old @bookings).filter(booking => booking.plan.last().time >= now)
+pub fn Schedule.remove(edit self, position: Size) {
+  require position < @bookings.size
+  claim @bookings == (old @bookings)[..position] + (old @bookings)[position + 1..]
 
-  @bookings.retain(booking => booking.plan.last().time >= now)
+  _ = @bookings.remove(position)
 }

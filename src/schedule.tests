@@ -45,10 +45,9 @@ test "the slew after a flipped pass starts from over the top" {
   schedule.add(booking(2, [Waypoint { time: 270, direction: sky }]))
 }
 
-test "a pass is kept through its last second" {
+test "removing a pass frees its time" {
   var schedule = with_one_pass()
-  schedule.drop_finished(200)
-  expect schedule.ids() == [1]
-  schedule.drop_finished(201)
-  expect schedule.ids() == []
+  schedule.remove(0)
+  schedule.add(booking(2, [at(100, 0, 0), at(200, 9000, 0)]))
+  expect schedule.ids() == [2]
 }

@@ -1,0 +1,82 @@
+import ./direction { Azimuth }
+import ./samples { at, flyover, usual_speeds }
+
+fn new_mount() -> Mount { Mount(usual_speeds, 1500, 0) }
+
+fn Mount.book_points(edit self, take points: List<Waypoint>) -> Booking {
+  @book("sat", "key", Track(points))
+}
+
+fn Mount.state_at(edit self, now: Second) -> (Waypoint, Activity) {
+  @advance(now)
+  (@dish, @activity())
+}
+
+test "the dish slews to a pass, waits, tracks it and stays where it ends" {
+  var mount = new_mount()
+  _ = mount.book_points([at(20, 3000, 600), at(30, 4000, 1600)])
+  expect mount.state_at(2) == (at(2, 1200, 600), :slewing(1))
+  expect mount.state_at(19) == (at(19, 3000, 600), :waiting(1))
+  expect mount.state_at(20) == (at(20, 3000, 600), :tracking(1))
+  expect mount.state_at(23) == (at(23, 3300, 900), :tracking(1))
+  expect mount.state_at(30) == (at(30, 4000, 1600), :tracking(1))
+  expect mount.state_at(31) == (at(31, 4000, 1600), :idle)
+}
+
+test "a pass is rejected if it has begun, or the dish can't get to its start" {
+  var mount = new_mount()
+  mount.advance(100)
+  expect mount.book_points([at(99, 0, 0), at(200, 0, 0)]) fails :too_soon
+  expect mount.book_points([at(100, 0, 0)]) fails :too_soon
+  expect mount.book_points([at(102, 1201, 0)]) fails :too_soon
+  expect mount.book_points([at(102, 1200, 0)]).id == 1
+}
+
+test "a pass is rejected if it can't be followed, or collides" {
+  var mount = new_mount()
+  expect mount.book_points([at(50, 0, 0), at(51, 601, 0)]) fails :too_fast
+  expect mount.book_points(flyover(100, 8800)).skipped == 8
+  expect mount.book_points(flyover(300, 3000)) fails :collides(1)
+}
+
+test "a full schedule has room again once a pass is over" {
+  var mount = new_mount()
+  for time in 1..=1000 { _ = mount.book_points([at(time, 0, 0)]) }
+  expect mount.book_points([at(2000, 0, 0)]) fails :full
+  mount.advance(2)
+  expect mount.book_points([at(2000, 0, 0)]).id == 1001
+}
+
+test "the mount waits for a clock that was set back" {
+  var mount = new_mount()
+  _ = mount.book_points([at(20, 0, 0), at(30, 1000, 0)])
+  mount.advance(25)
+  expect mount.state_at(5) == (at(25, 500, 0), :tracking(1))
+}
+
+type Delay = Int where 1 <= it <= 60
+type Height = Int where 0 <= it <= 9000
+type Step = book(List<(Delay, Azimuth, Height)>) | wait(Delay)
+
+test "the dish moves the same way however seldom it's looked at" (steps: List<Step>) {
+  var watched = new_mount(), unwatched = new_mount(), now = 0
+  for step in steps {
+    match step {
+      :book(moves) => {
+        var points = List<Waypoint>(), time = now
+        for (delay, azimuth, height) in moves {
+          time += delay
+          points.push(at(time, azimuth, height))
+        }
+
+        _ = watched.book_points(points) catch _ { continue }
+        _ = unwatched.book_points(points)
+      }
+      :wait(delay) => {
+        for second in 1..=delay { watched.advance(now + second) }
+        now += delay
+        expect unwatched.state_at(now) == (watched.dish, watched.activity())
+      }
+    }
+  }
+}
