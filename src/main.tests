@@ -1,6 +1,8 @@
 // These tests run the real main on a simulated network and clock.
 import tasks
-import server/scenarios { checkpoint, send_sigterm, write_bytes, write_bytes_until }
+import server/scenarios { checkpoint, close, send_sigterm, wait, write_bytes }
+import ./motion { Waypoint }
+import ./samples { at, flyover }
 
 fn with_server(options: [Str] = [], scenario: fn()) {
   var settings: List<Str> = ["--listen", "127.0.0.1:8090"]
@@ -15,10 +17,97 @@ fn send(connection: Str, text: Str) -> Text {
 
 fn now() -> Int { checkpoint().at / 1000 }
 
+fn format_points(points: [Waypoint]) -> Text {
+  points
+    .map(point => "{point.time},{point.direction.azimuth},{point.direction.elevation}")
+    .join(" ")
+}
+
+fn book(connection: Str, points: [Waypoint]) -> Text {
+  send(connection, "book ISS {format_points(points)}\n")
+}
+
+// Waits until just after the start of that second.
+fn wait_until(time: Int) { wait(Duration.from_ms(time * 1000 + 50 - checkpoint().at)) }
+
 test "the dish starts out looking north" with scenarios {
   with_server(() => {
     time = now()
     expect send("ann", "position\r\n") == "position {time},0,0 idle\n"
+  })
+}
+
+test "an overhead pass is flipped, logged, and tracked after its client has left" with scenarios {
+  with_server(() => {
+    start = now() + 60
+    since = checkpoint()
+    expect book("ann", flyover(start, 8800)).starts_with("booked 1 flipped 8 ")
+    expect since.log_lines() == [
+      `info: flip decided name="ISS" mode="flipped" id=1 skipped=8 `
+        + "start={start} end={start + 240} points=241 peak=8800",
+    ]
+
+    close("ann")
+    wait_until(start + 130)
+    expect send("bob", "position\n") == "position {start + 130},25916,10052 tracking 1\n"
+  })
+}
+
+test "a low pass stays upright, and one that collides with it is rejected and logged"
+    with scenarios {
+  with_server(() => {
+    start = now() + 60
+    expect book("ann", flyover(start, 4000)).starts_with("booked 1 upright 0 ")
+    since = checkpoint()
+    expect book("bob", flyover(start + 250, 3000)) == "rejected collides 1\n"
+    expect since.log_lines() == [
+      `warn: booking rejected name="ISS" reason="collides 1" `
+        + "start={start + 250} end={start + 490} points=241 peak=3000",
+    ]
+
+    expect book("bob", flyover(start + 270, 3000)).starts_with("booked 2 upright 0 ")
+  })
+}
+
+test "a bad booking is rejected and logged, and the connection stays open" with scenarios {
+  with_server(() => {
+    time = now() + 60
+    since = checkpoint()
+    for (rest, reason) in [
+      ("é {time},0,0", "bad_name"),
+      ("a", "no_points"),
+      ("a {time},36000,0", "bad_point"),
+      ("a {time},0,9001", "bad_point"),
+      ("a {time},0,0 {time},0,0", "out_of_order"),
+      ("a {time},0,0 {time + 86_401},0,0", "too_long"),
+      ("a {time - 61},0,0", "too_soon"),
+      ("a {time},0,0 {time + 1},601,0", "too_fast"),
+    ] {
+      expect send("ann", "book {rest}\n") == "rejected {reason}\n"
+    }
+
+    expect since.log_lines().count(line => line.contains("booking rejected")) == 8
+  })
+}
+
+test "the options set the mount's limits" with scenarios {
+  with_server(["--azimuth-speed", "1000", "--elevation-speed", "200", "--keyhole", "0"], () => {
+    time = now() + 60
+    expect book("ann", flyover(time, 8800)) == "rejected too_fast\n"
+    expect book("ann", [at(time, 0, 0), at(time + 1, 0, 201)]) == "rejected too_fast\n"
+    expect book("ann", [at(time, 0, 0), at(time + 1, 1000, 200)]).starts_with("booked 1 ")
+  })
+}
+
+test "of clients that book the same time at once, just one gets it" with scenarios {
+  with_server(() => {
+    time = now() + 600
+    replies = simulate(only: [], () => {
+      tasks.map_index(4, i => book("client-{i}", [at(time + i, 0, 0), at(time + 10, 0, 0)]))
+    })
+
+    expect replies.count(reply => reply.starts_with("booked 1 ")) == 1
+    expect replies.count(reply => reply == "rejected collides 1\n") == 3
   })
 }
 

@@ -1,9 +1,13 @@
 // The one task that holds the mount. It answers requests one at a time, so they never interleave.
+import codec
+import logging
 import server/mailbox
-import ./motion { Second, Speeds }
+import ./motion { Second, Speeds, Waypoint }
 import ./mount { Mount }
 import ./plan { Keyhole }
-import ./protocol { Reply, Request }
+import ./protocol { Reason, Reply, Request }
+import ./schedule { Booking }
+import ./track { Track }
 
 pub shared port Requests = mailbox.Mailbox<Request, Reply>
 
@@ -12,7 +16,7 @@ pub fn run(speeds: Speeds, keyhole: Keyhole) {
   var mount = Mount(speeds, keyhole, now())
   mailbox.serve(Requests, request => {
     mount.advance(now())
-    answer(mount, request)
+    answer(edit mount, request)
   })
 }
 
@@ -20,8 +24,50 @@ fn now() -> Second {
   Second.of(Clock.now().seconds()) else panic("the clock isn't between the years 1970 and 9999")
 }
 
-fn answer(mount: Mount, request: Request) -> Reply {
+fn answer(edit mount: Mount, request: Request) -> Reply {
   match request {
+    :book(name, points) => book(edit mount, name, points)
     :position => :position(mount.dish, mount.activity())
   }
+}
+
+fn book(edit mount: Mount, name: Str, points: List<Waypoint>?) -> Reply {
+  booking = try_to_book(edit mount, name, points) catch reason {
+    logging.log(
+      :warn,
+      "booking rejected",
+      [("name", "{name}"), ("reason", "{protocol.format_reason(reason)}")],
+      pass_fields(points else []),
+    )
+    return :rejected(reason)
+  }
+
+  pass = protocol.summarize(booking)
+  logging.log(
+    :info,
+    "flip decided",
+    [("name", "{name}"), ("mode", "{pass.mode.name}")],
+    [("id", pass.id), ("skipped", pass.skipped)] + pass_fields(points else []),
+  )
+  :booked(pass, booking.key)
+}
+
+fn try_to_book(edit mount: Mount, name: Str, points: List<Waypoint>?) -> Booking fails Reason {
+  if not protocol.is_name(name) { fail Reason.bad_name }
+  readable = points else fail Reason.flawed(:bad_point)
+  track = Track(readable) catch flaw { fail Reason.flawed(flaw) }
+  mount.book(name, codec.hex(Random.bytes(16)), track) catch rejection {
+    fail Reason.refused(rejection)
+  }
+}
+
+// Returns what the log says about a pass, which is nothing if it has no points to go by.
+fn pass_fields(points: [Waypoint]) -> List<(LogLine, Int)> {
+  highest = points.max_by(point => point.direction.elevation) else return []
+  [
+    ("start", points[0].time),
+    ("end", points[points.size - 1].time),
+    ("points", points.size),
+    ("peak", highest.direction.elevation),
+  ]
 }

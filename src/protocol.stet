@@ -1,24 +1,83 @@
 // The lines that clients send and receive. README.md describes them.
-import ./motion { Waypoint }
-import ./mount { Activity }
+import ./direction { Azimuth, Direction, Elevation }
+import ./motion { Second, Waypoint }
+import ./mount { Activity, Rejection }
+import ./schedule { Booking }
+import ./track { Flaw }
 
 pub const max_line_size = 128 << 10
+const max_name_size = 64
 
-pub type Request = position
+pub type Request =
+  | book(name: Text, points: List<Waypoint>?)  // The points are none if one couldn't be read.
+  | position
 
-pub type Reply = position(Waypoint, Activity)
+pub type Reply = booked(Summary, key: Text) | rejected(Reason) | position(Waypoint, Activity)
+
+pub type Reason = bad_name | flawed(Flaw) | refused(Rejection)
+
+// What any client may know of a booking, which leaves out its key.
+pub data Summary { id: Int, name: Text, start: Second, end: Second, mode: Mode, skipped: Int }
+
+pub type Mode = upright | flipped
+
+pub fn summarize(booking: Booking) -> Summary {
+  Summary {
+    id: booking.id,
+    name: booking.name,
+    start: booking.plan.first().time,
+    end: booking.plan.last().time,
+    mode: if booking.plan.is_flipped() { :flipped } else { :upright },
+    skipped: booking.skipped,
+  }
+}
+
+// Other clients see the name, so it mustn't be able to pass for more of a reply.
+pub fn is_name(name: Str) -> Bool {
+  1 <= name.size <= max_name_size and name.bytes.all(byte => byte is '!'..='~')
+}
 
 // Returns none for a line that isn't a command.
 pub fn parse(line: [u8]) -> Request? {
-  match (try line.utf8()).words().list() {
+  words = (try line.utf8()).words().list()
+  match words {
+    ["book", name, ..] => :book(name, parse_points(words[2..]))
     ["position"] => :position
     else => none
   }
 }
 
+fn parse_points(words: [Str]) -> List<Waypoint>? {
+  var points = List<Waypoint>()
+  for word in words {
+    [time, azimuth, elevation] = word.split(',').list() else return none
+    direction = Direction {
+      azimuth: try Azimuth.of(try azimuth.parse_digits(10)),
+      elevation: try Elevation.of(try elevation.parse_digits(10)),
+    }
+
+    points.push(Waypoint { time: try Second.of(try time.parse_digits(10)), direction })
+  }
+
+  points
+}
+
 pub fn format(reply: Reply) -> Text {
   match reply {
+    :booked(pass, key) => "booked {pass.id} {pass.mode.name} {pass.skipped} {key}\n"
+    :rejected(reason) => "rejected {format_reason(reason)}\n"
     :position(dish, activity) => "position {format_waypoint(dish)} {format_activity(activity)}\n"
+  }
+}
+
+pub fn format_reason(reason: Reason) -> Text {
+  match reason {
+    :bad_name => "bad_name"
+    :flawed(flaw) => flaw.name
+    :refused(:too_fast) => "too_fast"
+    :refused(:too_soon) => "too_soon"
+    :refused(:collides(id)) => "collides {id}"
+    :refused(:full) => "full"
   }
 }
 
