@@ -1,6 +1,6 @@
 // These tests run the real main on a simulated network and clock.
 import tasks
-import server/scenarios { checkpoint, close, send_sigterm, wait, write_bytes }
+import server/scenarios { checkpoint, close, send_sigterm, wait, write_bytes, write_bytes_until }
 import ./motion { Waypoint }
 import ./samples { at, flyover }
 
@@ -108,6 +108,59 @@ test "of clients that book the same time at once, just one gets it" with scenari
 
     expect replies.count(reply => reply.starts_with("booked 1 ")) == 1
     expect replies.count(reply => reply == "rejected collides 1\n") == 3
+  })
+}
+
+test "anyone can see the passes in order, and their plans, until they're over" with scenarios {
+  with_server(() => {
+    time = now() + 60
+    expect send("bob", "list\n") == "passes 0\n"
+    _ = book("ann", [at(time + 100, 9000, 8800), at(time + 101, 27_000, 8800)])
+    _ = book("ann", [at(time, 0, 0), at(time + 5, 100, 100)])
+    later = "pass 1 ISS {time + 100} {time + 101} flipped 0\n"
+    expect send("bob", "list\n") == "passes 2\npass 2 ISS {time} {time + 5} upright 0\n{later}"
+    expect send("bob", "plan 1\n") == "plan 1 {time + 100},9000,8800 {time + 101},9000,9200\n"
+
+    wait_until(time + 6)
+    expect send("bob", "list\nplan 2\n") == "passes 1\n{later}unknown 2\n"
+  })
+}
+
+test "only a booking's own key cancels it, and the key isn't logged" with scenarios {
+  with_server(() => {
+    points = [at(now() + 60, 0, 0)]
+    since = checkpoint()
+    key = last_word(book("ann", points))
+    other_key = last_word(book("bob", [at(now() + 600, 0, 0)]))
+    expect send("bob", "cancel 1 {other_key}\n") == "unknown 1\n"
+    expect book("bob", points) == "rejected collides 1\n"
+    expect send("ann again", "cancel 1 {key}\ncancel 1 {key}\n") == "canceled 1\nunknown 1\n"
+    expect book("bob", points).starts_with("booked 3 ")
+    expect not since.was_logged(key)
+  })
+}
+
+fn last_word(line: Str) -> Text { line.words().last() else panic("the line is blank") }
+
+test "nothing after a bad line is obeyed" with scenarios {
+  with_server(() => {
+    _ = send("page", "POST / HTTP/1.1\r\n\r\nbook ISS {now() + 60},0,0\n")
+    close("page")
+    wait(3s)
+    expect send("ann", "list\n") == "passes 0\n"
+  })
+}
+
+test "a client that's slow to read loses no replies, and holds nobody up" with scenarios {
+  with_server(() => {
+    time = now() + 60
+    points = List.filled_by(3600, i => at(time + i, i, 0))
+    _ = book("ann", points)
+    first = write_bytes_until("slow", "plan 1\n".repeat(8), 1s, _ => true).bytes().utf8_lossy()
+    expect send("bob", "position\n").starts_with("position ")
+
+    wait(10s)
+    expect first + send("slow", "") == "plan 1 {format_points(points)}\n".repeat(8)
   })
 }
 

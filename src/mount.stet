@@ -1,4 +1,5 @@
 // The simulated mount: its dish, and the passes that it has promised to track.
+import sha256
 import ./direction { Direction }
 import ./motion { Second, Speeds, Waypoint, is_within_limits, shortcut }
 import ./plan { Keyhole, plan_pass, stays_within_limits }
@@ -58,6 +59,23 @@ pub fn Mount.book(edit self, name: Str, key: Str, track: Track) -> Booking fails
   @schedule.add(booking) catch collision { fail Rejection.collides(collision.id) }
   @last_id = booking.id
   booking
+}
+
+// Returns false if no pass has that id and key. A pass that's under way is dropped where it is.
+pub fn Mount.cancel(edit self, id: Int, key: Str) -> Bool {
+  claim result == any booking in old @schedule.bookings { booking.id == id and booking.key == key }
+  claim @schedule.bookings.size == old @schedule.bookings.size - if result { 1 } else { 0 }
+  claim @dish == old @dish
+  claim every booking in old @schedule.bookings {
+    (booking.id == id and booking.key == key) or @schedule.bookings.has(booking)
+  }
+
+  position = @schedule.bookings.find_where(booking => {
+    booking.id == id and sha256.constant_time_eq(booking.key, key)
+  }) else return false
+
+  @schedule.remove(position)
+  true
 }
 
 // Brings the mount up to `now`. If the clock was set back, the mount waits for it to catch up.

@@ -39,6 +39,16 @@ test "a pass is rejected if it can't be followed, or collides" {
   expect mount.book_points(flyover(300, 3000)) fails :collides(1)
 }
 
+test "after a pass is canceled partway, the dish heads for the next from where it is" {
+  var mount = new_mount()
+  _ = mount.book_points([at(10, 0, 0), at(20, 6000, 0)])
+  _ = mount.book_points([at(30, 0, 0)])
+  mount.advance(15)
+  expect not mount.cancel(1, "guess") and not mount.cancel(3, "key")
+  expect mount.cancel(1, "key")
+  expect mount.state_at(16) == (at(16, 2400, 0), :slewing(2))
+}
+
 test "a full schedule has room again once a pass is over" {
   var mount = new_mount()
   for time in 1..=1000 { _ = mount.book_points([at(time, 0, 0)]) }
@@ -56,7 +66,7 @@ test "the mount waits for a clock that was set back" {
 
 type Delay = Int where 1 <= it <= 60
 type Height = Int where 0 <= it <= 9000
-type Step = book(List<(Delay, Azimuth, Height)>) | wait(Delay)
+type Step = book(List<(Delay, Azimuth, Height)>) | cancel(u8) | wait(Delay)
 
 test "the dish moves the same way however seldom it's looked at" (steps: List<Step>) {
   var watched = new_mount(), unwatched = new_mount(), now = 0
@@ -72,6 +82,7 @@ test "the dish moves the same way however seldom it's looked at" (steps: List<St
         _ = watched.book_points(points) catch _ { continue }
         _ = unwatched.book_points(points)
       }
+      :cancel(id) => expect watched.cancel(id % 4, "key") == unwatched.cancel(id % 4, "key")
       :wait(delay) => {
         for second in 1..=delay { watched.advance(now + second) }
         now += delay

@@ -27,6 +27,13 @@ fn now() -> Second {
 fn answer(edit mount: Mount, request: Request) -> Reply {
   match request {
     :book(name, points) => book(edit mount, name, points)
+    :cancel(id, key) => cancel(edit mount, id, key)
+    :list => :passes(mount.schedule.bookings.map(booking => protocol.summarize(booking)))
+    :plan(id) => {
+      found =
+        mount.schedule.bookings.first_where(booking => booking.id == id) else return :unknown(id)
+      :plan(id, found.plan.commands)
+    }
     :position => :position(mount.dish, mount.activity())
   }
 }
@@ -59,6 +66,12 @@ fn try_to_book(edit mount: Mount, name: Str, points: List<Waypoint>?) -> Booking
   mount.book(name, codec.hex(Random.bytes(16)), track) catch rejection {
     fail Reason.refused(rejection)
   }
+}
+
+fn cancel(edit mount: Mount, id: Int, key: Str) -> Reply {
+  if not mount.cancel(id, key) { return :unknown(id) }
+  logging.log(:info, "booking canceled", numbers: [("id", id)])
+  :canceled(id)
 }
 
 // Returns what the log says about a pass, which is nothing if it has no points to go by.

@@ -10,9 +10,19 @@ const max_name_size = 64
 
 pub type Request =
   | book(name: Text, points: List<Waypoint>?)  // The points are none if one couldn't be read.
+  | cancel(id: Int, key: Text)
+  | list
+  | plan(id: Int)
   | position
 
-pub type Reply = booked(Summary, key: Text) | rejected(Reason) | position(Waypoint, Activity)
+pub type Reply =
+  | booked(Summary, key: Text)
+  | rejected(Reason)
+  | canceled(id: Int)
+  | passes(List<Summary>)
+  | plan(id: Int, commands: List<Waypoint>)
+  | unknown(id: Int)
+  | position(Waypoint, Activity)
 
 pub type Reason = bad_name | flawed(Flaw) | refused(Rejection)
 
@@ -42,6 +52,9 @@ pub fn parse(line: [u8]) -> Request? {
   words = (try line.utf8()).words().list()
   match words {
     ["book", name, ..] => :book(name, parse_points(words[2..]))
+    ["cancel", id, key] => :cancel(try id.parse_digits(10), key)
+    ["list"] => :list
+    ["plan", id] => :plan(try id.parse_digits(10))
     ["position"] => :position
     else => none
   }
@@ -66,6 +79,11 @@ pub fn format(reply: Reply) -> Text {
   match reply {
     :booked(pass, key) => "booked {pass.id} {pass.mode.name} {pass.skipped} {key}\n"
     :rejected(reason) => "rejected {format_reason(reason)}\n"
+    :canceled(id) => "canceled {id}\n"
+    :passes(passes) => "passes {passes.size}\n" + passes.map(pass => format_pass(pass)).join("")
+    :plan(id, commands) =>
+      "plan {id} {commands.map(command => format_waypoint(command)).join(" ")}\n"
+    :unknown(id) => "unknown {id}\n"
     :position(dish, activity) => "position {format_waypoint(dish)} {format_activity(activity)}\n"
   }
 }
@@ -79,6 +97,10 @@ pub fn format_reason(reason: Reason) -> Text {
     :refused(:collides(id)) => "collides {id}"
     :refused(:full) => "full"
   }
+}
+
+fn format_pass(pass: Summary) -> Text {
+  "pass {pass.id} {pass.name} {pass.start} {pass.end} {pass.mode.name} {pass.skipped}\n"
 }
 
 fn format_activity(activity: Activity) -> Text {
