@@ -21,6 +21,7 @@ type Client {
   input: List<u8> = [],
   has_backlog: Bool = false,  // It may have sent lines that haven't been answered.
   has_finished_sending: Bool = false,
+  is_watching: Bool = false,
   is_closing: Bool = false,
   held_reply: Text? = none,  // A reply that didn't fit behind those that it has yet to read.
 }
@@ -29,6 +30,7 @@ type Clients {
   sockets: Conns<Int> = Conns<Int>.new(limits),
   by_id: Map<Int, Client> = Map(),
   last_id: Int = 0,
+  last_streamed: Moment = Moment.epoch(),
 }
 
 // Serves until the task is canceled.
@@ -38,13 +40,16 @@ pub fn serve(listener: net.Conn) {
     clients.wait(listener)
     while clients.sockets.next() is some(event) { clients.handle(event) }
     for _, edit client in clients.by_id { client.take_turn(edit clients.sockets) }
+    clients.stream_position()
   }
 
   clients.close_all()
 }
 
 fn Clients.wait(edit self, listener: net.Conn) {
-  timeout = if @by_id.any((_, client) => client.is_ready()) { 0s } else { forever }
+  until_next_second = @last_streamed + 1s - Clock.now()
+  is_busy = @by_id.any((_, client) => client.is_ready())
+  timeout = if is_busy { 0s } else { min(until_next_second, 1s) }
   tasks.limit_waits(timeout, () => @sockets.wait_and_accept([listener.id()]))
 }
 
@@ -73,6 +78,20 @@ fn Clients.handle(edit self, take event: conns.Event<Int>) {
   }
 }
 
+// Sends the position to each watcher, once in each second. One that has fallen behind misses it.
+fn Clients.stream_position(edit self) {
+  second = Clock.now().round_down(1s)
+  if second == @last_streamed { return }
+  @last_streamed = second
+
+  // The owner only stops answering when the server is shutting down.
+  position = mailbox.call(Requests, :position, is_read_only: true) catch _ { return }
+  line = protocol.format(position)
+  for id, client in @by_id {
+    if client.is_watching and client.held_reply is none { _ = @sockets.send(id, line) }
+  }
+}
+
 // Gives the replies that are still waiting a moment to go out.
 fn Clients.close_all(edit self) {
   for _, edit client in @by_id { client.close(edit @sockets, "") }
@@ -97,16 +116,27 @@ fn Client.take_turn(edit self, edit sockets: Conns<Int>) {
   if not has_line {
     @has_backlog = false
     sockets.pause(@id, false)
-    if @has_finished_sending { @close(edit sockets, "") }
+    if @has_finished_sending and not @is_watching { @close(edit sockets, "") }
     return
   }
 
   // The client may be speaking another protocol, as a web page that posts to this port would.
-  request = protocol.parse(@lines.line()) else return @close(edit sockets, "error bad_command\n")
-
-  // The owner only stops answering when the server is shutting down.
-  reply = mailbox.call(Requests, request) catch _ { return @close(edit sockets, "") }
-  @send(edit sockets, protocol.format(reply))
+  command = protocol.parse(@lines.line()) else return @close(edit sockets, "error bad_command\n")
+  match take command {
+    :ask(request) => {
+      // The owner only stops answering when the server is shutting down.
+      reply = mailbox.call(Requests, request) catch _ { return @close(edit sockets, "") }
+      @send(edit sockets, protocol.format(reply))
+    }
+    :watch => {
+      @is_watching = true
+      @send(edit sockets, "watching\n")
+    }
+    :unwatch => {
+      @is_watching = false
+      @send(edit sockets, "not_watching\n")
+    }
+  }
 }
 
 fn Client.send(edit self, edit sockets: Conns<Int>, take reply: Text) {

@@ -1,6 +1,8 @@
 // These tests run the real main on a simulated network and clock.
 import tasks
-import server/scenarios { checkpoint, close, send_sigterm, wait, write_bytes, write_bytes_until }
+import server/scenarios {
+  checkpoint, close, move_clock, send_sigterm, wait, write_bytes, write_bytes_until,
+}
 import ./motion { Waypoint }
 import ./samples { at, flyover }
 
@@ -161,6 +163,43 @@ test "a client that's slow to read loses no replies, and holds nobody up" with s
 
     wait(10s)
     expect first + send("slow", "") == "plan 1 {format_points(points)}\n".repeat(8)
+  })
+}
+
+test "watchers see each second of a trip over the top, until they unwatch" with scenarios {
+  with_server(() => {
+    time = now() + 60
+    _ = book("ann", [at(time, 100, 8000), at(time + 4, 18_100, 8000)])
+    wait_until(time - 2)
+    for watcher in ["ann", "bob"] { expect send(watcher, "watch\n") == "watching\n" }
+
+    wait_until(time + 5)
+    expected: List<Text> = [
+      "position {time - 1},100,8000 waiting 1",
+      "position {time},100,8000 tracking 1",
+      "position {time + 1},100,8500 tracking 1",
+      "position {time + 2},100,9000 tracking 1",
+      "position {time + 3},100,9500 tracking 1",
+      "position {time + 4},100,10000 tracking 1",
+      "position {time + 5},100,10000 idle",
+    ]
+    for watcher in ["ann", "bob"] { expect send(watcher, "") == expected.join("\n") + "\n" }
+
+    expect send("ann", "unwatch\n") == "not_watching\n"
+    close("bob")
+    wait(5s)
+    expect send("ann", "") == ""
+  })
+}
+
+test "positions keep coming if the clock is set back, and the dish waits for it" with scenarios {
+  with_server(() => {
+    time = now() + 2
+    wait_until(time)
+    expect send("ann", "watch\n") == "watching\n"
+    move_clock(-1h)
+    wait(3s)
+    expect send("ann", "") == "position {time},0,0 idle\n".repeat(3)
   })
 }
 

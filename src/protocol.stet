@@ -8,6 +8,9 @@ import ./track { Flaw }
 pub const max_line_size = 128 << 10
 const max_name_size = 64
 
+// Watching belongs to a connection. Everything else is asked of the mount's owner.
+pub type Command = ask(Request) | watch | unwatch
+
 pub type Request =
   | book(name: Text, points: List<Waypoint>?)  // The points are none if one couldn't be read.
   | cancel(id: Int, key: Text)
@@ -48,14 +51,16 @@ pub fn is_name(name: Str) -> Bool {
 }
 
 // Returns none for a line that isn't a command.
-pub fn parse(line: [u8]) -> Request? {
+pub fn parse(line: [u8]) -> Command? {
   words = (try line.utf8()).words().list()
   match words {
-    ["book", name, ..] => :book(name, parse_points(words[2..]))
-    ["cancel", id, key] => :cancel(try id.parse_digits(10), key)
-    ["list"] => :list
-    ["plan", id] => :plan(try id.parse_digits(10))
-    ["position"] => :position
+    ["book", name, ..] => :ask(:book(name, parse_points(words[2..])))
+    ["cancel", id, key] => :ask(:cancel(try id.parse_digits(10), key))
+    ["list"] => :ask(:list)
+    ["plan", id] => :ask(:plan(try id.parse_digits(10)))
+    ["position"] => :ask(:position)
+    ["watch"] => :watch
+    ["unwatch"] => :unwatch
     else => none
   }
 }

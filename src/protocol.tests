@@ -1,6 +1,6 @@
 test "points read back as they're written" (points: List<Waypoint>) {
   line = "book sat " + points.map(point => format_waypoint(point)).join(" ")
-  expect parse(line) == :book("sat", points)
+  expect parse(line) == :ask(:book("sat", points))
 }
 
 test "a point that's out of range or misspelled spoils the booking" {
@@ -16,7 +16,7 @@ test "a point that's out of range or misspelled spoils the booking" {
     ",,",
   )
 
-  expect parse("book sat 1,0,0 {point}") == :book("sat", none)
+  expect parse("book sat 1,0,0 {point}") == :ask(:book("sat", none))
 }
 
 expect parse("book") is none

@@ -37,6 +37,14 @@ fn check_half_close(port: net.Port) {
   if client.socket.next_line(edit client.lines) { panic("half a line was answered") }
 }
 
+fn check_watching(port: net.Port) {
+  var client = Client.new(port)
+  client.send("watch")
+  Net.shutdown(client.socket)
+  check_start(client.receive(), "watching")
+  for _ in 0..2 { check_start(client.receive(), "position ") }
+}
+
 fn main() {
   program = Env.get("PROGRAM") else panic("PROGRAM isn't set")
   port = settings.port("PORT") else panic("PORT isn't set")
@@ -47,6 +55,7 @@ fn main() {
 
   check_many_clients(port)
   check_half_close(port)
+  check_watching(port)
 
   // On Windows, :term is a kill.
   stopped = exec.stop(server, :term, 10s)
