@@ -1,3 +1,6 @@
+// A panic would lose every booking, so the guards of all these modules are proved.
+must only panic explicitly
+
 import cli
 import logging
 import net

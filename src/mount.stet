@@ -55,9 +55,10 @@ pub fn Mount.book(edit self, name: Str, key: Str, track: Track) -> Booking fails
 
   planned = plan_pass(track, @schedule.speeds, @keyhole) else fail Rejection.too_fast
   skipped = track.points.size - planned.commands.size
-  booking = Booking { id: @last_id + 1, name, key, plan: planned, skipped }
+  id = @last_id.checked_add(1) else panic("there are fewer than 2^63 bookings")
+  booking = Booking { id, name, key, plan: planned, skipped }
   @schedule.add(booking) catch collision { fail Rejection.collides(collision.id) }
-  @last_id = booking.id
+  @last_id = id
   booking
 }
 

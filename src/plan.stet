@@ -190,6 +190,8 @@ spec fn is_possible(
   keyhole: Keyhole,
 ) -> Bool {
   0 <= from < hop.to < points.size
+    and 0 <= hop.cost.skipped < points.size - from
+    and 0 <= hop.cost.turnovers < points.size - from
     and is_within_limits(speeds, points[from], flip_if(hop.turns_over, points[hop.to]))
     and every i in from + 1..hop.to { may_leave_out(keyhole, points[i]) }
 }
@@ -228,6 +230,10 @@ fn best_hop(
   keyhole: Keyhole,
 ) -> Hop? {
   require from < points.size, hops.size == points.size
+  proved require every i in from + 1..points.size {
+    if hops[i] is some(hop) { is_possible(hop, points, i, speeds, keyhole) }
+  }
+
   claim if result is some(hop) { is_possible(hop, points, from, speeds, keyhole) }
 
   var best: Hop? = none

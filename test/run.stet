@@ -45,6 +45,41 @@ fn check_watching(port: net.Port) {
   for _ in 0..2 { check_start(client.receive(), "position ") }
 }
 
+// Returns a booking of the most points allowed, one a second.
+fn largest_booking(start: Int, point: fn(Int) -> Text) -> Text {
+  "book largest " + List.filled_by(3600, i => "{start + i},{point(i)}").join(" ")
+}
+
+// Fills the schedule with the largest passes, and reads them back without waiting for each reply.
+fn check_largest_schedule(port: net.Port) {
+  var client = Client.new(port)
+  start = Clock.now().seconds() + 3600
+
+  // The planner is slowest when it may leave out any point, and has to leave out most of them.
+  client.send(largest_booking(start, i => "{i * 9000 % 36_000},8000"))
+  check_start(client.receive(), "booked 1 ")
+
+  for id in 2..=1001 {
+    client.send(largest_booking(start + id * 4000, i => "{30_000 + i},{5000 + i}"))
+    check_start(
+      client.receive(),
+      if id <= 1000 { "booked {id} upright 0 " } else { "rejected full" },
+    )
+  }
+
+  client.send("list")
+  for id in 1..=1000 { client.send("plan {id}") }
+
+  // Its unread replies don't hold up another client.
+  var other = Client.new(port)
+  other.send("position")
+  check_start(other.receive(), "position ")
+
+  check_start(client.receive(), "passes 1000")
+  for id in 1..=1000 { check_start(client.receive(), "pass {id} largest ") }
+  for id in 1..=1000 { check_start(client.receive(), "plan {id} ") }
+}
+
 fn main() {
   program = Env.get("PROGRAM") else panic("PROGRAM isn't set")
   port = settings.port("PORT") else panic("PORT isn't set")
@@ -56,6 +91,7 @@ fn main() {
   check_many_clients(port)
   check_half_close(port)
   check_watching(port)
+  check_largest_schedule(port)
 
   // On Windows, :term is a kill.
   stopped = exec.stop(server, :term, 10s)
