@@ -3,7 +3,7 @@ import sha256
 import ./direction { Direction }
 import ./motion { Second, Speeds, Waypoint, is_within_limits, shortcut }
 import ./plan { Keyhole, plan_pass, stays_within_limits }
-import ./schedule { Booking, Schedule }
+import ./schedule { Booking, Schedule, collide }
 import ./track { Track }
 
 const max_bookings = 1000
@@ -45,6 +45,17 @@ pub fn Mount.book(edit self, name: Str, key: Str, track: Track) -> Booking fails
   claim if fails { @schedule.bookings == old @schedule.bookings }
   claim if succeeds {
     @schedule.bookings.has(result) and plan_pass(track, @schedule.speeds, @keyhole) == result.plan
+  }
+
+  // A pass that can be planned is accepted just when the mount has the time and the room for it.
+  claim if plan_pass(track, @schedule.speeds, @keyhole) is some(wanted) {
+    succeeds
+      == (old @schedule.bookings.size < 1000
+        and @dish.time < track.first().time
+        and is_within_limits(@schedule.speeds, @dish, track.first())
+        and every other in old @schedule.bookings {
+          not collide(@schedule.speeds, other.plan, wanted)
+        })
   }
 
   if @schedule.bookings.size >= max_bookings { fail Rejection.full }
