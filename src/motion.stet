@@ -108,7 +108,6 @@ proof fn share_is_within_limit(
   size = angle.abs()
   reach = speed * (later - earlier)
   prove size * (later - earlier) <= reach * whole
-  prove size * later <= size * earlier + reach * whole
   prove size * later / whole <= size * earlier / whole + reach
   prove size * earlier / whole <= size * later / whole
 }

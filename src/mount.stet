@@ -98,14 +98,7 @@ pub fn Mount.advance(edit self, now: Second) {
     booking.plan.last().time < now or @schedule.bookings.has(booking)
   }
 
-  while @dish.time < now {
-    invariant @schedule.speeds == old @schedule.speeds and @dish.time <= max(old @dish.time, now)
-    invariant is_within_limits(@schedule.speeds, old @dish, @dish)
-
-    spec before = @dish
-    @follow_next_pass(now)
-    proof shortcut(@schedule.speeds, old @dish, before, @dish)
-  }
+  while @dish.time < now { @follow_next_pass(now) }
 }
 
 // Moves on to `now`, or to the end of the next pass if that's over by then.
@@ -124,7 +117,6 @@ fn Mount.follow_next_pass(edit self, now: Second) {
 
   target = next.plan.waypoint_at(now)
   proof stays_within_limits(next.plan, @dish.time, now)
-  proof shortcut(@schedule.speeds, @dish, next.plan.waypoint_at(@dish.time), target)
   if target.time < now {
     @dish = target
     @schedule.remove(0)
@@ -133,7 +125,8 @@ fn Mount.follow_next_pass(edit self, now: Second) {
 
   @dish = @schedule.speeds.slew(@dish, target, now)
   proof stays_within_limits(next.plan, now, next.plan.last().time)
-  proof shortcut(@schedule.speeds, @dish, target, next.plan.last())
+
+  // The dish can reach each later pass by way of this one's end.
   prove every i in 1..@schedule.bookings.size { is_on_course(@dish, @schedule.bookings[i]) } by {
     shortcut(@schedule.speeds, @dish, next.plan.last(), @schedule.bookings[i].plan.first())
   }

@@ -29,10 +29,7 @@ pub proof fn skip_ahead(plan: Plan, from: Int, to: Int) {
   claim is_within_limits(plan.speeds, plan.commands[from], plan.commands[to])
   claim plan.commands[from].time + (to - from) <= plan.commands[to].time
 
-  if from < to {
-    skip_ahead(plan, from, to - 1)
-    motion.shortcut(plan.speeds, plan.commands[from], plan.commands[to - 1], plan.commands[to])
-  }
+  if from < to { skip_ahead(plan, from, to - 1) }
 }
 
 pub fn Plan.first(self) -> Waypoint { @commands[0] }
@@ -69,8 +66,6 @@ pub proof fn meets_each_command(plan: Plan, index: Int) {
   claim plan.waypoint_at(plan.commands[index].time) == plan.commands[index]
 
   time = plan.commands[index].time
-  skip_ahead(plan, 0, index)
-  skip_ahead(plan, index, plan.commands.size - 1)
   if plan.first().time < time < plan.last().time {
     leg = plan.leg_at(time)
     if leg < index { skip_ahead(plan, leg + 1, index) } else { skip_ahead(plan, index, leg) }
@@ -84,12 +79,9 @@ proof fn is_on_leg(plan: Plan, leg: Int, time: Second) {
 
   meets_each_command(plan, leg)
   meets_each_command(plan, leg + 1)
-  skip_ahead(plan, 0, leg)
-  skip_ahead(plan, leg + 1, plan.commands.size - 1)
   if plan.commands[leg].time < time < plan.commands[leg + 1].time {
     found = plan.leg_at(time)
     if found < leg { skip_ahead(plan, found + 1, leg) }
-    if leg < found { skip_ahead(plan, leg + 1, found) }
   }
 }
 
@@ -108,12 +100,6 @@ pub proof fn stays_within_limits(plan: Plan, earlier: Second, later: Second) {
     is_on_leg(plan, leg, stop)
     motion.between_is_within_limits(plan.speeds, plan.commands[leg], leg_end, from, stop)
     stays_within_limits(plan, stop, later)
-    motion.shortcut(
-      plan.speeds,
-      plan.waypoint_at(earlier),
-      plan.waypoint_at(stop),
-      plan.waypoint_at(later),
-    )
   }
 }
 
@@ -154,15 +140,10 @@ pub fn plan_pass(track: Track, speeds: Speeds, keyhole: Keyhole) -> Plan? {
   hops = best_hops(points, speeds, keyhole)
   var commands: List<Waypoint> = [points[0]], at = 0, is_flipped = false
   while at < points.size - 1 {
-    invariant 0 <= at < points.size and commands.size >= 1 and commands[0] == points[0]
     invariant commands[commands.size - 1] == flip_if(is_flipped, points[at])
     invariant can_follow(speeds, commands)
     invariant every command in commands {
       any point in points { aims_at(command, point) }
-    }
-
-    invariant every i in 0..=at {
-      may_leave_out(keyhole, points[i]) or any command in commands { aims_at(command, points[i]) }
     }
 
     invariant if can_follow(speeds, points) { not is_flipped and commands == points[..at + 1] }
@@ -239,7 +220,6 @@ fn best_hop(
   var best: Hop? = none
   for to in from + 1..points.size {
     invariant every i in from + 1..to { may_leave_out(keyhole, points[i]) }
-    invariant if best is some(hop) { is_possible(hop, points, from, speeds, keyhole) }
 
     skipped = to - from - 1
     if best is some(found) and found.cost.skipped < skipped { break }

@@ -48,6 +48,7 @@ pub fn Schedule.add(edit self, take booking: Booking) fails Collision {
 
   var position = 0
   for i, other in @bookings {
+    // The passes seen so far divide at `position`: those before the new one, and those after.
     invariant 0 <= position <= i
     invariant every k in 0..position { leaves_time_for(@speeds, @bookings[k].plan, booking.plan) }
     invariant every k in position..i { leaves_time_for(@speeds, booking.plan, @bookings[k].plan) }
