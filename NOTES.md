@@ -25,3 +25,19 @@
 7. The dish never moves faster than its motors can.
 
 ## Other rules
+- The flip is decided when a pass is booked, since the slew to the next pass depends on it.
+- A plan always starts upright, even if starting flipped would shorten the slew to it.
+- Of the plans that the mount can follow, the one that leaves out the fewest points wins, and then
+  the one that turns over least. The first and last points are never left out.
+- Between two commands both axes move evenly, so the dish can be a few degrees off the satellite
+  while it crosses points that were left out.
+- Two passes can't share a second, even if they point the same way. The first one booked keeps it.
+- The dish starts at azimuth 0 and elevation 0. It slews to the next pass as soon as it's free, and
+  stays where it is if there's none.
+- A booking outlasts its connection. Canceling a pass that's under way frees the dish at once.
+- If the clock is set back, the dish waits for it to catch up. If it jumps ahead, the passes that it
+  jumps over count as done.
+- A watcher that falls behind misses positions, but never replies.
+- A last line without its newline is ignored, since it may be a booking that was cut short.
+- Up to 256 clients are served at once, and more wait. A connection is closed after an hour with no
+  traffic, or a minute in which it takes none of what's waiting for it.

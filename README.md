@@ -1,3 +1,76 @@
 # Over the Top Mount
 
-A TCP server that shares one simulated elevation-over-azimuth mount among a club's tracking programs.
+A TCP server that shares one simulated elevation-over-azimuth mount among a club's tracking
+programs. They book passes and watch the dish move. Near the zenith the azimuth can't keep up, so
+for each pass the server decides whether to flip over the top. It rejects passes that collide.
+
+## Running it
+
+    stet build
+    tmp/main --listen 127.0.0.1:4533
+
+`--azimuth-speed` and `--elevation-speed` set the motors' limits (600 a second by default).
+`--keyhole` is how near the zenith a point has to be before a plan may leave it out (1500 by
+default). Flip decisions and rejected bookings are logged to standard error.
+
+In bash, this books a short pass through the zenith, and watches the dish for 30 seconds. The
+azimuth stays at 9000 while the elevation goes from 8000 to 10000.
+
+    exec 3<>/dev/tcp/127.0.0.1/4533
+    t=$(($(date +%s) + 20))
+    echo "book demo $t,9000,8000 $((t + 4)),9000,8800 $((t + 6)),27000,8800 $((t + 10)),27000,8000" >&3
+    echo watch >&3
+    head -n 32 <&3
+
+## Protocol
+
+Each command is a line, and replies come in order. A point is `TIME,AZIMUTH,ELEVATION`, in whole
+Unix seconds and hundredths of a degree. A predicted azimuth is 0 to 35999, and a predicted
+elevation 0 to 9000. In replies, an elevation over 9000 means that the dish is over the top.
+
+| Send | Reply |
+|-|-|
+| `book NAME POINT...` | `booked ID MODE SKIPPED KEY`, or `rejected REASON` |
+| `cancel ID KEY` | `canceled ID`, or `unknown ID` if either is wrong |
+| `list` | `passes COUNT`, then `pass ID NAME START END MODE SKIPPED` for each, earliest first |
+| `plan ID` | `plan ID POINT...` with the commanded directions, or `unknown ID` |
+| `position` | `position POINT STATE`: `idle`, `slewing ID`, `waiting ID` or `tracking ID` |
+| `watch` | `watching`, then a `position` line every second, between any other replies |
+| `unwatch` | `not_watching` |
+
+MODE is `upright` or `flipped`. SKIPPED is how many points in the keyhole the plan leaves out. Any
+other line gets `error bad_command`, or past 128 KiB `error line_too_long`, and ends the connection.
+
+| REASON | Why |
+|-|-|
+| `collides ID` | It overlaps that pass, or leaves no time to slew between them |
+| `too_fast` | The mount can't follow it, upright or flipped |
+| `too_soon` | It has begun, or the dish can't get to its start in time |
+| `bad_name` | A name is 1 to 64 printable ASCII characters, with no spaces |
+| `bad_point`, `out_of_order` | A point is misspelled or out of range, or the times don't rise |
+| `no_points`, `too_many_points`, `too_long` | A pass has 1 to 3,600 points, within 24 hours |
+| `full` | 1,000 passes are booked already |
+
+## What's proved
+
+- A flip adds 18000 to the azimuth, modulo 36000, and takes the elevation from 18000. Flipping twice
+  gives back the original.
+- In an accepted plan, neither axis has further to go between two commands than it can in that time.
+- Accepted passes, with the slew between them, never overlap. A pass that has a plan is accepted
+  unless it collides, starts too soon or finds the schedule full.
+- Every command is a predicted point or its flip, and only points in the keyhole are left out.
+- A pass that the mount can follow upright at every point is planned just as it was predicted.
+- When a command's time comes, the dish is there, and it never moves faster than its limits.
+- A pass stays booked, with the same plan, until it's over or is canceled with its key.
+- No index or sum in the server's own code can go out of range, apart from its running counts of
+  connections and bookings, which are checked at run time.
+
+## What's only tested
+
+- That a flipped direction is the same part of the sky, against trigonometry.
+- That the planner finds a plan whenever there is one, leaves out the fewest points, and flips only
+  if that helps. It's compared with a search of every plan for short passes.
+- Reading and writing the protocol, the log, following the clock, streaming, slow clients, clients
+  that book at once, and shutdown. test/run.stet fills the schedule of the built server.
+
+NOTES.md has the open questions and the smaller rules.
