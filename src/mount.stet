@@ -12,10 +12,31 @@ pub type Mount {
   pub readonly dish: Waypoint,
   pub readonly schedule: Schedule,
   pub readonly keyhole: Keyhole,
-  last_id: Int = 0,
+  pub readonly last_id: Int = 0,
 }
   // The dish is on the pass that's under way, and can be at the start of each other one in time.
   claim every booking in @schedule.bookings { is_on_course(@dish, booking) }
+
+  // No two passes share an id.
+  claim @last_id >= 0 and every booking in @schedule.bookings { 1 <= booking.id <= @last_id }
+  claim every j in 0..@schedule.bookings.size {
+    every i in 0..j { @schedule.bookings[i].id != @schedule.bookings[j].id }
+  }
+
+  // An id is never used again, and a pass never changes: each one is either just as it was, or has
+  // a higher id than any that has been given out.
+  claim every method {
+    @last_id >= old @last_id and every booking in @schedule.bookings {
+      (old @schedule.bookings).has(booking) or booking.id > old @last_id
+    }
+  }
+
+  // Nothing changes the operator's limits, or moves the dish faster than they allow.
+  claim every method {
+    @schedule.speeds == old @schedule.speeds
+      and @keyhole == old @keyhole
+      and is_within_limits(@schedule.speeds, old @dish, @dish)
+  }
 
 spec fn is_on_course(dish: Waypoint, booking: Booking) -> Bool {
   is_within_limits(booking.plan.speeds, dish, booking.plan.waypoint_at(dish.time))
@@ -45,6 +66,18 @@ pub fn Mount.book(edit self, name: Str, key: Str, track: Track) -> Booking fails
   claim if fails { @schedule.bookings == old @schedule.bookings }
   claim if succeeds {
     @schedule.bookings.has(result) and plan_pass(track, @schedule.speeds, @keyhole) == result.plan
+  }
+
+  // It adds just that pass, with the next id and with the name and key that it was given.
+  claim @last_id == old @last_id + if succeeds { 1 } else { 0 }
+  claim if succeeds {
+    result.id == @last_id
+      and result.name == name
+      and result.key == key
+      and result.skipped == track.points.size - result.plan.commands.size
+      and every other in @schedule.bookings {
+        other == result or (old @schedule.bookings).has(other)
+      }
   }
 
   // A pass that can be planned is accepted just when the mount has the time and the room for it.
@@ -77,7 +110,7 @@ pub fn Mount.book(edit self, name: Str, key: Str, track: Track) -> Booking fails
 pub fn Mount.cancel(edit self, id: Int, key: Str) -> Bool {
   claim result == any booking in old @schedule.bookings { booking.id == id and booking.key == key }
   claim @schedule.bookings.size == old @schedule.bookings.size - if result { 1 } else { 0 }
-  claim @dish == old @dish
+  claim @dish == old @dish and @last_id == old @last_id
   claim every booking in old @schedule.bookings {
     (booking.id == id and booking.key == key) or @schedule.bookings.has(booking)
   }
@@ -93,7 +126,7 @@ pub fn Mount.cancel(edit self, id: Int, key: Str) -> Bool {
 // Brings the mount up to `now`. If the clock was set back, the mount waits for it to catch up.
 pub fn Mount.advance(edit self, now: Second) {
   claim @dish.time == max(old @dish.time, now)
-  claim is_within_limits(@schedule.speeds, old @dish, @dish)
+  claim @last_id == old @last_id
   claim every booking in old @schedule.bookings {
     booking.plan.last().time < now or @schedule.bookings.has(booking)
   }
@@ -104,8 +137,7 @@ pub fn Mount.advance(edit self, now: Second) {
 // Moves on to `now`, or to the end of the next pass if that's over by then.
 fn Mount.follow_next_pass(edit self, now: Second) {
   require @dish.time < now
-  claim @schedule.speeds == old @schedule.speeds
-  claim @dish.time <= now and is_within_limits(@schedule.speeds, old @dish, @dish)
+  claim @dish.time <= now and @last_id == old @last_id
   claim every booking in old @schedule.bookings {
     booking.plan.last().time < now or @schedule.bookings.has(booking)
   }

@@ -57,6 +57,17 @@ test "a full schedule has room again once a pass is over" {
   expect mount.book_points([at(2000, 0, 0)]).id == 1001
 }
 
+test "an id isn't used again once its pass is canceled or over, and a rejection takes none" {
+  var mount = new_mount()
+  expect mount.book_points([at(10, 0, 0)]).id == 1
+  expect mount.cancel(1, "key")
+  expect mount.book_points([at(10, 0, 0)]).id == 2
+  expect mount.book_points([at(10, 0, 0)]) fails :collides(2)
+  mount.advance(11)
+  expect mount.book_points([at(20, 0, 0)]).id == 3
+  expect not mount.cancel(1, "key") and not mount.cancel(2, "key")
+}
+
 test "the mount waits for a clock that was set back" {
   var mount = new_mount()
   _ = mount.book_points([at(20, 0, 0), at(30, 1000, 0)])
