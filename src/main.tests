@@ -68,6 +68,7 @@ test "a low pass stays upright, and one that collides with it is rejected and lo
     ]
 
     expect book("bob", flyover(start + 270, 3000)).starts_with("booked 2 upright 0 ")
+    expect book("cy", flyover(start + 400, 3000)) == "rejected collides 2\n"
   })
 }
 
@@ -82,13 +83,14 @@ test "a bad booking is rejected and logged, and the connection stays open" with 
       ("a {time},0,9001", "bad_point"),
       ("a {time},0,0 {time},0,0", "out_of_order"),
       ("a {time},0,0 {time + 86_401},0,0", "too_long"),
+      ("a {format_points(List.filled_by(3601, i => at(time + i, 0, 0)))}", "too_many_points"),
       ("a {time - 61},0,0", "too_soon"),
       ("a {time},0,0 {time + 1},601,0", "too_fast"),
     ] {
       expect send("ann", "book {rest}\n") == "rejected {reason}\n"
     }
 
-    expect since.log_lines().count(line => line.contains("booking rejected")) == 8
+    expect since.log_lines().count(line => line.contains("booking rejected")) == 9
   })
 }
 

@@ -3,7 +3,7 @@ import sha256
 import ./direction { Direction }
 import ./motion { Second, Speeds, Waypoint, is_within_limits, shortcut }
 import ./plan { Keyhole, plan_pass, stays_within_limits }
-import ./schedule { Booking, Schedule, collide }
+import ./schedule { Booking, Schedule, collide, first_in_the_way }
 import ./track { Track }
 
 const max_bookings = 1000
@@ -89,6 +89,20 @@ pub fn Mount.book(edit self, name: Str, key: Str, track: Track) -> Booking fails
         and every other in old @schedule.bookings {
           not collide(@schedule.speeds, other.plan, wanted)
         })
+  }
+
+  // The reason for a rejection is the first of these that's true.
+  claim if old @schedule.bookings.size >= 1000 {
+    fails :full
+  } else if track.first().time <= @dish.time
+      or not is_within_limits(@schedule.speeds, @dish, track.first()) {
+    fails :too_soon
+  } else if plan_pass(track, @schedule.speeds, @keyhole) is not some(wanted) {
+    fails :too_fast
+  } else if first_in_the_way(old @schedule, wanted) is some(other) {
+    fails :collides(id) and id == other.id
+  } else {
+    succeeds
   }
 
   if @schedule.bookings.size >= max_bookings { fail Rejection.full }

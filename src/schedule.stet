@@ -24,6 +24,11 @@ pub spec fn collide(speeds: Speeds, a: Plan, b: Plan) -> Bool {
   not leaves_time_for(speeds, a, b) and not leaves_time_for(speeds, b, a)
 }
 
+// Returns the earliest pass that `plan` collides with.
+pub spec fn first_in_the_way(schedule: Schedule, plan: Plan) -> Booking? {
+  schedule.bookings.first_where(other => collide(schedule.speeds, other.plan, plan))
+}
+
 // Said without the slew: the dish is never promised to two passes in the same second.
 pub proof fn no_second_is_booked_twice(schedule: Schedule, i: Int, j: Int, time: Second) {
   require 0 <= i < j < schedule.bookings.size
@@ -42,6 +47,7 @@ pub data Collision { id: Int }
 pub fn Schedule.add(edit self, take booking: Booking) fails Collision {
   require booking.plan.speeds == @speeds
   claim fails == any other in old @bookings { collide(@speeds, other.plan, (old booking).plan) }
+  claim if fails Collision { id } { id == first_in_the_way(old self, (old booking).plan)?.id }
   claim if fails { @bookings == old @bookings } else { @bookings.has(old booking) }
   claim every other in old @bookings { @bookings.has(other) }
   claim every other in @bookings { other == old booking or (old @bookings).has(other) }

@@ -22,6 +22,15 @@ test "passes that share a second collide" {
   expect schedule.ids() == [1]
 }
 
+test "a collision names the earliest pass that's in the way" {
+  var schedule = with_one_pass()
+  schedule.add(booking(2, [at(500, 0, 0), at(600, 0, 0)]))
+  schedule.add(booking(3, [at(300, 0, 0), at(400, 0, 0)]))
+  (start, end, id) = each((350, 360, 3), (550, 700, 2), (350, 550, 3), (50, 700, 1))
+  expect schedule.add(booking(4, [at(start, 0, 0), at(end, 0, 0)])) fails Collision { id: named }
+    and named == id
+}
+
 test "there has to be time to slew on either side" {
   var schedule = with_one_pass()
   expect schedule.add(booking(2, [at(214, 18_000, 0)])) fails Collision { id: 1 }
