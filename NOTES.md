@@ -6,6 +6,9 @@
   pass that misses the zenith by a degree or two turns too fast to hit a point every second. Such a
   pass is accepted with as few points left out as possible, all of them inside the keyhole, and the
   client is told how many. `--keyhole 0` rejects it instead.
+- **What does a point exactly at the zenith mean?** Any azimuth points there, but a plan uses only
+  the predicted one or its flip. Using the flip makes the pass `flipped`, even if the dish never
+  tilts past vertical. If neither can be reached, the point is left out like any in the keyhole.
 - **What are the mount's limits?** The spec gives none. Both axes turn 6 degrees a second unless the
   operator says otherwise, and reach that speed at once.
 - **Does the azimuth have an end stop?** It's taken to have none, so it turns the short way round,

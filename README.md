@@ -38,8 +38,9 @@ elevation 0 to 9000. In replies, an elevation over 9000 means that the dish is o
 | `watch` | `watching`, then a `position` line every second, between any other replies |
 | `unwatch` | `not_watching` |
 
-MODE is `upright` or `flipped`. SKIPPED is how many points in the keyhole the plan leaves out. Any
-other line gets `error bad_command`, or past 128 KiB `error line_too_long`, and ends the connection.
+MODE is `upright` if every command is just as predicted, and `flipped` if any is its point's flip.
+SKIPPED is how many points in the keyhole the plan leaves out. Any other line gets
+`error bad_command`, or past 128 KiB `error line_too_long`, and ends the connection.
 
 | REASON | Why |
 |-|-|

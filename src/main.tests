@@ -55,6 +55,17 @@ test "an overhead pass is flipped, logged, and tracked after its client has left
   })
 }
 
+test "a pass that flips and comes back is called flipped, even at the zenith" with scenarios {
+  with_server(() => {
+    time = now() + 60
+    since = checkpoint()
+    points = [at(time, 0, 8800), at(time + 1, 18_000, each(8800, 9000)), at(time + 2, 0, 8800)]
+    expect book("ann", points).starts_with("booked 1 flipped 0 ")
+    expect send("bob", "list\n") == "passes 1\npass 1 ISS {time} {time + 2} flipped 0\n"
+    expect since.was_logged(`mode="flipped"`)
+  })
+}
+
 test "a low pass stays upright, and one that collides with it is rejected and logged"
     with scenarios {
   with_server(() => {

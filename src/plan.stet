@@ -11,9 +11,18 @@ import ./track { Track }
 // The keyhole is the sky that's less than this far from the zenith.
 pub type Keyhole = Int where 0 <= it <= zenith
 
-pub type Plan { pub readonly speeds: Speeds, pub readonly commands: List<Waypoint> }
+// `is_flipped` is true if any command is the flip of its point. The commands alone don't show that,
+// since a flip at the zenith leaves the elevation as it was.
+pub type Plan {
+  pub readonly speeds: Speeds,
+  pub readonly commands: List<Waypoint>,
+  pub readonly is_flipped: Bool,
+}
   claim @commands.size >= 1 and @commands[0].time <= @commands[@commands.size - 1].time
   claim can_follow(@speeds, @commands)
+
+  // A plan that's called upright never goes over the top.
+  claim @is_flipped or every command in @commands { command.direction.elevation <= 9000 }
 
 // The waypoints are in order, and the mount can get from each to the next.
 pub spec fn can_follow(speeds: Speeds, waypoints: [Waypoint]) -> Bool {
@@ -35,10 +44,6 @@ pub proof fn skip_ahead(plan: Plan, from: Int, to: Int) {
 pub fn Plan.first(self) -> Waypoint { @commands[0] }
 
 pub fn Plan.last(self) -> Waypoint { @commands[@commands.size - 1] }
-
-pub fn Plan.is_flipped(self) -> Bool {
-  @commands.any(command => command.direction.is_over_the_top())
-}
 
 // Returns where the dish has to be at `time`. Outside the pass, that's its first or last command.
 pub fn Plan.waypoint_at(self, time: Second) -> Waypoint {
@@ -112,6 +117,11 @@ pub spec fn may_leave_out(keyhole: Keyhole, point: Waypoint) -> Bool {
   9000 - point.direction.elevation < keyhole
 }
 
+// Every command is just as it was predicted.
+pub spec fn is_upright(points: [Waypoint], commands: [Waypoint]) -> Bool {
+  every command in commands { points.has(command) }
+}
+
 // Returns the plan that leaves out the fewest points, and of those the one that turns over least.
 // Returns none if there's no way to follow the track.
 pub fn plan_pass(track: Track, speeds: Speeds, keyhole: Keyhole) -> Plan? {
@@ -131,6 +141,10 @@ pub fn plan_pass(track: Track, speeds: Speeds, keyhole: Keyhole) -> Plan? {
     }
   }
 
+  claim if result is some(plan) {
+    plan.is_flipped == not is_upright(track.points, plan.commands)
+  }
+
   // A pass that the mount can follow upright is followed just as it was predicted.
   claim if can_follow(speeds, track.points) {
     result is some(plan) and plan.commands == track.points
@@ -138,7 +152,7 @@ pub fn plan_pass(track: Track, speeds: Speeds, keyhole: Keyhole) -> Plan? {
 
   points = track.points
   hops = best_hops(points, speeds, keyhole)
-  var commands: List<Waypoint> = [points[0]], at = 0, is_flipped = false
+  var commands: List<Waypoint> = [points[0]], at = 0, is_flipped = false, has_flipped = false
   while at < points.size - 1 {
     invariant commands[commands.size - 1] == flip_if(is_flipped, points[at])
     invariant can_follow(speeds, commands)
@@ -146,15 +160,17 @@ pub fn plan_pass(track: Track, speeds: Speeds, keyhole: Keyhole) -> Plan? {
       any point in points { aims_at(command, point) }
     }
 
+    invariant has_flipped == not is_upright(points, commands)
     invariant if can_follow(speeds, points) { not is_flipped and commands == points[..at + 1] }
 
     hop = try hops[at]
     at = hop.to
     is_flipped = is_flipped != hop.turns_over
+    has_flipped = has_flipped or is_flipped
     commands.push(flip_if(is_flipped, points[at]))
   }
 
-  Plan { speeds, commands }
+  Plan { speeds, commands, is_flipped: has_flipped }
 }
 
 // The first move of the best route from one point to the end of the pass, and that route's cost.

@@ -15,8 +15,23 @@ test "a pass through the zenith goes over the top, and its azimuth stays put" {
 test "a pass at the keyhole's edge spins, and one nearer the zenith flips" {
   (peak, is_flipped, skipped) = each((8100, false, 8), (8300, false, 14), (8400, true, 13))
   plan = usual_plan(flyover(0, peak)) else panic("it can be followed")
-  expect plan.is_flipped() == is_flipped
+  expect plan.is_flipped == is_flipped
   expect plan.commands.size == 241 - skipped
+}
+
+test "a plan that goes over the top and comes back is flipped" {
+  points = [at(0, 0, 8800), at(1, 18_000, 8800), at(2, 0, 8800)]
+  plan = usual_plan(points) else panic("it can be followed")
+  expect plan.commands == [at(0, 0, 8800), at(1, 0, 9200), at(2, 0, 8800)]
+  expect plan.is_flipped
+}
+
+test "a point at the zenith counts as flipped only if its azimuth is turned round" {
+  (azimuth, is_flipped) = each((0, false), (18_000, true))
+  points = [at(0, 0, 8800), at(1, azimuth, 9000), at(2, 0, 8800)]
+  plan = usual_plan(points) else panic("it can be followed")
+  expect plan.commands == [at(0, 0, 8800), at(1, 0, 9000), at(2, 0, 8800)]
+  expect plan.is_flipped == is_flipped
 }
 
 test "a low orbit can be followed however high it peaks" {

@@ -40,7 +40,7 @@ pub fn summarize(booking: Booking) -> Summary {
     name: booking.name,
     start: booking.plan.first().time,
     end: booking.plan.last().time,
-    mode: if booking.plan.is_flipped() { :flipped } else { :upright },
+    mode: if booking.plan.is_flipped { :flipped } else { :upright },
     skipped: booking.skipped,
   }
 }
