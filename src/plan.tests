@@ -52,18 +52,15 @@ test "a flip is no use if the elevation can't get there" {
   expect usual_plan([at(0, 0, 8700), at(1, 18_000, 8699)]) is none
 }
 
+data Pass { points: List<Waypoint>, speeds: Speeds, keyhole: Keyhole }
+
 // Tries every way to point at, flip or leave out each point from `next` on, and returns the least
 // number left out and then of turnovers. It calls none of the planner's code.
-fn best_by_trying_all(
-  points: [Waypoint],
-  next: Int,
-  last: Waypoint,
-  was_flipped: Bool,
-) -> (Int, Int)? {
-  point = points.get(next) else return (0, 0)
+fn best_by_trying_all(pass: Pass, next: Int, last: Waypoint, was_flipped: Bool) -> (Int, Int)? {
+  point = pass.points.get(next) else return (0, 0)
   var costs = List<(Int, Int)>()
-  if point.direction.elevation > 7500 and next < points.size - 1 {
-    if best_by_trying_all(points, next + 1, last, was_flipped) is some(rest) {
+  if point.direction.elevation + pass.keyhole > 9000 and next < pass.points.size - 1 {
+    if best_by_trying_all(pass, next + 1, last, was_flipped) is some(rest) {
       costs.push((rest.0 + 1, rest.1))
     }
   }
@@ -71,39 +68,62 @@ fn best_by_trying_all(
   flipped =
     at(point.time, (point.direction.azimuth + 18_000) % 36_000, 18_000 - point.direction.elevation)
   for (command, is_flipped) in [(point, false), (flipped, true)] {
-    reach = 600 * (command.time - last.time)
+    seconds = command.time - last.time
+    reach = pass.speeds.azimuth * seconds
     clockwise = (command.direction.azimuth - last.direction.azimuth).floor_mod(36_000)
     if clockwise > reach and 36_000 - clockwise > reach { continue }
-    if (command.direction.elevation - last.direction.elevation).abs() > reach { continue }
-    rest = best_by_trying_all(points, next + 1, command, is_flipped) else continue
+    rise = command.direction.elevation - last.direction.elevation
+    if rise.abs() > pass.speeds.elevation * seconds { continue }
+    rest = best_by_trying_all(pass, next + 1, command, is_flipped) else continue
     costs.push((rest.0, rest.1 + if is_flipped == was_flipped { 0 } else { 1 }))
   }
 
   costs.min()
 }
 
-// The elevations stop short of the zenith, so that a command's elevation shows if it's flipped.
+// Returns how many points the planner leaves out, and how often it turns over.
+fn planned_cost(pass: Pass) -> (Int, Int)? {
+  plan = try plan_pass(Track(pass.points), pass.speeds, pass.keyhole)
+  sides = plan.commands.map(command => pass.points.has(command))
+  (pass.points.size - plan.commands.size, sides.chunks_by(side => side).size - 1)
+}
+
+// The numbers are round, so that moves often land right on a limit, and points on the keyhole's
+// edge or at the zenith.
+fn random_points(edit rng: random.Rng) -> List<Waypoint> {
+  var points = List<Waypoint>(), time = 0
+  for _ in 0..=rng.below(7) {
+    time += 1 + rng.below(12)
+    points.push(at(time, rng.below(60) * 600, 7200 + rng.below(7) * 300))
+  }
+
+  points
+}
+
 test "no other plan leaves out fewer points or turns over less" {
+  (azimuth, elevation) = each((600, 600), (1200, 300), (300, 1800))
+  speeds = Speeds { azimuth, elevation }
+  keyhole: Keyhole = each(0, 1, 600, 1500, 9000)
   var rng = random.new(1), outcomes = Set<(Bool, Bool, Bool)>()
   for _ in 0..5000 {
-    var points = List<Waypoint>(), time = 0
-    for _ in 0..=rng.below(7) {
-      time += 1 + rng.below(12)
-      points.push(at(time, rng.below(60) * 600, 7200 + rng.below(6) * 300))
-    }
-
-    plan = usual_plan(points)
-    cost = plan.map(found => (points.size - found.commands.size, count_turnovers(found)))
-    expect cost == best_by_trying_all(points, 1, points[0], false)
+    pass = Pass { points: random_points(edit rng), speeds, keyhole }
+    cost = planned_cost(pass)
+    expect cost == best_by_trying_all(pass, 1, pass.points[0], false)
     outcomes.add((cost is none, (cost?.0 else 0) > 0, (cost?.1 else 0) > 0))
   }
 
-  expect outcomes.size == 5
+  // There were passes with no plan, and plans with and without skips and turnovers.
+  expect outcomes.size == if keyhole == 0 { 3 } else { 5 }
 }
 
-fn count_turnovers(plan: Plan) -> Int {
-  sides = plan.commands.map(command => command.direction.elevation > 9000)
-  sides.chunks_by(side => side).size - 1
+test "the plan is the best at any speeds and keyhole" (
+  seed: u32,
+  speeds: Speeds,
+  keyhole: Keyhole,
+) {
+  var rng = random.new(seed)
+  pass = Pass { points: random_points(edit rng), speeds, keyhole }
+  expect planned_cost(pass) == best_by_trying_all(pass, 1, pass.points[0], false)
 }
 
 test "the dish crosses the zenith between two commands" {
