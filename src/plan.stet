@@ -4,6 +4,8 @@
 // Flipping all of a pass would leave its azimuth changes as they were. So a plan starts upright,
 // and may turn over on any hop from one point to a later one. A hop may also leave out points
 // inside the keyhole, where the azimuth can change too fast for either way of pointing.
+part plan_proofs
+
 import ./direction { zenith }
 import ./motion { Second, Speeds, Waypoint, is_within_limits }
 import ./track { Track }
@@ -122,6 +124,45 @@ pub spec fn is_upright(points: [Waypoint], commands: [Waypoint]) -> Bool {
   every command in commands { points.has(command) }
 }
 
+// The mount could track the pass by these commands. They may start either way up.
+pub spec fn is_way_to_track(
+  points: [Waypoint],
+  speeds: Speeds,
+  keyhole: Keyhole,
+  commands: [Waypoint],
+) -> Bool {
+  points.size >= 1
+    and commands.size >= 1
+    and can_follow(speeds, commands)
+    and aims_at(commands[0], points[0])
+    and aims_at(commands[commands.size - 1], points[points.size - 1])
+    and (every command in commands {
+      any point in points { aims_at(command, point) }
+    })
+    and every point in points {
+      may_leave_out(keyhole, point) or any command in commands { aims_at(command, point) }
+    }
+}
+
+// Returns how often the commands change between upright and flipped.
+pub spec fn turnovers(points: [Waypoint], commands: [Waypoint]) -> Int {
+  claim result >= 0
+  claim if commands.size >= 1 and points.has(commands[0]) {
+    (result == 0) == is_upright(points, commands)
+  }
+
+  last = commands.size - 1
+  if last < 1 { return 0 }
+  turns_over = points.has(commands[last - 1]) != points.has(commands[last])
+  turnovers(points, commands[..last]) + if turns_over { 1 } else { 0 }
+}
+
+// It leaves out fewer points than `other`, or as many and turns over no more often.
+pub spec fn is_no_worse(points: [Waypoint], commands: [Waypoint], other: [Waypoint]) -> Bool {
+  commands.size > other.size
+    or (commands.size == other.size and turnovers(points, commands) <= turnovers(points, other))
+}
+
 // Returns the plan that leaves out the fewest points, and of those the one that turns over least.
 // Returns none if there's no way to follow the track.
 pub fn plan_pass(track: Track, speeds: Speeds, keyhole: Keyhole) -> Plan? {
@@ -150,8 +191,29 @@ pub fn plan_pass(track: Track, speeds: Speeds, keyhole: Keyhole) -> Plan? {
     result is some(plan) and plan.commands == track.points
   }
 
+  // If there's any way to track the pass, its plan is one, and no other is better.
+  claim terminates
+  claim if result is some(plan) {
+    is_way_to_track(track.points, speeds, keyhole, plan.commands)
+  }
+
+  claim every other: List<Waypoint> {
+    if is_way_to_track(track.points, speeds, keyhole, other) {
+      result is some(plan) and is_no_worse(track.points, plan.commands, other)
+    }
+  }
+
   points = track.points
   hops = best_hops(points, speeds, keyhole)
+  prove every other: List<Waypoint> {
+    if is_way_to_track(points, speeds, keyhole, other) {
+      cost_from(hops, 0) is some(best)
+        and is_at_most(best, points.size - other.size, turnovers(points, other))
+    }
+  } by {
+    beats_way(track, hops, speeds, keyhole, other)
+  }
+
   var commands: List<Waypoint> = [points[0]], at = 0, is_flipped = false, has_flipped = false
   while at < points.size - 1 {
     invariant commands[commands.size - 1] == flip_if(is_flipped, points[at])
@@ -160,17 +222,41 @@ pub fn plan_pass(track: Track, speeds: Speeds, keyhole: Keyhole) -> Plan? {
       any point in points { aims_at(command, point) }
     }
 
+    invariant (cost_from(hops, at) is none) == (cost_from(hops, 0) is none)
+    invariant if cost_from(hops, 0) is some(best) and cost_from(hops, at) is some(rest) {
+      best.skipped == at + 1 - commands.size + rest.skipped
+        and best.turnovers == turnovers(points, commands) + rest.turnovers
+    }
+
     invariant has_flipped == not is_upright(points, commands)
     invariant if can_follow(speeds, points) { not is_flipped and commands == points[..at + 1] }
 
     hop = try hops[at]
+    proof only_upright_is_predicted(track, at, is_flipped)
+    spec before = commands
     at = hop.to
     is_flipped = is_flipped != hop.turns_over
     has_flipped = has_flipped or is_flipped
     commands.push(flip_if(is_flipped, points[at]))
+    proof only_upright_is_predicted(track, at, is_flipped)
+    prove commands[..commands.size - 1] == before
+    prove turnovers(points, commands)
+      == turnovers(points, before) + if hop.turns_over { 1 } else { 0 }
   }
 
   Plan { speeds, commands, is_flipped: has_flipped }
+}
+
+// A pass is flipped only if every upright way to track it would leave out more points.
+pub proof fn flips_only_if_it_helps(
+  track: Track,
+  speeds: Speeds,
+  keyhole: Keyhole,
+  upright: List<Waypoint>,
+) {
+  require is_way_to_track(track.points, speeds, keyhole, upright), is_upright(track.points, upright)
+  claim plan_pass(track, speeds, keyhole) is some(plan)
+    and (not plan.is_flipped or plan.commands.size > upright.size)
 }
 
 // The first move of the best route from one point to the end of the pass, and that route's cost.
@@ -209,12 +295,18 @@ fn best_hops(points: [Waypoint], speeds: Speeds, keyhole: Keyhole) -> List<Hop?>
     if result[i] is some(hop) { is_possible(hop, points, i, speeds, keyhole) }
   }
 
+  claim every i in 0..points.size { is_best(result[i], points, i, result, speeds, keyhole) }
   claim if can_follow(speeds, points) {
     every i in 0..points.size - 1 { is_free_step(result[i], i) }
   }
 
   var hops: List<Hop?> = List.filled(points.size, none)
-  for from in reverse 0..points.size { hops[from] = best_hop(points, from, hops, speeds, keyhole) }
+  for from in reverse 0..points.size {
+    invariant hops.size == points.size
+    invariant every i in from..points.size { is_best(hops[i], points, i, hops, speeds, keyhole) }
+
+    hops[from] = best_hop(points, from, hops, speeds, keyhole)
+  }
 
   hops
 }
@@ -232,10 +324,16 @@ fn best_hop(
   }
 
   claim if result is some(hop) { is_possible(hop, points, from, speeds, keyhole) }
+  claim is_best(result, points, from, hops, speeds, keyhole)
 
   var best: Hop? = none
   for to in from + 1..points.size {
     invariant every i in from + 1..to { may_leave_out(keyhole, points[i]) }
+    invariant if best is some(hop) {
+      from < hop.to < points.size and has_right_cost(hop, from, hops)
+    }
+
+    invariant every i in from + 1..to { beats_hops_to(i, best, points, from, hops, speeds) }
 
     skipped = to - from - 1
     if best is some(found) and found.cost.skipped < skipped { break }

@@ -1,0 +1,154 @@
+// Why no way to track a pass beats the planner's: no single hop beats the best one from its point,
+// and any way is a chain of such hops.
+part of plan
+
+// Returns the cost of the route that `hops` gives from one point to the end, if there is one.
+spec fn cost_from(hops: [Hop?], at: Int) -> Cost? {
+  if at == hops.size - 1 { return Cost {} }
+  if 0 <= at < hops.size { hops[at]?.cost } else { none }
+}
+
+spec fn is_at_most(cost: Cost, skipped: Int, turnover_count: Int) -> Bool {
+  cost.skipped < skipped or (cost.skipped == skipped and cost.turnovers <= turnover_count)
+}
+
+spec fn has_right_cost(hop: Hop, from: Int, hops: [Hop?]) -> Bool {
+  cost_from(hops, hop.to) is some(after)
+    and hop.cost.skipped == after.skipped + hop.to - from - 1
+    and hop.cost.turnovers == after.turnovers + if hop.turns_over { 1 } else { 0 }
+}
+
+// Going straight to the point `to`, either way up, would cost no less than `best` does.
+spec fn beats_hops_to(
+  to: Int,
+  best: Hop?,
+  points: [Waypoint],
+  from: Int,
+  hops: [Hop?],
+  speeds: Speeds,
+) -> Bool {
+  if not 0 <= from < to < points.size { return true }
+  after = cost_from(hops, to) else return true
+  skipped = after.skipped + to - from - 1
+  if is_within_limits(speeds, points[from], points[to]) {
+    best is some(hop) and is_at_most(hop.cost, skipped, after.turnovers)
+  } else if is_within_limits(speeds, points[from], flip_if(true, points[to])) {
+    best is some(hop) and is_at_most(hop.cost, skipped, after.turnovers + 1)
+  } else {
+    true
+  }
+}
+
+spec fn may_leave_out_between(points: [Waypoint], from: Int, to: Int, keyhole: Keyhole) -> Bool {
+  0 <= from and to <= points.size and every i in from + 1..to { may_leave_out(keyhole, points[i]) }
+}
+
+spec fn is_best(
+  best: Hop?,
+  points: [Waypoint],
+  from: Int,
+  hops: [Hop?],
+  speeds: Speeds,
+  keyhole: Keyhole,
+) -> Bool {
+  (if best is some(hop) { from < hop.to and has_right_cost(hop, from, hops) } else { true })
+    and every to in from + 1..points.size {
+      if may_leave_out_between(points, from, to, keyhole) {
+        beats_hops_to(to, best, points, from, hops, speeds)
+      }
+    }
+}
+
+proof fn only_upright_is_predicted(track: Track, at: Int, is_flipped: Bool) {
+  require 0 <= at < track.points.size
+  claim track.points.has(flip_if(is_flipped, track.points[at])) == not is_flipped
+}
+
+proof fn times_rise(speeds: Speeds, commands: [Waypoint], from: Int, to: Int) {
+  require can_follow(speeds, commands), 0 <= from <= to < commands.size
+  claim commands[from].time + (to - from) <= commands[to].time
+
+  if from < to { times_rise(speeds, commands, from, to - 1) }
+}
+
+// The points between those of two consecutive commands are all in the keyhole.
+proof fn leaves_out_between(
+  track: Track,
+  speeds: Speeds,
+  keyhole: Keyhole,
+  way: [Waypoint],
+  step: Int,
+  from: Int,
+  to: Int,
+) {
+  require is_way_to_track(track.points, speeds, keyhole, way), 1 <= step < way.size
+  require 0 <= from < track.points.size, aims_at(way[step - 1], track.points[from])
+  require 0 <= to < track.points.size, aims_at(way[step], track.points[to])
+  claim from < to and may_leave_out_between(track.points, from, to, keyhole)
+
+  prove every i in 0..step { way[i].time <= way[step - 1].time } by {
+    times_rise(speeds, way, i, step - 1)
+  }
+
+  prove every i in step..way.size { way[step].time <= way[i].time } by {
+    times_rise(speeds, way, step, i)
+  }
+}
+
+// Following `way` up to its command `step`, which aims at the point `at`, and then the best route
+// from there, costs no less than the best route from the start.
+proof fn beats_detour(
+  track: Track,
+  hops: [Hop?],
+  speeds: Speeds,
+  keyhole: Keyhole,
+  way: [Waypoint],
+  step: Int,
+  at: Int,
+) {
+  require hops.size == track.points.size
+  require every i in 0..hops.size { is_best(hops[i], track.points, i, hops, speeds, keyhole) }
+  require is_way_to_track(track.points, speeds, keyhole, way)
+  require 0 <= step < way.size, 0 <= at < track.points.size, aims_at(way[step], track.points[at])
+  decreases step
+  claim if cost_from(hops, at) is some(rest) {
+    cost_from(hops, 0) is some(best)
+      and is_at_most(
+        best,
+        at - step + rest.skipped,
+        turnovers(track.points, way[..step + 1]) + rest.turnovers,
+      )
+  }
+
+  points = track.points
+  if step == 0 {
+    prove at == 0
+  } else {
+    prove any point in points { aims_at(way[step - 1], point) }
+    if points.find_where(point => aims_at(way[step - 1], point)) is some(from) {
+      leaves_out_between(track, speeds, keyhole, way, step, from, at)
+      beats_detour(track, hops, speeds, keyhole, way, step - 1, from)
+      was_flipped = way[step - 1] != points[from]
+      is_flipped = way[step] != points[at]
+      only_upright_is_predicted(track, from, was_flipped)
+      only_upright_is_predicted(track, at, is_flipped)
+      prove is_within_limits(speeds, way[step - 1], way[step])
+      prove is_within_limits(speeds, points[from], flip_if(was_flipped != is_flipped, points[at]))
+      prove beats_hops_to(at, hops[from], points, from, hops, speeds)
+      prove way[..step + 1][..step] == way[..step]
+      prove turnovers(points, way[..step + 1])
+        == turnovers(points, way[..step]) + if was_flipped != is_flipped { 1 } else { 0 }
+    }
+  }
+}
+
+proof fn beats_way(track: Track, hops: [Hop?], speeds: Speeds, keyhole: Keyhole, way: [Waypoint]) {
+  require hops.size == track.points.size
+  require every i in 0..hops.size { is_best(hops[i], track.points, i, hops, speeds, keyhole) }
+  require is_way_to_track(track.points, speeds, keyhole, way)
+  claim cost_from(hops, 0) is some(best)
+    and is_at_most(best, track.points.size - way.size, turnovers(track.points, way))
+
+  beats_detour(track, hops, speeds, keyhole, way, way.size - 1, track.points.size - 1)
+  prove way[..way.size] == way
+}
