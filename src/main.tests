@@ -1,4 +1,5 @@
 // These tests run the real main on a simulated network and clock.
+import codec
 import tasks
 import server/scenarios {
   checkpoint, close, move_clock, send_sigterm, wait, write_bytes, write_bytes_until,
@@ -152,6 +153,27 @@ test "only a booking's own key cancels it, and the key isn't logged" with scenar
     expect send("ann again", "cancel 1 {key}\ncancel 1 {key}\n") == "canceled 1\nunknown 1\n"
     expect book("bob", points).starts_with("booked 3 ")
     expect not since.was_logged(key)
+  })
+}
+
+test "a key is 32 hex digits, and each of them varies" with scenarios {
+  with_server(() => {
+    time = now() + 600
+    keys = List.filled_by(20, i => last_word(book("ann", [at(time + i, 0, 0)])))
+    expect keys.all(key => codec.from_hex(key)?.size == 16)
+    expect Set.of(keys).size == 20
+    for digit in 0..32 { expect Set.of(keys.map(key => key[digit])).size > 5 }
+  })
+}
+
+test "part of a key doesn't cancel a pass, and nor does more than the key" with scenarios {
+  with_server(() => {
+    key = last_word(book("ann", [at(now() + 60, 0, 0)]))
+    for guess in [key.first_bytes(31), key.last_bytes(31), "{key}0", "{key.first_bytes(31)}x"] {
+      expect send("bob", "cancel 1 {guess}\n") == "unknown 1\n"
+    }
+
+    expect send("ann", "cancel 1 {key}\n") == "canceled 1\n"
   })
 }
 

@@ -4,7 +4,7 @@ import logging
 import server/mailbox
 import ./motion { Second, Speeds, Waypoint }
 import ./mount { Mount }
-import ./plan { Keyhole }
+import ./plan { Keyhole, is_way_to_track }
 import ./protocol { Reason, Reply, Request }
 import ./schedule { Booking }
 import ./track { Track }
@@ -25,6 +25,31 @@ fn now() -> Second {
 }
 
 fn answer(edit mount: Mount, request: Request) -> Reply {
+  // A pass is dropped just when it's canceled with its own id and key.
+  claim every booking in old mount.schedule.bookings {
+    mount.schedule.bookings.has(booking) == (request != :cancel(booking.id, booking.key))
+  }
+
+  claim if result is not :booked(_, _) {
+    every booking in mount.schedule.bookings { (old mount.schedule.bookings).has(booking) }
+  }
+
+  // A client that's told `booked` has a pass with its name and key, which tracks its points.
+  claim if result is :booked(pass, key) {
+    request is :book(name, some(points)) and any booking in mount.schedule.bookings {
+      protocol.summarize(booking) == pass
+        and booking.id > old mount.last_id
+        and booking.name == name
+        and booking.key == key
+        and is_way_to_track(points, mount.schedule.speeds, mount.keyhole, booking.plan.commands)
+    }
+  }
+
+  // Nobody can guess a key: each is 16 random bytes that were drawn for that request.
+  claim if result is :booked(_, key) {
+    any Random.bytes(size) returned bytes { size == 16 and key == codec.hex(bytes) }
+  }
+
   match request {
     :book(name, points) => book(edit mount, name, points)
     :cancel(id, key) => cancel(edit mount, id, key)

@@ -35,6 +35,11 @@ pub data Summary { id: Int, name: Text, start: Second, end: Second, mode: Mode, 
 pub type Mode = upright | flipped
 
 pub fn summarize(booking: Booking) -> Summary {
+  claim result.id == booking.id
+    and result.name == booking.name
+    and result.skipped == booking.skipped
+  claim (result.mode is :flipped) == booking.plan.is_flipped
+
   Summary {
     id: booking.id,
     name: booking.name,
