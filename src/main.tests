@@ -177,6 +177,37 @@ test "part of a key doesn't cancel a pass, and nor does more than the key" with 
   })
 }
 
+// Ann books a pass, and Bob sends each kind of command before, during and after it. Returns her
+// key, and all that he was sent and that was logged.
+fn watch_anns_pass(time: Int) -> (Text, Text) {
+  wait_until(time - 10)
+  since = checkpoint()
+  key = last_word(book("ann", [at(time, 0, 0), at(time + 5, 1000, 1000)]))
+  var seen = send("bob", "watch\n")
+  for moment in [time - 5, time + 2, time + 8] {
+    wait_until(moment)
+    seen += send("bob", "list\nplan 1\nposition\ncancel 1 {"0".repeat(32)}\ncancel 1 f\n")
+    seen += book("bob", [at(time + 4, 0, 0)])
+  }
+
+  for client in ["ann", "bob"] { close(client) }
+  (key, seen + since.log_lines().join("\n"))
+}
+
+test "nothing that another client sees, or that's logged, depends on a key" with scenarios {
+  with_server(() => {
+    time = now() + 60
+    (key, seen) = watch_anns_pass(time)
+    expect seen.contains("tracking 1") and seen.contains("rejected collides 1")
+
+    // The same minute again, on a new server that draws another key.
+    move_clock(-60s)
+    scenarios.start([])
+    (other_key, seen_again) = watch_anns_pass(time)
+    expect other_key != key and seen_again == seen
+  })
+}
+
 fn last_word(line: Str) -> Text { line.words().last() else panic("the line is blank") }
 
 test "nothing after a bad line is obeyed" with scenarios {

@@ -1,4 +1,6 @@
 // The one task that holds the mount. It answers requests one at a time, so they never interleave.
+part privacy
+
 import codec
 import logging
 import server/mailbox
