@@ -1,9 +1,7 @@
 // These tests run the real main on a simulated network and clock.
 import codec
 import tasks
-import server/scenarios {
-  checkpoint, close, move_clock, send_sigterm, wait, write_bytes, write_bytes_until,
-}
+import server/scenarios { checkpoint, close, move_clock, send_sigterm, wait, write_bytes }
 import ./motion { Waypoint }
 import ./samples { at, flyover }
 
@@ -103,6 +101,25 @@ test "a bad booking is rejected and logged, and the connection stays open" with 
     }
 
     expect since.log_lines().count(line => line.contains("booking rejected")) == 9
+  })
+}
+
+test "by default each axis turns 600 a second, and the keyhole is the sky above 7500"
+    with scenarios {
+  with_server(() => {
+    time = now() + 60
+    for points in [
+      [at(time, 0, 0), at(time + 1, 0, 0), at(time + 2, 601, 0)],
+      [at(time, 0, 0), at(time + 1, 0, 0), at(time + 2, 0, 601)],
+      [at(time, 0, 7500), at(time + 1, 9000, 7500), at(time + 2, 0, 7500)],
+    ] {
+      expect book("ann", points) == "rejected too_fast\n"
+    }
+
+    swerve = [at(time, 0, 7500), at(time + 1, 9000, 7501), at(time + 2, 0, 7500)]
+    expect book("ann", swerve).starts_with("booked 1 upright 1 ")
+    flat_out = [at(time + 60, 0, 0), at(time + 61, 600, 600)]
+    expect book("ann", flat_out).starts_with("booked 2 upright 0 ")
   })
 }
 
@@ -219,16 +236,26 @@ test "nothing after a bad line is obeyed" with scenarios {
   })
 }
 
+// Books pass 1, and returns the reply to `plan 1`, which is about as much as a socket holds.
+fn book_longest_pass(start: Int) -> Text {
+  points = List.filled_by(3600, i => at(start + i, i, 0))
+  _ = book("ann", points)
+  "plan 1 {format_points(points)}\n"
+}
+
+// With any longer timeout, this would read until the server had nothing left to send.
+fn send_without_reading(connection: Str, text: Str) {
+  expect write_bytes(connection, text, 0s).bytes().is_empty()
+}
+
 test "a client that's slow to read loses no replies, and holds nobody up" with scenarios {
   with_server(() => {
-    time = now() + 60
-    points = List.filled_by(3600, i => at(time + i, i, 0))
-    _ = book("ann", points)
-    first = write_bytes_until("slow", "plan 1\n".repeat(8), 1s, _ => true).bytes().utf8_lossy()
+    plan = book_longest_pass(now() + 60)
+    send_without_reading("slow", "plan 1\n".repeat(8))
     expect send("bob", "position\n").starts_with("position ")
 
     wait(10s)
-    expect first + send("slow", "") == "plan 1 {format_points(points)}\n".repeat(8)
+    expect send("slow", "") == plan.repeat(8)
   })
 }
 
@@ -292,6 +319,51 @@ test "a line that's too long closes the connection" with scenarios {
   })
 }
 
+test "a line may be up to 128 KiB long, with its newline" with scenarios {
+  with_server(() => {
+    expect send("ann", "list".pad_end(131_071) + "\n") == "passes 0\n"
+    expect send("ann", "list".pad_end(131_072) + "\n") == "error line_too_long\n"
+  })
+}
+
+// This only listens, so it doesn't count as traffic.
+fn is_closed(connection: Str) -> Bool { write_bytes(connection, "", 1s).is_closed() }
+
+test "a connection is closed after an hour with no traffic, and no sooner" with scenarios {
+  with_server(() => {
+    for client in ["quiet", "busy"] { expect send(client, "list\n") == "passes 0\n" }
+    expect send("watcher", "watch\n") == "watching\n"
+    wait(1h - 5s)
+    expect not is_closed("quiet")
+    expect send("busy", "list\n") == "passes 0\n"
+
+    wait(5s)
+    expect is_closed("quiet")
+    expect not is_closed("busy") and not is_closed("watcher")
+  })
+}
+
+test "a connection is closed after a minute in which it takes none of its replies" with scenarios {
+  with_server(() => {
+    plan = book_longest_pass(now() + 600)
+    (pause, is_kept) = each((57s, true), (63s, false))
+    send_without_reading("slow", "plan 1\n".repeat(8))
+    wait(pause)
+    rest = write_bytes("slow", "", 1s)
+    expect rest.is_closed() == not is_kept
+    expect (rest.bytes().utf8_lossy() == plan.repeat(8)) == is_kept
+  })
+}
+
+test "256 clients are served at once, and the next waits for one to leave" with scenarios {
+  with_server(() => {
+    for i in 0..256 { expect send("client {i}", "list\n") == "passes 0\n" }
+    expect send("late", "list\n") == ""
+    close("client 0")
+    expect send("late", "") == "passes 0\n"
+  })
+}
+
 test "a shutdown closes idle connections, and doesn't wait for them" with scenarios {
   with_server(() => {
     expect send("ann", "position\n") != ""
@@ -299,6 +371,6 @@ test "a shutdown closes idle connections, and doesn't wait for them" with scenar
     send_sigterm()
     expect since.exit_codes() == [0]
     expect checkpoint().at - since.at < 2000
-    expect write_bytes("ann", "", 1s).is_closed()
+    expect is_closed("ann")
   })
 }
