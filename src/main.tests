@@ -259,6 +259,57 @@ test "a client that's slow to read loses no replies, and holds nobody up" with s
   })
 }
 
+fn waiting_positions(first: Int, last: Int) -> Text {
+  List.filled_by(last + 1 - first, i => "position {first + i},0,0 waiting 1\n").join("")
+}
+
+test "a watcher that falls behind misses positions, but no replies, and then catches up"
+    with scenarios {
+  with_server(() => {
+    plan = book_longest_pass(now() + 600)
+    time = now() + 2
+    wait_until(time)
+    expect send("bob", "watch\n") == "watching\n"
+    send_without_reading("slow", "watch\n" + "plan 1\nplan 2\n".repeat(8))
+
+    wait_until(time + 10)
+    expect send("slow", "") == "watching\n" + "{plan}unknown 2\n".repeat(8)
+    expect send("bob", "") == waiting_positions(time + 1, time + 10)
+
+    wait_until(time + 12)
+    expect send("slow", "") == waiting_positions(time + 11, time + 12)
+  })
+}
+
+test "a slow client gets all its replies before the error for a bad line" with scenarios {
+  with_server(() => {
+    plan = book_longest_pass(now() + 600)
+    count = each(1..=4)
+    send_without_reading("slow", "plan 1\n".repeat(count) + "oops\nlist\n")
+    wait(1s)
+    expect send("slow", "") == plan.repeat(count) + "error bad_command\n"
+  })
+}
+
+test "a shutdown still sends the reply that a slow client was waiting for" with scenarios {
+  with_server(() => {
+    plan = book_longest_pass(now() + 600)
+
+    // One reply fills the socket, one waits in the buffer, and the third is held back.
+    send_without_reading("slow", "plan 1\n".repeat(3))
+    wait(5s)
+    (_, received) = tasks.all(
+      () => send_sigterm(),
+      () => {
+        wait(300ms)
+        send("slow", "")
+      },
+    )
+
+    expect received == plan.repeat(3)
+  })
+}
+
 test "watchers see each second of a trip over the top, until they unwatch" with scenarios {
   with_server(() => {
     time = now() + 60

@@ -51,13 +51,15 @@ fn largest_booking(start: Int, point: fn(Int) -> Text) -> Text {
 }
 
 // Fills the schedule with the largest passes, and reads them back without waiting for each reply.
-fn check_largest_schedule(port: net.Port) {
+// Returns the key of pass 1.
+fn check_largest_schedule(port: net.Port) -> Text {
   var client = Client.new(port)
   start = Clock.now().seconds() + 3600
 
   // The planner is slowest when it may leave out any point, and has to leave out most of them.
   client.send(largest_booking(start, i => "{i * 9000 % 36_000},8000"))
-  check_start(client.receive(), "booked 1 ")
+  first = client.receive()
+  check_start(first, "booked 1 ")
 
   for id in 2..=1001 {
     client.send(largest_booking(start + id * 4000, i => "{30_000 + i},{5000 + i}"))
@@ -78,6 +80,24 @@ fn check_largest_schedule(port: net.Port) {
   check_start(client.receive(), "passes 1000")
   for id in 1..=1000 { check_start(client.receive(), "pass {id} largest ") }
   for id in 1..=1000 { check_start(client.receive(), "plan {id} ") }
+  first.words().last() else panic("a booking has a key")
+}
+
+// Ann's hundred commands don't go ahead of Bob's one. The server is stopped while they send, so
+// that it finds them all at once, which a simulated one never does.
+fn check_taking_turns(server: exec.Child, port: net.Port, key: Str) {
+  var ann = Client.new(port), bob = Client.new(port)
+  bob.send("position")
+  check_start(bob.receive(), "position ")
+
+  if Exec.signal(server, :stop, false) is not :done { panic("the server couldn't be stopped") }
+  bob.send("cancel 1 {key}")
+  ann.send("position\n".repeat(99) + "cancel 1 {key}")
+  if Exec.signal(server, :cont, false) is not :done { panic("the server couldn't be resumed") }
+
+  check_start(bob.receive(), "canceled 1")
+  for _ in 0..99 { check_start(ann.receive(), "position ") }
+  check_start(ann.receive(), "unknown 1")
 }
 
 fn main() {
@@ -91,7 +111,8 @@ fn main() {
   check_many_clients(port)
   check_half_close(port)
   check_watching(port)
-  check_largest_schedule(port)
+  key = check_largest_schedule(port)
+  if Process.system() is not :windows { check_taking_turns(server, port, key) }
 
   // On Windows, :term is a kill.
   stopped = exec.stop(server, :term, 10s)
