@@ -104,6 +104,15 @@ test "a bad booking is rejected and logged, and the connection stays open" with 
   })
 }
 
+test "a bad name can't put control characters in the log" with scenarios {
+  with_server(() => {
+    since = checkpoint()
+    expect send("ann", "book a\u{1b}[2J\"\u{7f}\n") == "rejected bad_name\n"
+    [line] = since.log_lines() else panic("one line is logged")
+    expect line.bytes.all(byte => byte is ' '..='~') and line.ends_with(`reason="bad_name"`)
+  })
+}
+
 test "by default each axis turns 600 a second, and the keyhole is the sky above 7500"
     with scenarios {
   with_server(() => {
@@ -344,6 +353,20 @@ test "positions keep coming if the clock is set back, and the dish waits for it"
     move_clock(-1h)
     wait(3s)
     expect send("ann", "") == "position {time},0,0 idle\n".repeat(3)
+  })
+}
+
+test "if the clock jumps ahead, the passes that it jumps over are done" with scenarios {
+  with_server(() => {
+    time = now() + 60
+    _ = book("ann", [at(time, 1000, 0), at(time + 10, 2000, 0)])
+    _ = book("ann", [at(time + 20, 2000, 0), at(time + 30, 3000, 500)])
+    _ = book("ann", [at(time + 100, 12_000, 500)])
+    wait_until(time - 10)
+    move_clock(42s)
+    expect send("bob", "position\nlist\n")
+      == "position {time + 32},4200,500 slewing 3\n"
+        + "passes 1\npass 3 ISS {time + 100} {time + 100} upright 0\n"
   })
 }
 

@@ -139,19 +139,29 @@ pub fn Mount.cancel(edit self, id: Int, key: Str) -> Bool {
 
 // Brings the mount up to `now`. If the clock was set back, the mount waits for it to catch up.
 pub fn Mount.advance(edit self, now: Second) {
+  claim terminates
   claim @dish.time == max(old @dish.time, now)
   claim @last_id == old @last_id
   claim every booking in old @schedule.bookings {
     booking.plan.last().time < now or @schedule.bookings.has(booking)
   }
 
-  while @dish.time < now { @follow_next_pass(now) }
+  // No pass that's over is left to block a new one.
+  claim every booking in @schedule.bookings { booking.plan.last().time >= now }
+
+  while @dish.time < now {
+    decreases (@schedule.bookings.size, now - @dish.time)
+
+    @follow_next_pass(now)
+  }
 }
 
 // Moves on to `now`, or to the end of the next pass if that's over by then.
 fn Mount.follow_next_pass(edit self, now: Second) {
   require @dish.time < now
   claim @dish.time <= now and @last_id == old @last_id
+  claim @schedule.bookings.size
+    == old @schedule.bookings.size - if @dish.time < now { 1 } else { 0 }
   claim every booking in old @schedule.bookings {
     booking.plan.last().time < now or @schedule.bookings.has(booking)
   }
@@ -181,6 +191,12 @@ fn Mount.follow_next_pass(edit self, now: Second) {
 pub type Activity = idle | slewing(id: Int) | waiting(id: Int) | tracking(id: Int)
 
 pub fn Mount.activity(self) -> Activity {
+  claim (result is :idle) == @schedule.bookings.is_empty()
+  claim every booking in @schedule.bookings {
+    (result == :tracking(booking.id))
+      == (booking.plan.first().time <= @dish.time <= booking.plan.last().time)
+  }
+
   next = @schedule.bookings.first() else return :idle
   if next.covers(@dish.time) { return :tracking(next.id) }
   if @dish.direction == next.plan.first().direction { :waiting(next.id) } else { :slewing(next.id) }
