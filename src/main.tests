@@ -1,5 +1,7 @@
 // These tests run the real main on a simulated network and clock.
 import codec
+import error
+import net
 import tasks
 import server/scenarios { checkpoint, close, move_clock, send_sigterm, wait, write_bytes }
 import ./motion { Waypoint }
@@ -48,6 +50,7 @@ test "an overhead pass is flipped, logged, and tracked after its client has left
         + "start={start} end={start + 240} points=241 peak=8800",
     ]
 
+    expect send("bob", "list\n") == "passes 1\npass 1 ISS {start} {start + 240} flipped 8\n"
     close("ann")
     wait_until(start + 130)
     expect send("bob", "position\n") == "position {start + 130},25916,10052 tracking 1\n"
@@ -179,6 +182,7 @@ test "only a booking's own key cancels it, and the key isn't logged" with scenar
     expect send("ann again", "cancel 1 {key}\ncancel 1 {key}\n") == "canceled 1\nunknown 1\n"
     expect book("bob", points).starts_with("booked 3 ")
     expect not since.was_logged(key)
+    expect since.log_lines().count(line => line == "info: booking canceled id=1") == 1
   })
 }
 
@@ -245,6 +249,14 @@ test "nothing after a bad line is obeyed" with scenarios {
   })
 }
 
+test "nothing after a bad line is obeyed while its sender stays connected" with scenarios {
+  with_server(() => {
+    send_without_reading("page", "POST / HTTP/1.1\r\nbook ISS {now() + 60},0,0\n")
+    wait(3s)
+    expect send("ann", "list\n") == "passes 0\n"
+  })
+}
+
 // Books pass 1, and returns the reply to `plan 1`, which is about as much as a socket holds.
 fn book_longest_pass(start: Int) -> Text {
   points = List.filled_by(3600, i => at(start + i, i, 0))
@@ -287,6 +299,37 @@ test "a watcher that falls behind misses positions, but no replies, and then cat
 
     wait_until(time + 12)
     expect send("slow", "") == waiting_positions(time + 11, time + 12)
+  })
+}
+
+test "a watcher whose buffer fills with positions misses some, and stays connected" with scenarios {
+  with_server(() => {
+    start = now() + 600
+    plan = book_longest_pass(start)
+    time = now() + 2
+    wait_until(time)
+
+    // These replies leave room for just a few positions.
+    send_without_reading("slow", "watch\nplan 1\nplan 1\n" + "plan 2\n".repeat(350))
+    replies = "watching\n" + plan.repeat(2) + "unknown 2\n".repeat(350)
+    wait_until(time + 20)
+    positions = copy send("slow", "").strip_prefix(replies) else panic("a reply is missing")
+    count = positions.count("\n")
+    expect 0 < count < 20 and positions == waiting_positions(time + 1, time + count)
+
+    wait_until(time + 22)
+    expect send("slow", "") == waiting_positions(time + 21, time + 22)
+  })
+}
+
+test "the server stops reading from a client that sends without reading" with scenarios {
+  with_server(() => {
+    _ = book_longest_pass(now() + 600)
+    socket = net.connect("127.0.0.1", 8090)
+    expect tasks.limit_waits(5s, () => socket.add("plan 1\n".repeat(100_000))) fails error.Error {
+      cause: :timed_out,
+      ..,
+    }
   })
 }
 

@@ -197,6 +197,11 @@ pub fn Mount.activity(self) -> Activity {
       == (booking.plan.first().time <= @dish.time <= booking.plan.last().time)
   }
 
+  claim if @schedule.bookings.first() is some(next) and @dish.time < next.plan.first().time {
+    is_there = @dish.direction == next.plan.first().direction
+    result == if is_there { :waiting(next.id) } else { :slewing(next.id) }
+  }
+
   next = @schedule.bookings.first() else return :idle
   if next.covers(@dish.time) { return :tracking(next.id) }
   if @dish.direction == next.plan.first().direction { :waiting(next.id) } else { :slewing(next.id) }

@@ -23,6 +23,14 @@ test "the dish slews to a pass, waits, tracks it and stays where it ends" {
   expect mount.state_at(31) == (at(31, 4000, 1600), :idle)
 }
 
+test "the dish is slewing until both axes have arrived" {
+  var mount = new_mount()
+  (azimuth, elevation) = each((600, 1200), (1200, 600))
+  _ = mount.book_points([at(20, azimuth, elevation)])
+  expect mount.state_at(1) == (at(1, 600, 600), :slewing(1))
+  expect mount.state_at(2) == (at(2, azimuth, elevation), :waiting(1))
+}
+
 test "a pass is rejected if it has begun, or the dish can't get to its start" {
   var mount = new_mount()
   mount.advance(100)

@@ -23,3 +23,4 @@ expect parse("book") is none
 expect parse([0xff]) is none
 expect is_name("ISS/ZARYA") and is_name("x".repeat(64))
 expect not is_name("x".repeat(65)) and not is_name("a\u{1b}b") and not is_name("é")
+expect not is_name("a\u{7f}") and not is_name("a b") and not is_name("")

@@ -4,6 +4,7 @@ import exec
 import net
 import settings
 import streams
+import tasks
 import unix
 
 type Client { socket: net.Conn, lines: streams.LineReader = streams.LineReader.new(1 << 20) }
@@ -19,6 +20,12 @@ fn Client.receive(edit self) -> Text {
 
 fn check_start(line: Str, start: Str) {
   if not line.starts_with(start) { panic("expected {start}, but got {line}") }
+}
+
+fn Client.receive_key(edit self, start: Str) -> Text {
+  line = @receive()
+  check_start(line, start)
+  line.words().last() else panic("a booking has a key")
 }
 
 fn check_many_clients(port: net.Port) {
@@ -51,22 +58,22 @@ fn largest_booking(start: Int, point: fn(Int) -> Text) -> Text {
 }
 
 // Fills the schedule with the largest passes, and reads them back without waiting for each reply.
-// Returns the key of pass 1.
-fn check_largest_schedule(port: net.Port) -> Text {
+// Returns the keys, in order of id.
+fn check_largest_schedule(port: net.Port) -> List<Text> {
   var client = Client.new(port)
   start = Clock.now().seconds() + 3600
 
   // The planner is slowest when it may leave out any point, and has to leave out most of them.
   client.send(largest_booking(start, i => "{i * 9000 % 36_000},8000"))
-  first = client.receive()
-  check_start(first, "booked 1 ")
+  var keys: List<Text> = [client.receive_key("booked 1 ")]
 
   for id in 2..=1001 {
     client.send(largest_booking(start + id * 4000, i => "{30_000 + i},{5000 + i}"))
-    check_start(
-      client.receive(),
-      if id <= 1000 { "booked {id} upright 0 " } else { "rejected full" },
-    )
+    if id <= 1000 {
+      keys.push(client.receive_key("booked {id} upright 0 "))
+    } else {
+      check_start(client.receive(), "rejected full")
+    }
   }
 
   client.send("list")
@@ -80,24 +87,32 @@ fn check_largest_schedule(port: net.Port) -> Text {
   check_start(client.receive(), "passes 1000")
   for id in 1..=1000 { check_start(client.receive(), "pass {id} largest ") }
   for id in 1..=1000 { check_start(client.receive(), "plan {id} ") }
-  first.words().last() else panic("a booking has a key")
+  keys
 }
 
-// Ann's hundred commands don't go ahead of Bob's one. The server is stopped while they send, so
-// that it finds them all at once, which a simulated one never does.
-fn check_taking_turns(server: exec.Child, port: net.Port, key: Str) {
-  var ann = Client.new(port), bob = Client.new(port)
-  bob.send("position")
-  check_start(bob.receive(), "position ")
+// One client's hundred commands don't go ahead of another's one, whichever is served first in a
+// round.
+fn check_taking_turns(server: exec.Child, port: net.Port, keys: [Text]) {
+  var clients = [Client.new(port), Client.new(port)]
+  for edit client in clients {
+    client.send("position")
+    check_start(client.receive(), "position ")
+  }
 
-  if Exec.signal(server, :stop, false) is not :done { panic("the server couldn't be stopped") }
-  bob.send("cancel 1 {key}")
-  ann.send("position\n".repeat(99) + "cancel 1 {key}")
-  if Exec.signal(server, :cont, false) is not :done { panic("the server couldn't be resumed") }
+  for (id, quiet, busy) in [(1, 0, 1), (2, 1, 0)] {
+    cancel = "cancel {id} {keys[id - 1]}"
 
-  check_start(bob.receive(), "canceled 1")
-  for _ in 0..99 { check_start(ann.receive(), "position ") }
-  check_start(ann.receive(), "unknown 1")
+    // The server is stopped meanwhile, so that it finds all these lines at once.
+    if Exec.signal(server, :stop, false) is not :done { panic("the server couldn't be stopped") }
+    _ = tasks.sleep(100ms)
+    clients[quiet].send(cancel)
+    clients[busy].send("position\n".repeat(99) + cancel)
+    if Exec.signal(server, :cont, false) is not :done { panic("the server couldn't be resumed") }
+
+    check_start(clients[quiet].receive(), "canceled {id}")
+    for _ in 0..99 { check_start(clients[busy].receive(), "position ") }
+    check_start(clients[busy].receive(), "unknown {id}")
+  }
 }
 
 fn main() {
@@ -111,8 +126,8 @@ fn main() {
   check_many_clients(port)
   check_half_close(port)
   check_watching(port)
-  key = check_largest_schedule(port)
-  if Process.system() is not :windows { check_taking_turns(server, port, key) }
+  keys = check_largest_schedule(port)
+  if Process.system() is not :windows { check_taking_turns(server, port, keys) }
 
   // On Windows, :term is a kill.
   stopped = exec.stop(server, :term, 10s)
