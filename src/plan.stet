@@ -218,30 +218,21 @@ pub fn plan_pass(track: Track, speeds: Speeds, keyhole: Keyhole) -> Plan? {
   while at < points.size - 1 {
     invariant commands[commands.size - 1] == flip_if(is_flipped, points[at])
     invariant can_follow(speeds, commands)
-    invariant every command in commands {
-      any point in points { aims_at(command, point) }
-    }
+    invariant if can_follow(speeds, points) { not is_flipped and commands == points[..at + 1] }
 
+    // The commands so far and the best route from here add up to the best route from the start.
     invariant (cost_from(hops, at) is none) == (cost_from(hops, 0) is none)
     invariant if cost_from(hops, 0) is some(best) and cost_from(hops, at) is some(rest) {
       best.skipped == at + 1 - commands.size + rest.skipped
         and best.turnovers == turnovers(points, commands) + rest.turnovers
     }
 
-    invariant has_flipped == not is_upright(points, commands)
-    invariant if can_follow(speeds, points) { not is_flipped and commands == points[..at + 1] }
-
     hop = try hops[at]
-    proof only_upright_is_predicted(track, at, is_flipped)
-    spec before = commands
     at = hop.to
     is_flipped = is_flipped != hop.turns_over
     has_flipped = has_flipped or is_flipped
     commands.push(flip_if(is_flipped, points[at]))
     proof only_upright_is_predicted(track, at, is_flipped)
-    prove commands[..commands.size - 1] == before
-    prove turnovers(points, commands)
-      == turnovers(points, before) + if hop.turns_over { 1 } else { 0 }
   }
 
   Plan { speeds, commands, is_flipped: has_flipped }
@@ -302,7 +293,7 @@ fn best_hops(points: [Waypoint], speeds: Speeds, keyhole: Keyhole) -> List<Hop?>
 
   var hops: List<Hop?> = List.filled(points.size, none)
   for from in reverse 0..points.size {
-    invariant hops.size == points.size
+    // A hop only looks ahead, so filling in an earlier one leaves the later ones the best.
     invariant every i in from..points.size { is_best(hops[i], points, i, hops, speeds, keyhole) }
 
     hops[from] = best_hop(points, from, hops, speeds, keyhole)
@@ -329,10 +320,8 @@ fn best_hop(
   var best: Hop? = none
   for to in from + 1..points.size {
     invariant every i in from + 1..to { may_leave_out(keyhole, points[i]) }
-    invariant if best is some(hop) {
-      from < hop.to < points.size and has_right_cost(hop, from, hops)
-    }
 
+    // No hop to a point that has been tried is cheaper than `best`.
     invariant every i in from + 1..to { beats_hops_to(i, best, points, from, hops, speeds) }
 
     skipped = to - from - 1

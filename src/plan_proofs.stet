@@ -89,10 +89,6 @@ proof fn leaves_out_between(
   prove every i in 0..step { way[i].time <= way[step - 1].time } by {
     times_rise(speeds, way, i, step - 1)
   }
-
-  prove every i in step..way.size { way[step].time <= way[i].time } by {
-    times_rise(speeds, way, step, i)
-  }
 }
 
 // Following `way` up to its command `step`, which aims at the point `at`, and then the best route
@@ -121,24 +117,16 @@ proof fn beats_detour(
   }
 
   points = track.points
-  if step == 0 {
-    prove at == 0
-  } else {
-    prove any point in points { aims_at(way[step - 1], point) }
-    if points.find_where(point => aims_at(way[step - 1], point)) is some(from) {
-      leaves_out_between(track, speeds, keyhole, way, step, from, at)
-      beats_detour(track, hops, speeds, keyhole, way, step - 1, from)
-      was_flipped = way[step - 1] != points[from]
-      is_flipped = way[step] != points[at]
-      only_upright_is_predicted(track, from, was_flipped)
-      only_upright_is_predicted(track, at, is_flipped)
-      prove is_within_limits(speeds, way[step - 1], way[step])
-      prove is_within_limits(speeds, points[from], flip_if(was_flipped != is_flipped, points[at]))
-      prove beats_hops_to(at, hops[from], points, from, hops, speeds)
-      prove way[..step + 1][..step] == way[..step]
-      prove turnovers(points, way[..step + 1])
-        == turnovers(points, way[..step]) + if was_flipped != is_flipped { 1 } else { 0 }
-    }
+  if step > 0 and points.find_where(point => aims_at(way[step - 1], point)) is some(from) {
+    leaves_out_between(track, speeds, keyhole, way, step, from, at)
+    beats_detour(track, hops, speeds, keyhole, way, step - 1, from)
+    was_flipped = way[step - 1] != points[from]
+    is_flipped = way[step] != points[at]
+    only_upright_is_predicted(track, from, was_flipped)
+
+    // Flipping both ends of a move doesn't change it, so the planner tried this one.
+    prove is_within_limits(speeds, points[from], flip_if(was_flipped != is_flipped, points[at]))
+    prove beats_hops_to(at, hops[from], points, from, hops, speeds)
   }
 }
 
@@ -150,5 +138,4 @@ proof fn beats_way(track: Track, hops: [Hop?], speeds: Speeds, keyhole: Keyhole,
     and is_at_most(best, track.points.size - way.size, turnovers(track.points, way))
 
   beats_detour(track, hops, speeds, keyhole, way, way.size - 1, track.points.size - 1)
-  prove way[..way.size] == way
 }
