@@ -26,6 +26,9 @@
 5. A pass isn't flipped if the mount can follow it as well upright.
 6. Nobody else's booking or cancellation changes my pass.
 7. The dish never moves faster than its motors can.
+8. A key can't be guessed, and no client but the one that booked learns anything about it.
+9. An id means one pass for as long as the server runs.
+10. A pass that the mount can follow, and has the time and the room for, is accepted.
 
 ## Other rules
 - The flip is decided when a pass is booked, since the slew to the next pass depends on it.
@@ -40,6 +43,8 @@
 - A booking outlasts its connection. Canceling a pass that's under way frees the dish at once.
 - If the clock is set back, the dish waits for it to catch up. If it jumps ahead, the passes that it
   jumps over count as done.
+- Clients take turns, a line each, so one that sends many doesn't hold up the others.
+- The 128 KiB limit on a line counts its newline.
 - A watcher that falls behind misses positions, but never replies.
 - A last line without its newline is ignored, since it may be a booking that was cut short.
 - Up to 256 clients are served at once, and more wait. A connection is closed after an hour with no

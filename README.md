@@ -54,24 +54,53 @@ SKIPPED is how many points in the keyhole the plan leaves out. Any other line ge
 
 ## What's proved
 
+Plans:
 - A flip adds 18000 to the azimuth, modulo 36000, and takes the elevation from 18000. Flipping twice
   gives back the original.
 - In an accepted plan, neither axis has further to go between two commands than it can in that time.
-- Accepted passes, with the slew between them, never overlap. A pass that has a plan is accepted
-  unless it collides, starts too soon or finds the schedule full.
-- Every command is a predicted point or its flip, and only points in the keyhole are left out.
-- A pass that the mount can follow upright at every point is planned just as it was predicted.
+- Every command is a predicted point or its flip, and only points in the keyhole are left out, never
+  the first or the last.
+- If any such plan exists, the planner finds one, at any speeds and keyhole. No other leaves out
+  fewer points, or as few with fewer turns between upright and flipped.
+- A plan is `flipped` just when one of its commands is a flip, and that's only when every upright
+  plan would leave out more points. A pass that the mount can follow upright at every point is
+  planned just as it was predicted.
+
+Bookings:
+- Accepted passes, with the slew between them, never overlap.
+- The mount accepts a valid pass unless it's `full`, `too_soon`, `too_fast` or `collides`. It gives
+  the first of those that's true, and `collides` names the earliest pass in the way.
+- A client that's told `booked` has a pass with its name and key, and with a plan for its points.
+- No two passes share an id, and an id is never used again while the server runs.
+- A pass stays booked, unchanged, until it's over or is canceled with its id and key.
+- A key is 16 bytes that were drawn from the system's random numbers for that booking.
+- Given the same passes and the same dish, other keys would make no difference to the reply to any
+  request, unless it's a `cancel` with a right key.
+
+The dish:
 - When a command's time comes, the dish is there, and it never moves faster than its limits.
-- A pass stays booked, with the same plan, until it's over or is canceled with its key.
-- No index or sum in the server's own code can go out of range, apart from its running counts of
-  connections and bookings, which are checked at run time.
+- It's said to be `tracking` a pass just while that pass is under way.
+
+The proofs start at a request that has been read, and stop at a reply that has yet to be written as
+text. They take the time and the options as given, and say nothing of how long a reply takes.
+
+## What's checked at run time
+
+No index or sum in the server's own code can go out of range, which is proved, apart from its
+running counts of connections and bookings. The server stops if one of those overflows, if the clock
+is outside the years 1970 to 9999, or if it has lost track of an open connection.
 
 ## What's only tested
 
 - That a flipped direction is the same part of the sky, against trigonometry.
-- That the planner finds a plan whenever there is one, leaves out the fewest points, and flips only
-  if that helps. It's compared with a search of every plan for short passes.
-- Reading and writing the protocol, the log, following the clock, streaming, slow clients, clients
-  that book at once, and shutdown. test/run.stet fills the schedule of the built server.
+- Reading and writing the protocol, which names are allowed, and the reason given for a bad name or
+  bad points.
+- That `list`, `plan` and `position` report what the mount holds.
+- That keys stay out of the log, and have no effect on what others see over the course of a pass.
+- The options and their defaults, the log, following the clock, streaming, clients that book at
+  once, and shutdown.
+- Slow clients and watchers, and the limits on connections, their quiet time and their lines.
+- On the built server, by test/run.stet: a full schedule, half-closed connections, and that clients
+  take turns.
 
 NOTES.md has the open questions and the smaller rules.
