@@ -93,6 +93,7 @@ is outside the years 1970 to 9999, or if it has lost track of an open connection
 ## What's only tested
 
 - That a flipped direction is the same part of the sky, against trigonometry.
+- That the dish moves evenly between two commands, and slews at full speed between passes.
 - Reading and writing the protocol, which names are allowed, and the reason given for a bad name or
   bad points.
 - That `list`, `plan` and `position` report what the mount holds.

@@ -166,6 +166,7 @@ pub spec fn is_no_worse(points: [Waypoint], commands: [Waypoint], other: [Waypoi
 // Returns the plan that leaves out the fewest points, and of those the one that turns over least.
 // Returns none if there's no way to follow the track.
 pub fn plan_pass(track: Track, speeds: Speeds, keyhole: Keyhole) -> Plan? {
+  claim terminates
   claim if result is some(plan) {
     plan.speeds == speeds and plan.first() == track.first() and aims_at(plan.last(), track.last())
   }
@@ -192,7 +193,6 @@ pub fn plan_pass(track: Track, speeds: Speeds, keyhole: Keyhole) -> Plan? {
   }
 
   // If there's any way to track the pass, its plan is one, and no other is better.
-  claim terminates
   claim if result is some(plan) {
     is_way_to_track(track.points, speeds, keyhole, plan.commands)
   }
