@@ -31,7 +31,9 @@ fn book(connection: Str, points: [Waypoint]) -> Text {
 }
 
 // Waits until just after the start of that second.
-fn wait_until(time: Int) { wait(Duration.from_ms(time * 1000 + 50 - checkpoint().at)) }
+fn wait_until(time: Int) { wait_until_ms(time * 1000 + 50) }
+
+fn wait_until_ms(ms: Int) { wait(Duration.from_ms(ms - checkpoint().at)) }
 
 test "the dish starts out looking north" with scenarios {
   with_server(() => {
@@ -282,6 +284,22 @@ test "a client that's slow to read loses no replies, and holds nobody up" with s
 
 fn waiting_positions(first: Int, last: Int) -> Text {
   List.filled_by(last + 1 - first, i => "position {first + i},0,0 waiting 1\n").join("")
+}
+
+test "a watcher gets the position that comes due while long replies are on their way"
+    with scenarios {
+  with_server(() => {
+    plan = book_longest_pass(now() + 600)
+    time = now() + 2
+    wait_until(time)
+    expect send("bob", "watch\n") == "watching\n"
+
+    // The replies take a tenth of a second to cross, in which a new second begins.
+    wait_until_ms(time * 1000 + 950)
+    send_without_reading("bob", "plan 1\n".repeat(3))
+    wait_until(time + 1)
+    expect send("bob", "") == plan.repeat(3) + waiting_positions(time + 1, time + 1)
+  })
 }
 
 test "a watcher that falls behind misses positions, but no replies, and then catches up"
