@@ -2,6 +2,7 @@
 import codec
 import error
 import net
+import random
 import tasks
 import server/scenarios { checkpoint, close, move_clock, send_sigterm, wait, write_bytes }
 import ./motion { Waypoint }
@@ -299,6 +300,43 @@ test "a watcher gets the position that comes due while long replies are on their
     send_without_reading("bob", "plan 1\n".repeat(3))
     wait_until(time + 1)
     expect send("bob", "") == plan.repeat(3) + waiting_positions(time + 1, time + 1)
+  })
+}
+
+test "a watcher that reads within a second gets every position, whatever else it asks"
+    with scenarios {
+  var rng = random.new(each(1..=3))
+  with_server(() => {
+    start = now() + 600
+    exchanges: List<(Text, Text)> = [
+      ("plan 1\n", book_longest_pass(start)),
+      ("plan 2\n", "unknown 2\n"),
+      ("list\n", "passes 1\npass 1 ISS {start} {start + 3599} upright 0\n"),
+      ("watch\n", "watching\n"),
+    ]
+
+    time = now() + 2
+    wait_until(time)
+    var received = send("bob", "watch\n"), replies = "watching\n"
+    for _ in 0..40 {
+      var lines = ""
+      for _ in 0..rng.below(12) {
+        (line, reply) = exchanges[rng.below(exchanges.size)]
+        lines += line
+        replies += reply
+      }
+
+      received += write_bytes("bob", lines, 0s).bytes().utf8_lossy()
+      wait(Duration.from_ms(rng.below(800)))
+      received += send("bob", "")
+    }
+
+    end = now() + 1
+    wait_until(end)
+    all_lines = (received + send("bob", "")).lines().map(line => "{line}\n")
+    expect all_lines.filter(line => not line.starts_with("position ")).join("") == replies
+    expect all_lines.filter(line => line.starts_with("position ")).join("")
+      == waiting_positions(time + 1, end)
   })
 }
 
