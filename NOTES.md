@@ -45,7 +45,8 @@
   jumps over count as done.
 - Clients take turns, a line each, so one that sends many doesn't hold up the others.
 - The 128 KiB limit on a line counts its newline.
-- A watcher that falls behind misses positions, but never replies.
+- A position waits its turn behind a watcher's replies. If it's still held back a second later, the
+  next one takes its place. So a watcher that falls behind misses positions, but never replies.
 - A last line without its newline is ignored, since it may be a booking that was cut short.
 - Up to 256 clients are served at once, and more wait. A connection is closed after an hour with no
   traffic, or a minute in which it takes none of what's waiting for it.

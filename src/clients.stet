@@ -23,7 +23,8 @@ type Client {
   has_finished_sending: Bool = false,
   is_watching: Bool = false,
   is_closing: Bool = false,
-  held_reply: Text? = none,  // A reply that didn't fit behind those that it has yet to read.
+  held_reply: Text? = none,     // A reply that didn't fit behind those that it has yet to read.
+  held_position: Text? = none,  // The latest position, if that didn't fit. It follows `held_reply`.
 }
 
 type Clients {
@@ -72,13 +73,14 @@ fn Clients.handle(edit self, take event: conns.Event<Int>) {
     }
     :writable(id) => {
       edit client = @by_id.get(id) else panic("a connection has a client until it closes")
-      if client.held_reply.take() is some(reply) { client.send(edit @sockets, reply) }
+      client.send_held(edit @sockets)
     }
     :closed(id, _) => _ = @by_id.swap_remove(id)
   }
 }
 
-// Sends the position to each watcher, once in each second. One that has fallen behind misses it.
+// Sends the position to each watcher, once in each second. If the last one is still held, this one
+// takes its place.
 fn Clients.stream_position(edit self) {
   second = Clock.now().round_down(1s)
   if second == @last_streamed { return }
@@ -87,8 +89,10 @@ fn Clients.stream_position(edit self) {
   // The owner only stops answering when the server is shutting down.
   position = mailbox.call(Requests, :position, is_read_only: true) catch _ { return }
   line = protocol.format(position)
-  for id, client in @by_id {
-    if client.is_watching and client.held_reply is none { _ = @sockets.send(id, line) }
+  for _, edit client in @by_id {
+    if not client.is_watching { continue }
+    client.held_position = line
+    client.send_held(edit @sockets)
   }
 }
 
@@ -103,7 +107,10 @@ fn Clients.close_all(edit self) {
   })
 }
 
-fn Client.is_ready(self) -> Bool { @has_backlog and @held_reply is none and not @is_closing }
+// Its next line waits for whatever is held, so that no later reply can overtake that.
+fn Client.is_ready(self) -> Bool {
+  @has_backlog and @held_reply is none and @held_position is none and not @is_closing
+}
 
 fn Client.take_turn(edit self, edit sockets: Conns<Int>) {
   if not @is_ready() { return }
@@ -141,6 +148,13 @@ fn Client.take_turn(edit self, edit sockets: Conns<Int>) {
 
 fn Client.send(edit self, edit sockets: Conns<Int>, take reply: Text) {
   if sockets.send(@id, reply) is :full { @held_reply = reply }
+}
+
+fn Client.send_held(edit self, edit sockets: Conns<Int>) {
+  if @held_reply.take() is some(reply) { @send(edit sockets, reply) }
+  if @held_reply is none and @held_position is some(line) and sockets.send(@id, line) is not :full {
+    @held_position = none
+  }
 }
 
 // Closes the connection once its replies and `last_words` have gone out, and answers it no more.

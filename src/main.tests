@@ -350,7 +350,11 @@ test "a watcher that falls behind misses positions, but no replies, and then cat
     send_without_reading("slow", "watch\n" + "plan 1\nplan 2\n".repeat(8))
 
     wait_until(time + 10)
-    expect send("slow", "") == "watching\n" + "{plan}unknown 2\n".repeat(8)
+
+    // The third plan was held back, and the latest position behind it.
+    pair = "{plan}unknown 2\n"
+    latest = waiting_positions(time + 10, time + 10)
+    expect send("slow", "") == "watching\n{pair.repeat(2)}{plan}{latest}unknown 2\n{pair.repeat(5)}"
     expect send("bob", "") == waiting_positions(time + 1, time + 10)
 
     wait_until(time + 12)
@@ -370,11 +374,31 @@ test "a watcher whose buffer fills with positions misses some, and stays connect
     replies = "watching\n" + plan.repeat(2) + "unknown 2\n".repeat(350)
     wait_until(time + 20)
     positions = copy send("slow", "").strip_prefix(replies) else panic("a reply is missing")
-    count = positions.count("\n")
-    expect 0 < count < 20 and positions == waiting_positions(time + 1, time + count)
+    count = positions.count("\n") - 1
+    expect 0 < count < 19
+    expect positions
+      == waiting_positions(time + 1, time + count) + waiting_positions(time + 20, time + 20)
 
     wait_until(time + 22)
     expect send("slow", "") == waiting_positions(time + 21, time + 22)
+  })
+}
+
+test "no position follows not_watching, even one that was held back" with scenarios {
+  with_server(() => {
+    _ = book_longest_pass(now() + 600)
+
+    // With some of these, there's room left for `not_watching` but not for another position.
+    socket = net.connect("127.0.0.1", 8090)
+    socket.add("watch\nplan 1\nplan 1\n" + "plan 2\n".repeat(each(350..354)))
+    wait(20s)
+    socket.add("unwatch\n")
+    Net.shutdown(socket)
+    wait(2s)
+
+    var received = List<u8>()
+    while socket.next() is some(bytes) { received.extend(bytes) }
+    expect received.ends_with(" waiting 1\nnot_watching\n")
   })
 }
 
