@@ -110,6 +110,25 @@ test "a bad booking is rejected and logged, and the connection stays open" with 
   })
 }
 
+test "a booking or a key that isn't UTF-8 is refused like any other bad one" with scenarios {
+  with_server(() => {
+    time = now() + 60
+    latin1_e: List<u8> = [0xe9]
+    since = checkpoint()
+    for (before, after, reply) in [
+      ("book M", "t {time},0,0\n", "rejected bad_name\n"),
+      ("book caf", " {time},0,0\n", "rejected bad_name\n"),
+      ("book a {time},0,0", "\n", "rejected bad_point\n"),
+      ("cancel 1 ", "\n", "unknown 1\n"),
+    ] {
+      answer = write_bytes("ann", concat([before, latin1_e, after]), 1s)
+      expect answer.bytes().utf8_lossy() == reply and not answer.is_closed()
+    }
+
+    expect since.log_lines().count(line => line.contains("booking rejected")) == 3
+  })
+}
+
 test "a bad name can't put control characters in the log" with scenarios {
   with_server(() => {
     since = checkpoint()
