@@ -57,7 +57,8 @@ pub fn is_name(name: Str) -> Bool {
 
 // Returns none for a line that isn't a command.
 pub fn parse(line: [u8]) -> Command? {
-  words = (try line.utf8()).words().list()
+  text = line.utf8_lossy()
+  words = text.words().list()
   match words {
     ["book", name, ..] => :ask(:book(name, parse_points(words[2..])))
     ["cancel", id, key] => :ask(:cancel(try id.parse_digits(10), key))
