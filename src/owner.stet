@@ -32,6 +32,15 @@ fn answer(edit mount: Mount, request: Request) -> Reply {
     mount.schedule.bookings.has(booking) == (request != :cancel(booking.id, booking.key))
   }
 
+  // A client is told `canceled` just when its id and key were right, and so its pass is gone.
+  claim if request is :cancel(id, key) {
+    is_right = any booking in old mount.schedule.bookings {
+      booking.id == id and booking.key == key
+    }
+
+    result == if is_right { :canceled(id) } else { :unknown(id) }
+  }
+
   claim if result is not :booked(_, _) {
     every booking in mount.schedule.bookings { (old mount.schedule.bookings).has(booking) }
   }
@@ -44,6 +53,21 @@ fn answer(edit mount: Mount, request: Request) -> Reply {
         and booking.name == name
         and booking.key == key
         and is_way_to_track(points, mount.schedule.speeds, mount.keyhole, booking.plan.commands)
+    }
+  }
+
+  // Unless its name or its points are bad, a booking gets the mount's own answer for those points.
+  claim if request is :book(name, points) {
+    match result {
+      :booked(pass, _) => any Mount.book(_, _, _, asked) returned booking {
+        points == asked.points and pass == protocol.summarize(booking)
+      }
+      :rejected(:bad_name) => not protocol.is_name(name)
+      :rejected(:flawed(_)) => points is not some(readable) or not track.is_valid(readable)
+      :rejected(:refused(reason)) => any Mount.book(_, _, _, asked) failed rejection {
+        points == asked.points and rejection == reason
+      }
+      else => false
     }
   }
 

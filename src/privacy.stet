@@ -11,6 +11,9 @@ pub fn keys_change_no_reply(edit a: Mount, edit b: Mount, request: Request) -> P
 
   from_a = answer(edit a, request)
   from_b = answer(edit b, request)
+
+  // A booking is the hard case, since both mounts have to find the same pass in its way.
+  prove if request is :book(_, _) { are_alike(from_a, from_b) }
   proof_only(are_alike(from_a, from_b))
 }
 

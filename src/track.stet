@@ -13,13 +13,16 @@ pub type Track { pub readonly points: List<Waypoint> }
 
 pub type Flaw = no_points | too_many_points | bad_point | out_of_order | too_long
 
+pub spec fn is_valid(points: [Waypoint]) -> Bool {
+  1 <= points.size <= 3600
+    and points[points.size - 1].time - points[0].time <= 86_400
+    and points.all(point => point.direction.elevation <= 9000)
+    and every i in 1..points.size { points[i - 1].time < points[i].time }
+}
+
 pub fn Track.new(take points: List<Waypoint>) -> Track fails Flaw {
   claim if succeeds { result.points == old points }
-  claim succeeds
-    == (1 <= (old points).size <= 3600
-      and (old points)[(old points).size - 1].time - (old points)[0].time <= 86_400
-      and (old points).all(point => point.direction.elevation <= 9000)
-      and every i in 1..(old points).size { (old points)[i - 1].time < (old points)[i].time })
+  claim succeeds == is_valid(old points)
 
   if points.is_empty() { fail Flaw.no_points }
   if points.size > max_points { fail Flaw.too_many_points }
