@@ -27,6 +27,7 @@ azimuth stays at 9000 while the elevation goes from 8000 to 10000.
 Each command is a line, and replies come in order. A point is `TIME,AZIMUTH,ELEVATION`, in whole
 Unix seconds and hundredths of a degree. A predicted azimuth is 0 to 35999, and a predicted
 elevation 0 to 9000. In replies, an elevation over 9000 means that the dish is over the top.
+Send a point every few seconds near the zenith, since the flip is decided from the points alone.
 
 | Send | Reply |
 |-|-|
@@ -47,7 +48,7 @@ SKIPPED is how many points in the keyhole the plan leaves out. Any other line ge
 | `collides ID` | It overlaps that pass, or leaves no time to slew between them |
 | `too_fast` | The mount can't follow it, upright or flipped |
 | `too_soon` | It has begun, or the dish can't get to its start in time |
-| `bad_name` | A name is 1 to 64 printable ASCII characters, with no spaces |
+| `bad_name` | A name is 1 to 64 printable ASCII characters. A space ends it, and what follows is read as points |
 | `bad_point`, `out_of_order` | A point is misspelled or out of range, or the times don't rise |
 | `no_points`, `too_many_points`, `too_long` | A pass has 1 to 3,600 points, within 24 hours |
 | `full` | 1,000 passes are booked already |
@@ -69,10 +70,13 @@ Plans:
 Bookings:
 - Accepted passes, with the slew between them, never overlap.
 - The mount accepts a valid pass unless it's `full`, `too_soon`, `too_fast` or `collides`. It gives
-  the first of those that's true, and `collides` names the earliest pass in the way.
+  the first of those that's true, and `collides` names the earliest pass in the way. Only the pass's
+  best plan is tried, and that starts upright.
+- A booking with a valid name and points gets the mount's own answer.
 - A client that's told `booked` has a pass with its name and key, and with a plan for its points.
 - No two passes share an id, and an id is never used again while the server runs.
-- A pass stays booked, unchanged, until it's over or is canceled with its id and key.
+- A pass stays booked, unchanged, until it's over or is canceled with its id and key. The reply is
+  `canceled` just when both are right.
 - A key is 16 bytes that were drawn from the system's random numbers for that booking.
 - Given the same passes and the same dish, other keys would make no difference to the reply to any
   request, unless it's a `cancel` with a right key.
@@ -94,8 +98,8 @@ is outside the years 1970 to 9999, or if it has lost track of an open connection
 
 - That a flipped direction is the same part of the sky, against trigonometry.
 - That the dish moves evenly between two commands, and slews at full speed between passes.
-- Reading and writing the protocol, which names are allowed, and the reason given for a bad name or
-  bad points.
+- Reading and writing the protocol, which names are allowed, and which reason is given for bad
+  points.
 - That `list`, `plan` and `position` report what the mount holds.
 - That keys stay out of the log, and have no effect on what others see over the course of a pass.
 - The options and their defaults, the log, following the clock, streaming, clients that book at
