@@ -71,6 +71,88 @@ test "a pass that flips and comes back is called flipped, even at the zenith" wi
   })
 }
 
+// A low satellite that goes from east to west through the zenith, with a point every 30 seconds.
+fn sparse_overhead_pass(start: Int) -> List<Waypoint> {
+  [
+    at(start, 9000, 5000),
+    at(start + 30, 9000, 7500),
+    at(start + 60, 27_000, 7500),
+    at(start + 90, 27_000, 5000),
+  ]
+}
+
+test "an overhead pass goes over the top, even if the azimuth has time to spin" with scenarios {
+  with_server(() => {
+    time = now() + 3600
+    since = checkpoint()
+    expect book("ann", sparse_overhead_pass(time)).starts_with("booked 1 flipped 0 ")
+    expect since.was_logged(`mode="flipped" id=1 skipped=0`)
+    expect send("ann", "plan 1\n")
+      == "plan 1 {time},9000,5000 {time + 30},9000,7500 "
+        + "{time + 60},9000,10500 {time + 90},9000,13000\n"
+
+    wait_until(time + 45)
+    expect send("bob", "position\n") == "position {time + 45},9000,9000 tracking 1\n"
+  })
+}
+
+test "after a flip that saved a spin, the next pass waits for the azimuth to come back"
+    with scenarios {
+  with_server(() => {
+    time = now() + 3600
+    _ = book("ann", sparse_overhead_pass(time))
+    expect book("bob", [at(time + 119, 27_000, 5000)]) == "rejected collides 1\n"
+    expect book("bob", [at(time + 120, 27_000, 5000)]).starts_with("booked 2 upright 0 ")
+  })
+}
+
+// Books a pass, which has to get this id and mode and leave no point out, and checks its plan.
+fn expect_plan(id: Int, mode: Str, points: [Waypoint], commands: [Waypoint]) {
+  expect book("ann", points).starts_with("booked {id} {mode} 0 ")
+  expect send("ann", "plan {id}\n") == "plan {id} {format_points(commands)}\n"
+}
+
+test "a spin is a turn of more than 12000, even across north" with scenarios {
+  with_server(() => {
+    time = now() + 3600
+    within = [at(time, 30_000, 7500), at(time + 30, 6000, 7500)]
+    expect_plan(1, "upright", within, within)
+
+    beyond = [at(time + 600, 30_000, 7500), at(time + 630, 6001, 7500)]
+    expect_plan(2, "flipped", beyond, [beyond[0], at(time + 630, 24_001, 10_500)])
+  })
+}
+
+test "a spin has a point at elevation 4500 or more" with scenarios {
+  with_server(() => {
+    time = now() + 3600
+    low = [at(time, 0, 4499), at(time + 60, 18_000, 4499)]
+    expect_plan(1, "upright", low, low)
+
+    high = [at(time + 600, 0, 4499), at(time + 660, 18_000, 4500)]
+    expect_plan(2, "flipped", high, [high[0], at(time + 660, 0, 13_500)])
+  })
+}
+
+fn there_and_back(start: Int) -> List<Waypoint> {
+  [at(start, 0, 7000), at(start + 30, 13_000, 8000), at(start + 60, 0, 7000)]
+}
+
+test "turning over twice beats spinning" with scenarios {
+  with_server(["--elevation-speed", "100"], () => {
+    time = now() + 3600
+    points = there_and_back(time)
+    expect_plan(1, "flipped", points, [points[0], at(time + 30, 31_000, 10_000), points[2]])
+  })
+}
+
+test "spinning beats leaving a point out" with scenarios {
+  with_server(["--elevation-speed", "99"], () => {
+    points = there_and_back(now() + 3600)
+    expect_plan(1, "upright", points, points)
+  })
+}
+
 test "a low pass stays upright, and one that collides with it is rejected and logged"
     with scenarios {
   with_server(() => {
