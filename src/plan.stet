@@ -157,10 +157,33 @@ pub spec fn turnovers(points: [Waypoint], commands: [Waypoint]) -> Int {
   turnovers(points, commands[..last]) + if turns_over { 1 } else { 0 }
 }
 
-// It leaves out fewer points than `other`, or as many and turns over no more often.
+// Returns the elevation of the point that a command aims at, whichever way up the command is.
+spec fn predicted_elevation(command: Waypoint) -> Int {
+  min(command.direction.elevation, 18_000 - command.direction.elevation)
+}
+
+// The azimuth turns more than 12000 the short way round, to or from a point that's high in the sky.
+pub spec fn is_spin(from: Waypoint, to: Waypoint) -> Bool {
+  apart = (to.direction.azimuth - from.direction.azimuth).abs()
+  min(apart, 36_000 - apart) > 12_000
+    and (predicted_elevation(from) >= 4500 or predicted_elevation(to) >= 4500)
+}
+
+// Returns how many of the steps between consecutive commands are spins.
+pub spec fn spins(commands: [Waypoint]) -> Int {
+  claim result >= 0
+  claim (result == 0) == every i in 1..commands.size { not is_spin(commands[i - 1], commands[i]) }
+
+  last = commands.size - 1
+  if last < 1 { return 0 }
+  spins(commands[..last]) + if is_spin(commands[last - 1], commands[last]) { 1 } else { 0 }
+}
+
+// What counts first is the points that are left out, then the spins, and then the turnovers.
 pub spec fn is_no_worse(points: [Waypoint], commands: [Waypoint], other: [Waypoint]) -> Bool {
-  commands.size > other.size
-    or (commands.size == other.size and turnovers(points, commands) <= turnovers(points, other))
+  if commands.size != other.size { return commands.size > other.size }
+  if spins(commands) != spins(other) { return spins(commands) < spins(other) }
+  turnovers(points, commands) <= turnovers(points, other)
 }
 
 // Returns the plan that leaves out the fewest points, and of those the one that turns over least.
@@ -187,8 +210,8 @@ pub fn plan_pass(track: Track, speeds: Speeds, keyhole: Keyhole) -> Plan? {
     plan.is_flipped == not is_upright(track.points, plan.commands)
   }
 
-  // A pass that the mount can follow upright is followed just as it was predicted.
-  claim if can_follow(speeds, track.points) {
+  // A pass that the mount can follow upright without a spin is followed just as it was predicted.
+  claim if can_follow(speeds, track.points) and spins(track.points) == 0 {
     result is some(plan) and plan.commands == track.points
   }
 
@@ -238,7 +261,31 @@ pub fn plan_pass(track: Track, speeds: Speeds, keyhole: Keyhole) -> Plan? {
   Plan { speeds, commands, is_flipped: has_flipped }
 }
 
-// A pass is flipped only if every upright way to track it would leave out more points.
+// Avoiding a spin never costs a pass its plan, or any of its points.
+pub proof fn leaves_out_no_more_than_it_must(
+  track: Track,
+  speeds: Speeds,
+  keyhole: Keyhole,
+  other: List<Waypoint>,
+) {
+  require is_way_to_track(track.points, speeds, keyhole, other)
+  claim plan_pass(track, speeds, keyhole) is some(plan) and plan.commands.size >= other.size
+}
+
+// Any way to track a pass with fewer spins than its plan would leave out more points.
+pub proof fn spins_no_more_than_it_must(
+  track: Track,
+  speeds: Speeds,
+  keyhole: Keyhole,
+  other: List<Waypoint>,
+) {
+  require is_way_to_track(track.points, speeds, keyhole, other)
+  claim plan_pass(track, speeds, keyhole) is some(plan)
+    and (spins(plan.commands) <= spins(other) or plan.commands.size > other.size)
+}
+
+// A pass is flipped only if every upright way to track it would leave out more points, or spin
+// more.
 pub proof fn flips_only_if_it_helps(
   track: Track,
   speeds: Speeds,
@@ -247,7 +294,9 @@ pub proof fn flips_only_if_it_helps(
 ) {
   require is_way_to_track(track.points, speeds, keyhole, upright), is_upright(track.points, upright)
   claim plan_pass(track, speeds, keyhole) is some(plan)
-    and (not plan.is_flipped or plan.commands.size > upright.size)
+    and (not plan.is_flipped
+      or plan.commands.size > upright.size
+      or spins(plan.commands) < spins(upright))
 }
 
 // The first move of the best route from one point to the end of the pass, and that route's cost.
