@@ -6,10 +6,6 @@
   pass that misses the zenith by a degree or two turns too fast to hit a point every second. Such a
   pass is accepted with as few points left out as possible, all of them inside the keyhole, and the
   client is told how many. `--keyhole 0` rejects it instead.
-- **Should a pass flip because of where the satellite is between its points?** Only the points
-  count. With 30 seconds between them, the azimuth has time for half a turn, so an overhead pass is
-  `upright` and the dish spins, up to 15 degrees off a low satellite that a flip would follow to
-  within 2. The alternative is to flip whenever that's the shorter move.
 - **Should a plan be fitted to the passes around it?** It's chosen alone, and starts upright. So a
   flipped pass needs up to 30 seconds of slew after it, even for a pass that starts just where the
   dish is looking, and one that would fit by starting flipped, or by leaving out more points, gets
@@ -42,18 +38,19 @@
 3. Accepted passes, with the slew between them, never overlap.
 4. My pass is tracked as I predicted it: at each point's time the dish is on that part of the sky,
    unless the point is in the keyhole and was left out.
-5. A pass isn't flipped if the mount can follow it as well upright.
+5. A pass isn't flipped if the mount can follow it as well upright, which means with no more points
+   left out and no more spins. README.md says what a spin is.
 6. Nobody else's booking or cancellation changes my pass.
 7. The dish never moves faster than its motors can.
 8. A key can't be guessed, and no client but the one that booked learns anything about it.
 9. An id means one pass for as long as the server runs.
 10. A pass that the mount can follow is accepted if there's the time and the room for its plan.
+11. My pass gets no more spins than it must: no plan that leaves out as few points has fewer.
+12. A spin is never a reason for `too_fast`, or for leaving out a point.
 
 ## Other rules
 - The flip is decided when a pass is booked, since the slew to the next pass depends on it.
 - A plan always starts upright, even if starting flipped would shorten the slew to it.
-- Of the plans that the mount can follow, the one that leaves out the fewest points wins, and then
-  the one that turns over least. The first and last points are never left out.
 - Between two commands both axes move evenly, so the dish is off the satellite while it crosses
   points that were left out. For a low orbit that's up to about 6 degrees at the default speeds, and
   12 at half of them.

@@ -27,7 +27,6 @@ azimuth stays at 9000 while the elevation goes from 8000 to 10000.
 Each command is a line, and replies come in order. A point is `TIME,AZIMUTH,ELEVATION`, in whole
 Unix seconds and hundredths of a degree. A predicted azimuth is 0 to 35999, and a predicted
 elevation 0 to 9000. In replies, an elevation over 9000 means that the dish is over the top.
-Send a point every few seconds near the zenith, since the flip is decided from the points alone.
 
 | Send | Reply |
 |-|-|
@@ -53,6 +52,20 @@ SKIPPED is how many points in the keyhole the plan leaves out. Any other line ge
 | `no_points`, `too_many_points`, `too_long` | A pass has 1 to 3,600 points, within 24 hours |
 | `full` | 1,000 passes are booked already |
 
+## When a pass is flipped
+
+A step between two consecutive commands is a *spin* if the commanded azimuth turns more than 12000,
+the short way round, and at least one of the two points was predicted at elevation 4500 or more. The
+slew between passes is never a spin.
+
+Of the plans that the mount can follow, the one that leaves out the fewest points wins. After that
+comes the one with the fewest spins, and then the one that turns over least, between upright and
+flipped. So a spin is never a reason for `too_fast`, or for leaving out a point.
+
+The server knows only the points, and sparse ones can leave the dish well off the satellite, flipped
+or not. With 30 seconds between them, a high pass of a low satellite can be missed by about 13
+degrees upright, and 9 flipped. Send a point every few seconds near the zenith.
+
 ## What's proved
 
 Plans:
@@ -62,10 +75,10 @@ Plans:
 - Every command is a predicted point or its flip, and only points in the keyhole are left out, never
   the first or the last.
 - If any such plan exists, the planner finds one, at any speeds and keyhole. No other leaves out
-  fewer points, or as few with fewer turns between upright and flipped.
+  fewer points, or as few with fewer spins, or as few of both with fewer turnovers.
 - A plan is `flipped` just when one of its commands is a flip, and that's only when every upright
-  plan would leave out more points. A pass that the mount can follow upright at every point is
-  planned just as it was predicted.
+  plan would leave out more points or have more spins. A pass that the mount can follow upright at
+  every point, without a spin, is planned just as it was predicted.
 
 Bookings:
 - Accepted passes, with the slew between them, never overlap.

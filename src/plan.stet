@@ -2,13 +2,18 @@
 // flipped.
 //
 // Flipping all of a pass would leave its azimuth changes as they were. So a plan starts upright,
-// and may turn over on any hop from one point to a later one. A hop may also leave out points
-// inside the keyhole, where the azimuth can change too fast for either way of pointing.
+// and may turn over on any hop from one point to a later one, if the azimuth would otherwise spin
+// or not get there in time. A hop may also leave out points inside the keyhole, where the azimuth
+// can change too fast for either way of pointing.
 part plan_proofs
 
-import ./direction { zenith }
+import ./direction { turn_between, zenith }
 import ./motion { Second, Speeds, Waypoint, is_within_limits }
 import ./track { Track }
+
+// A spin is a turn of more than `spin_turn`, to or from a point at `spin_elevation` or above.
+const spin_turn = 12_000
+const spin_elevation = 4500
 
 // The keyhole is the sky that's less than this far from the zenith.
 pub type Keyhole = Int where 0 <= it <= zenith
@@ -186,8 +191,8 @@ pub spec fn is_no_worse(points: [Waypoint], commands: [Waypoint], other: [Waypoi
   turnovers(points, commands) <= turnovers(points, other)
 }
 
-// Returns the plan that leaves out the fewest points, and of those the one that turns over least.
-// Returns none if there's no way to follow the track.
+// Returns the plan that leaves out the fewest points, then has the fewest spins, and then turns
+// over least. Returns none if there's no way to follow the track.
 pub fn plan_pass(track: Track, speeds: Speeds, keyhole: Keyhole) -> Plan? {
   claim terminates
   claim if result is some(plan) {
@@ -231,7 +236,7 @@ pub fn plan_pass(track: Track, speeds: Speeds, keyhole: Keyhole) -> Plan? {
   prove every other: List<Waypoint> {
     if is_way_to_track(points, speeds, keyhole, other) {
       cost_from(hops, 0) is some(best)
-        and is_at_most(best, points.size - other.size, turnovers(points, other))
+        and is_at_most(best, points.size - other.size, spins(other), turnovers(points, other))
     }
   } by {
     beats_way(track, hops, speeds, keyhole, other)
@@ -241,18 +246,21 @@ pub fn plan_pass(track: Track, speeds: Speeds, keyhole: Keyhole) -> Plan? {
   while at < points.size - 1 {
     invariant commands[commands.size - 1] == flip_if(is_flipped, points[at])
     invariant can_follow(speeds, commands)
-    invariant if can_follow(speeds, points) { not is_flipped and commands == points[..at + 1] }
+    invariant if can_follow(speeds, points) and spins(points) == 0 {
+      not is_flipped and commands == points[..at + 1]
+    }
 
     // The commands so far and the best route from here add up to the best route from the start.
     invariant (cost_from(hops, at) is none) == (cost_from(hops, 0) is none)
     invariant if cost_from(hops, 0) is some(best) and cost_from(hops, at) is some(rest) {
       best.skipped == at + 1 - commands.size + rest.skipped
+        and best.spins == spins(commands) + rest.spins
         and best.turnovers == turnovers(points, commands) + rest.turnovers
     }
 
     hop = try hops[at]
     at = hop.to
-    is_flipped = is_flipped != hop.turns_over
+    is_flipped = is_flipped != (hop.move is :turnover)
     has_flipped = has_flipped or is_flipped
     commands.push(flip_if(is_flipped, points[at]))
     proof only_upright_is_predicted(track, at, is_flipped)
@@ -300,10 +308,23 @@ pub proof fn flips_only_if_it_helps(
 }
 
 // The first move of the best route from one point to the end of the pass, and that route's cost.
-data Hop { to: Size, turns_over: Bool, cost: Cost }
+data Hop { to: Size, move: Move, cost: Cost }
 
-data Cost { skipped: Int = 0, turnovers: Int = 0 }
+// A turnover is never a spin as well, since it's only made where it shortens the azimuth's turn.
+table Move | spins: Int | turnovers: Int {
+  plain    | 0          | 0
+  turnover | 0          | 1
+  spin     | 1          | 0
+}
+
+data Cost { skipped: Int = 0, spins: Int = 0, turnovers: Int = 0 }
 Cost is Ordered
+
+// The mount can make the move in time, and it's a spin just if it's counted as one.
+spec fn can_make(move: Move, speeds: Speeds, from: Waypoint, to: Waypoint) -> Bool {
+  command = flip_if(move is :turnover, to)
+  is_within_limits(speeds, from, command) and is_spin(from, command) == (move is :spin)
+}
 
 spec fn is_possible(
   hop: Hop,
@@ -314,29 +335,32 @@ spec fn is_possible(
 ) -> Bool {
   0 <= from < hop.to < points.size
     and 0 <= hop.cost.skipped < points.size - from
+    and 0 <= hop.cost.spins < points.size - from
     and 0 <= hop.cost.turnovers < points.size - from
-    and is_within_limits(speeds, points[from], flip_if(hop.turns_over, points[hop.to]))
+    and can_make(hop.move, speeds, points[from], points[hop.to])
     and every i in from + 1..hop.to { may_leave_out(keyhole, points[i]) }
 }
 
 spec fn is_free_step(hop: Hop?, from: Int) -> Bool {
   hop is some(step)
     and step.to == from + 1
-    and not step.turns_over
+    and step.move is :plain
     and step.cost.skipped == 0
+    and step.cost.spins == 0
     and step.cost.turnovers == 0
 }
 
-// Works back from the end. A move between flipped points takes just as long as between upright
+// Works back from the end. Each axis moves just as far between flipped points as between upright
 // ones, so the best hop from a point doesn't depend on which way up the dish is when it gets there.
 fn best_hops(points: [Waypoint], speeds: Speeds, keyhole: Keyhole) -> List<Hop?> {
+  proved require every point in points { point.direction.elevation <= zenith }
   claim result.size == points.size
   claim every i in 0..points.size {
     if result[i] is some(hop) { is_possible(hop, points, i, speeds, keyhole) }
   }
 
   claim every i in 0..points.size { is_best(result[i], points, i, result, speeds, keyhole) }
-  claim if can_follow(speeds, points) {
+  claim if can_follow(speeds, points) and spins(points) == 0 {
     every i in 0..points.size - 1 { is_free_step(result[i], i) }
   }
 
@@ -359,6 +383,7 @@ fn best_hop(
   keyhole: Keyhole,
 ) -> Hop? {
   require from < points.size, hops.size == points.size
+  proved require every point in points { point.direction.elevation <= zenith }
   proved require every i in from + 1..points.size {
     if hops[i] is some(hop) { is_possible(hop, points, i, speeds, keyhole) }
   }
@@ -376,15 +401,18 @@ fn best_hop(
     skipped = to - from - 1
     if best is some(found) and found.cost.skipped < skipped { break }
 
+    // Working out the move is the slow part, so a hop that leaves out too much is dropped first.
     cost_after: Cost? = if to == points.size - 1 { Cost {} } else { hops[to]?.cost }
     if cost_after is some(after)
-        and needs_turnover(speeds, points[from], points[to]) is some(turns_over) {
+        and (best is not some(found) or after.skipped + skipped <= found.cost.skipped)
+        and cheapest_move(speeds, points[from], points[to]) is some(move) {
       cost = Cost {
         skipped: after.skipped + skipped,
-        turnovers: after.turnovers + if turns_over { 1 } else { 0 },
+        spins: after.spins + move.spins,
+        turnovers: after.turnovers + move.turnovers,
       }
 
-      if best is not some(found) or cost < found.cost { best = Hop { to, turns_over, cost } }
+      if best is not some(found) or cost < found.cost { best = Hop { to, move, cost } }
     }
 
     if points[to].direction.elevation <= zenith - keyhole { break }
@@ -393,10 +421,17 @@ fn best_hop(
   best
 }
 
-// Returns none if the move can't be made either way.
-fn needs_turnover(speeds: Speeds, from: Waypoint, to: Waypoint) -> Bool? {
-  if speeds.can_move(from, to) { return false }
-  if speeds.can_move(from, flip_if(true, to)) { true } else { none }
+// Returns none if the mount can't get from one predicted point to the other either way up.
+fn cheapest_move(speeds: Speeds, from: Waypoint, to: Waypoint) -> Move? {
+  can_stay_upright = speeds.can_move(from, to)
+  if can_stay_upright and not spins_upright(from, to) { return :plain }
+  if speeds.can_move(from, flip_if(true, to)) { return :turnover }
+  if can_stay_upright { :spin } else { none }
+}
+
+fn spins_upright(from: Waypoint, to: Waypoint) -> Bool {
+  turn_between(from.direction.azimuth, to.direction.azimuth).abs() > spin_turn
+    and max(from.direction.elevation, to.direction.elevation) >= spin_elevation
 }
 
 fn flip_if(is_flipped: Bool, point: Waypoint) -> Waypoint {

@@ -168,7 +168,8 @@ test "no other plan leaves out fewer points, or spins or turns over less" {
 }
 
 test "nor does any when the points are far enough apart for a spin" {
-  (azimuth, elevation) = each((600, 600), (600, 100), (1800, 200))
+  // At the default speeds, any of these that has time to spin has time to flip instead.
+  (azimuth, elevation, must_spin) = each((600, 600, false), (600, 100, true), (1800, 200, true))
   speeds = Speeds { azimuth, elevation }
   keyhole: Keyhole = each(0, 1500, 9000)
   var rng = random.new(1), outcomes = Set<(Bool, Bool, Bool)>()
@@ -179,8 +180,8 @@ test "nor does any when the points are far enough apart for a spin" {
     if score is some(found) { outcomes.add((found.0 > 0, found.1 > 0, found.2 > 0)) }
   }
 
-  // There were plans with every mix of skips, spins and turnovers.
-  expect outcomes.size == if keyhole == 0 { 4 } else { 8 }
+  // There were plans with every mix of skips, spins and turnovers that there can be.
+  expect outcomes.size == 2 * (if keyhole == 0 { 1 } else { 2 }) * (if must_spin { 2 } else { 1 })
 }
 
 test "the plan is the best at any speeds and keyhole" (

@@ -8,14 +8,17 @@ spec fn cost_from(hops: [Hop?], at: Int) -> Cost? {
   if 0 <= at < hops.size { hops[at]?.cost } else { none }
 }
 
-spec fn is_at_most(cost: Cost, skipped: Int, turnover_count: Int) -> Bool {
-  cost.skipped < skipped or (cost.skipped == skipped and cost.turnovers <= turnover_count)
+spec fn is_at_most(cost: Cost, skipped: Int, spin_count: Int, turnover_count: Int) -> Bool {
+  if cost.skipped != skipped { return cost.skipped < skipped }
+  if cost.spins != spin_count { return cost.spins < spin_count }
+  cost.turnovers <= turnover_count
 }
 
 spec fn has_right_cost(hop: Hop, from: Int, hops: [Hop?]) -> Bool {
   cost_from(hops, hop.to) is some(after)
     and hop.cost.skipped == after.skipped + hop.to - from - 1
-    and hop.cost.turnovers == after.turnovers + if hop.turns_over { 1 } else { 0 }
+    and hop.cost.spins == after.spins + hop.move.spins
+    and hop.cost.turnovers == after.turnovers + hop.move.turnovers
 }
 
 // Going straight to the point `to`, either way up, would cost no less than `best` does.
@@ -30,13 +33,9 @@ spec fn beats_hops_to(
   if not 0 <= from < to < points.size { return true }
   after = cost_from(hops, to) else return true
   skipped = after.skipped + to - from - 1
-  if is_within_limits(speeds, points[from], points[to]) {
-    best is some(hop) and is_at_most(hop.cost, skipped, after.turnovers)
-  } else if is_within_limits(speeds, points[from], flip_if(true, points[to])) {
-    best is some(hop) and is_at_most(hop.cost, skipped, after.turnovers + 1)
-  } else {
-    true
-  }
+  move = cheapest_move(speeds, points[from], points[to]) else return true
+  best is some(hop)
+    and is_at_most(hop.cost, skipped, after.spins + move.spins, after.turnovers + move.turnovers)
 }
 
 spec fn may_leave_out_between(points: [Waypoint], from: Int, to: Int, keyhole: Keyhole) -> Bool {
@@ -112,6 +111,7 @@ proof fn beats_detour(
       and is_at_most(
         best,
         at - step + rest.skipped,
+        spins(way[..step + 1]) + rest.spins,
         turnovers(track.points, way[..step + 1]) + rest.turnovers,
       )
   }
@@ -135,7 +135,7 @@ proof fn beats_way(track: Track, hops: [Hop?], speeds: Speeds, keyhole: Keyhole,
   require every i in 0..hops.size { is_best(hops[i], track.points, i, hops, speeds, keyhole) }
   require is_way_to_track(track.points, speeds, keyhole, way)
   claim cost_from(hops, 0) is some(best)
-    and is_at_most(best, track.points.size - way.size, turnovers(track.points, way))
+    and is_at_most(best, track.points.size - way.size, spins(way), turnovers(track.points, way))
 
   beats_detour(track, hops, speeds, keyhole, way, way.size - 1, track.points.size - 1)
 }
