@@ -192,6 +192,24 @@ test "a bad booking is rejected and logged, and the connection stays open" with 
   })
 }
 
+test "a booking whose name was left out is rejected and logged" with scenarios {
+  with_server(() => {
+    time = now() + 3600
+    first = "{time},9000,1000"
+    second = "{time + 10},9000,1100"
+    since = checkpoint()
+    expect send("ann", "book {first} {second}\n") == "rejected bad_name\n"
+    expect send("ann", "book {first}\n") == "rejected bad_name\n"
+    rejection = `warn: booking rejected name="` + first + `" reason="bad_name"`
+    expect since.log_lines()
+      == ["{rejection} start={time + 10} end={time + 10} points=1 peak=1100", rejection]
+    expect send("ann", "list\n") == "passes 0\n"
+
+    expect send("ann", "book 25544 {first}\n").starts_with("booked 1 upright 0 ")
+    expect send("ann", "book 7,8 {time + 10},9000,1000\n").starts_with("booked 2 upright 0 ")
+  })
+}
+
 test "a booking or a key that isn't UTF-8 is refused like any other bad one" with scenarios {
   with_server(() => {
     time = now() + 60
