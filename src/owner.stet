@@ -56,11 +56,12 @@ fn answer(edit mount: Mount, request: Request) -> Reply {
     }
   }
 
-  // Unless its name or its points are bad, a booking gets the mount's own answer for those points.
+  // A bad name is never booked. Unless its name or its points are bad, a booking gets the mount's
+  // own answer for those points.
   claim if request is :book(name, points) {
     match result {
       :booked(pass, _) => any Mount.book(_, _, _, asked) returned booking {
-        points == asked.points and pass == protocol.summarize(booking)
+        protocol.is_name(name) and points == asked.points and pass == protocol.summarize(booking)
       }
       :rejected(:bad_name) => not protocol.is_name(name)
       :rejected(:flawed(_)) => points is not some(readable) or not track.is_valid(readable)

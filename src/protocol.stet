@@ -52,6 +52,9 @@ pub fn summarize(booking: Booking) -> Summary {
 
 // Other clients see the name, so it mustn't be able to pass for more of a reply.
 pub fn is_name(name: Str) -> Bool {
+  // A booking that has lost its name can't pass its first point off as one.
+  claim if result { parse_points([name]) is none }
+
   1 <= name.size <= max_name_size and name.bytes.all(byte => byte is '!'..='~')
 }
 
