@@ -61,7 +61,6 @@
 - If the clock is set back, the dish waits for it to catch up. If it jumps ahead, the passes that it
   jumps over count as done.
 - Clients take turns, a line each, so one that sends many doesn't hold up the others.
-- The word after `book` is the name, even if it looks like a point.
 - The 128 KiB limit on a line counts its newline.
 - A position waits its turn behind a watcher's replies. If it's still held back a second later, the
   next one takes its place. So a watcher that falls behind misses positions, but never replies.

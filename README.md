@@ -47,7 +47,7 @@ SKIPPED is how many points in the keyhole the plan leaves out. Any other line ge
 | `collides ID` | It overlaps that pass, or leaves no time to slew between them |
 | `too_fast` | The mount can't follow it, upright or flipped |
 | `too_soon` | It has begun, or the dish can't get to its start in time |
-| `bad_name` | A name is 1 to 64 printable ASCII characters. A space ends it, and what follows is read as points |
+| `bad_name` | A name is 1 to 64 printable ASCII characters. A space ends it, and what follows is read as points. It can't be three runs of digits joined by two commas, which is a point where the name should be |
 | `bad_point`, `out_of_order` | A point is misspelled or out of range, or the times don't rise |
 | `no_points`, `too_many_points`, `too_long` | A pass has 1 to 3,600 points, within 24 hours |
 | `full` | 1,000 passes are booked already |
@@ -86,6 +86,7 @@ Bookings:
   the first of those that's true, and `collides` names the earliest pass in the way. Only the pass's
   best plan is tried, and that starts upright.
 - A booking with a valid name and points gets the mount's own answer.
+- A word that could be read as a point is never booked as a name.
 - A client that's told `booked` has a pass with its name and key, and with a plan for its points.
 - No two passes share an id, and an id is never used again while the server runs.
 - A pass stays booked, unchanged, until it's over or is canceled with its id and key. The reply is
@@ -111,7 +112,7 @@ is outside the years 1970 to 9999, or if it has lost track of an open connection
 
 - That a flipped direction is the same part of the sky, against trigonometry.
 - That the dish moves evenly between two commands, and slews at full speed between passes.
-- Reading and writing the protocol, which names are allowed, and which reason is given for bad
+- Reading and writing the protocol, which other names are allowed, and which reason is given for bad
   points.
 - That `list`, `plan` and `position` report what the mount holds.
 - That keys stay out of the log, and have no effect on what others see over the course of a pass.

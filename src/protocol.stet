@@ -55,7 +55,16 @@ pub fn is_name(name: Str) -> Bool {
   // A booking that has lost its name can't pass its first point off as one.
   claim if result { parse_points([name]) is none }
 
-  1 <= name.size <= max_name_size and name.bytes.all(byte => byte is '!'..='~')
+  1 <= name.size <= max_name_size
+    and name.bytes.all(byte => byte is '!'..='~')
+    and not looks_like_a_point(name)
+}
+
+// That's three runs of digits joined by two commas, whether or not the numbers are in range.
+fn looks_like_a_point(word: Str) -> Bool {
+  parts = word.split(',').list()
+  parts.size == 3
+    and parts.all(part => not part.is_empty() and part.bytes.all(byte => byte.is_digit()))
 }
 
 // Returns none for a line that isn't a command.
