@@ -1,35 +1,7 @@
 # Notes
 
 ## Open questions
-- **What happens to a pass that neither way of pointing can follow?** Flipping a whole pass leaves
-  its azimuth changes as they were, so a flip has to happen partway, near the zenith. Even then, a
-  pass that misses the zenith by a degree or two turns too fast to hit a point every second. Such a
-  pass is accepted with as few points left out as possible, all of them inside the keyhole, and the
-  client is told how many. `--keyhole 0` rejects it instead.
-- **Should a plan be fitted to the passes around it?** It's chosen alone, and starts upright. So a
-  flipped pass needs up to 30 seconds of slew after it, even for a pass that starts just where the
-  dish is looking, and one that would fit by starting flipped, or by leaving out more points, gets
-  `collides` or `too_soon`. The alternative is to try those plans before rejecting it.
-- **What does a point exactly at the zenith mean?** Any azimuth points there, but a plan uses only
-  the predicted one or its flip. Using the flip makes the pass `flipped`, even if the dish never
-  tilts past vertical. If neither can be reached, the point is left out like any in the keyhole. If it's
-  the last point, or with `--keyhole 0`, the pass is `too_fast`, though the dish could point there.
-- **What are the mount's limits?** The spec gives none. Both axes turn 6 degrees a second unless the
-  operator says otherwise, and reach that speed at once.
-- **Does the azimuth have an end stop?** It's taken to have none, so it turns the short way round,
-  and 35900 to 100 is a change of 200.
-- **Should bookings outlast a restart?** They don't. The mount is simulated, and all is in memory.
-- **Who can remove a pass whose key is lost?** Nobody, short of a restart, which drops them all. A
-  client that's cut off before it reads `booked` has no key, and its retry `collides` with its own
-  pass. The alternative is an operator's key, or one that the client chooses.
-- **How much may one member book?** There's no quota, and no limit on how far ahead. So one client
-  can take every day for years, or leave the schedule `full` of passes in the year 9000.
-- **What if the clock jumps ahead by mistake?** The passes that it jumps over are lost. Once it's put
-  right, the dish stands still and passes are `too_soon` until the mistaken time comes, or the server
-  is restarted. The alternative is to let the mount's time go back with the clock.
-- **Who may connect?** Anyone who can reach the port, so keep it on the club's own network. One
-  client can take all 256 connections. If it sends the hardest booking on each, every reply and
-  position is held up for about 5 seconds.
+None.
 
 ## Rules that must always hold
 1. Flipping a direction points at the same part of the sky, and flipping twice gives it back.
@@ -50,7 +22,17 @@
 
 ## Other rules
 - The flip is decided when a pass is booked, since the slew to the next pass depends on it.
-- A plan always starts upright, even if starting flipped would shorten the slew to it.
+- Points in the keyhole may be left out, since a pass that just misses the zenith turns too fast for
+  either way of pointing. The client is told how many. With `--keyhole 0`, such a pass is `too_fast`.
+- A point exactly at the zenith is commanded only as predicted or as its flip, though any azimuth
+  points there. Its flip makes the pass `flipped`. If neither can be reached and it can't be left
+  out, the pass is `too_fast`.
+- A plan is chosen without regard to the passes around it. It always starts upright, and only the
+  best one is tried, so a pass gets `collides` or `too_soon` even if another plan would fit.
+- The slew to the next pass is from where the plan ends. If that's over the top, it takes 30 seconds
+  at the default speeds to start a pass just where the dish is looking.
+- Both axes turn 6 degrees a second unless the operator says otherwise, and reach that speed at once.
+- The azimuth has no end stop, so it turns the short way round, and 35900 to 100 is a change of 200.
 - Between two commands both axes move evenly, so the dish is off the satellite while it crosses
   points that were left out. For a low orbit that's up to about 6 degrees at the default speeds, and
   12 at half of them.
@@ -58,8 +40,12 @@
 - The dish starts at azimuth 0 and elevation 0. It slews to the next pass as soon as it's free, and
   stays where it is if there's none.
 - A booking outlasts its connection. Canceling a pass that's under way frees the dish at once.
+- Bookings don't outlast a restart.
+- A pass whose key is lost stays until it's over. A client that's cut off before it reads `booked`
+  has no key, and its retry `collides` with its own pass.
+- Members are trusted: there's no sign-in, quota or limit on how far ahead they book.
 - If the clock is set back, the dish waits for it to catch up. If it jumps ahead, the passes that it
-  jumps over count as done.
+  jumps over count as done. After it has jumped ahead by mistake, the operator restarts the server.
 - Clients take turns, a line each, so one that sends many doesn't hold up the others.
 - The 128 KiB limit on a line counts its newline.
 - A position waits its turn behind a watcher's replies. If it's still held back a second later, the

@@ -22,6 +22,16 @@ azimuth stays at 9000 while the elevation goes from 8000 to 10000.
     echo watch >&3
     head -n 32 <&3
 
+## For the operator
+
+- Keep the port on the club's own network. Members are trusted: there's no sign-in, quota or limit on
+  how far ahead they book, so anyone who can reach the port can fill the schedule or take every
+  connection.
+- Bookings don't outlast a restart, so members have to book again after one.
+- A pass whose key is lost stays until it's over. There's no operator's key.
+- If the clock has jumped ahead by mistake, put it right and restart the server. Otherwise the dish
+  stands still, and passes are `too_soon`, until the mistaken time comes.
+
 ## Protocol
 
 Each command is a line, and replies come in order. A point is `TIME,AZIMUTH,ELEVATION`, in whole
@@ -122,4 +132,4 @@ is outside the years 1970 to 9999, or if it has lost track of an open connection
 - On the built server, by test/run.stet: a full schedule, half-closed connections, and that clients
   take turns.
 
-NOTES.md has the open questions and the smaller rules.
+NOTES.md has the smaller rules.
