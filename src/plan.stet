@@ -393,6 +393,7 @@ fn best_hop(
 
   var best: Hop? = none
   for to in from + 1..points.size {
+    // A hop only passes over points in the keyhole, since the loop stops at the first that isn't.
     invariant every i in from + 1..to { may_leave_out(keyhole, points[i]) }
 
     // No hop to a point that has been tried is cheaper than `best`.

@@ -21,7 +21,7 @@ spec fn has_right_cost(hop: Hop, from: Int, hops: [Hop?]) -> Bool {
     and hop.cost.turnovers == after.turnovers + hop.move.turnovers
 }
 
-// Going straight to the point `to`, either way up, would cost no less than `best` does.
+// Going straight to the point `to`, by the cheapest move, would cost no less than `best` does.
 spec fn beats_hops_to(
   to: Int,
   best: Hop?,
@@ -124,7 +124,7 @@ proof fn beats_detour(
     is_flipped = way[step] != points[at]
     only_upright_is_predicted(track, from, was_flipped)
 
-    // Flipping both ends of a move doesn't change it, so the planner tried this one.
+    // Flipping both ends of a move doesn't change it, so the planner tried this one or a cheaper.
     prove is_within_limits(speeds, points[from], flip_if(was_flipped != is_flipped, points[at]))
     prove beats_hops_to(at, hops[from], points, from, hops, speeds)
   }
