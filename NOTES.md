@@ -1,7 +1,9 @@
 # Notes
 
 ## Open questions
-None.
+- Should passes that a mistaken clock jumps over be recoverable? They count as done, as before, and
+  done passes mustn't pile up. So they leave the folder at the next booking, cancel or start under
+  that clock. They only come back if the clock is put right and the server restarted before then.
 
 ## Rules that must always hold
 1. Flipping a direction points at the same part of the sky, and flipping twice gives it back.
@@ -15,10 +17,19 @@ None.
 6. Nobody else's booking or cancellation changes my pass.
 7. The dish never moves faster than its motors can.
 8. A key can't be guessed, and no client but the one that booked learns anything about it.
-9. An id means one pass for as long as the server runs.
-10. A pass that the mount can follow is accepted if there's the time and the room for its plan.
+9. An id means one pass for as long as the server runs, and with `--data` for as long as the folder
+   is kept.
+10. A pass that the mount can follow is accepted if there's the time and the room for its plan, and
+    it can be saved.
 11. My pass gets no more spins than it must: no plan that leaves out as few points has fewer.
 12. A spin is never a reason for `too_fast`, or for leaving out a point.
+13. With `--data`, once I'm told `booked`, my pass is there, unchanged, after any stop, crash or
+    power cut, until it's over, canceled or dropped. Once I'm told `canceled`, it never comes back.
+14. A change that can't be saved isn't made, and none is ever kept in part.
+15. No other ordinary account on the machine can learn a key from the folder.
+16. The server never quietly starts with passes missing, and a start that fails drops nothing.
+
+Rules 4, 5, 11 and 12 go by the options when the pass was booked, since a plan is never remade.
 
 ## Other rules
 - The flip is decided when a pass is booked, since the slew to the next pass depends on it.
@@ -37,12 +48,20 @@ None.
   points that were left out. For a low orbit that's up to about 6 degrees at the default speeds, and
   12 at half of them.
 - Two passes can't share a second, even if they point the same way. The first one booked keeps it.
-- The dish starts at azimuth 0 and elevation 0. It slews to the next pass as soon as it's free, and
-  stays where it is if there's none.
+- Unless it was saved, the dish starts at azimuth 0 and elevation 0. It slews to the next pass as
+  soon as it's free, and stays where it is if there's none.
 - A booking outlasts its connection. Canceling a pass that's under way frees the dish at once.
-- Bookings don't outlast a restart.
-- A pass whose key is lost stays until it's over. A client that's cut off before it reads `booked`
-  has no key, and its retry `collides` with its own pass.
+- A pass whose key is lost stays until it's over or dropped. A client that's cut off before it reads
+  `booked` has no key, and its retry `collides` with its own pass.
+- A booking that gets `not_saved` takes no id.
+- Other replies and positions wait while a change is being saved.
+- Every start saves, so a folder that's full or read-only is one that can't be used.
+- New speeds have to suit all of a kept plan, even the part that has already been tracked.
+- The log's count of passes that came back leaves out those that were dropped. A pass that ended
+  while the server was down isn't booked, so `--drop` ignores it.
+- After a start with the clock behind what was saved, the dish is where the next pass needs it, or
+  where it was saved if there's none.
+- Files in the folder that aren't the server's are left alone.
 - Members are trusted: there's no sign-in, quota or limit on how far ahead they book.
 - If the clock is set back, the dish waits for it to catch up. If it jumps ahead, the passes that it
   jumps over count as done. After it has jumped ahead by mistake, the operator restarts the server.
