@@ -59,47 +59,37 @@ pub fn Mount.new(speeds: Speeds, keyhole: Keyhole, now: Second) -> Mount {
 
 pub type Rejection = too_fast | too_soon | collides(id: Int) | full
 
-// Plans a pass, and accepts it if the mount can fit it in.
-pub fn Mount.book(edit self, name: Str, key: Str, track: Track) -> Booking fails Rejection {
-  claim @dish == old @dish
-  claim every other in old @schedule.bookings { @schedule.bookings.has(other) }
-  claim if fails { @schedule.bookings == old @schedule.bookings }
+// Plans a pass, and returns its booking if the mount can fit it in. It's booked only by `accept`.
+pub fn Mount.offer(self, name: Str, key: Str, track: Track) -> Booking fails Rejection {
   claim if succeeds {
-    @schedule.bookings.has(result) and plan_pass(track, @schedule.speeds, @keyhole) == result.plan
+    can_accept(self, result) and plan_pass(track, @schedule.speeds, @keyhole) == result.plan
   }
 
-  // It adds just that pass, with the next id and with the name and key that it was given.
-  claim @last_id == old @last_id + if succeeds { 1 } else { 0 }
+  // It has the name and key that it was given.
   claim if succeeds {
-    result.id == @last_id
-      and result.name == name
+    result.name == name
       and result.key == key
       and result.skipped == track.points.size - result.plan.commands.size
-      and every other in @schedule.bookings {
-        other == result or (old @schedule.bookings).has(other)
-      }
   }
 
-  // A pass that can be planned is accepted just when the mount has the time and the room for it.
+  // A pass that can be planned is offered just when the mount has the time and the room for it.
   claim if plan_pass(track, @schedule.speeds, @keyhole) is some(wanted) {
     succeeds
-      == (old @schedule.bookings.size < 1000
+      == (@schedule.bookings.size < 1000
         and @dish.time < track.first().time
         and is_within_limits(@schedule.speeds, @dish, track.first())
-        and every other in old @schedule.bookings {
-          not collide(@schedule.speeds, other.plan, wanted)
-        })
+        and every other in @schedule.bookings { not collide(@schedule.speeds, other.plan, wanted) })
   }
 
   // The reason for a rejection is the first of these that's true.
-  claim if old @schedule.bookings.size >= 1000 {
+  claim if @schedule.bookings.size >= 1000 {
     fails :full
   } else if track.first().time <= @dish.time
       or not is_within_limits(@schedule.speeds, @dish, track.first()) {
     fails :too_soon
   } else if plan_pass(track, @schedule.speeds, @keyhole) is not some(wanted) {
     fails :too_fast
-  } else if first_in_the_way(old @schedule, wanted) is some(other) {
+  } else if first_in_the_way(@schedule, wanted) is some(other) {
     fails :collides(id) and id == other.id
   } else {
     succeeds
@@ -112,12 +102,48 @@ pub fn Mount.book(edit self, name: Str, key: Str, track: Track) -> Booking fails
   }
 
   planned = plan_pass(track, @schedule.speeds, @keyhole) else fail Rejection.too_fast
+  _ = @schedule.position_for(planned) catch collision { fail Rejection.collides(collision.id) }
   skipped = track.points.size - planned.commands.size
   id = @last_id.checked_add(1) else panic("there are fewer than 2^63 bookings")
-  booking = Booking { id, name, key, plan: planned, skipped }
-  @schedule.add(booking) catch collision { fail Rejection.collides(collision.id) }
-  @last_id = id
-  booking
+  Booking { id, name, key, plan: planned, skipped }
+}
+
+// The booking has the next id, the dish can get to it, and it collides with nothing.
+pub spec fn can_accept(mount: Mount, booking: Booking) -> Bool {
+  booking.id == mount.last_id + 1
+    and booking.plan.speeds == mount.schedule.speeds
+    and is_on_course(mount.dish, booking)
+    and every other in mount.schedule.bookings {
+      not collide(mount.schedule.speeds, other.plan, booking.plan)
+    }
+}
+
+// Books a pass that was offered.
+pub fn Mount.accept(edit self, booking: Booking) {
+  proved require can_accept(self, booking)
+  claim @dish == old @dish
+  claim every other in old @schedule.bookings { @schedule.bookings.has(other) }
+
+  // It adds just that pass, with the next id.
+  claim @last_id == old @last_id + 1 and booking.id == @last_id
+  claim @schedule.bookings.has(booking) and every other in @schedule.bookings {
+    other == booking or (old @schedule.bookings).has(other)
+  }
+
+  @schedule.add(booking) catch _ { panic("a pass that was offered collides with nothing") }
+  @last_id = booking.id
+}
+
+pub fn Mount.may_cancel(self, id: Int, key: Str) -> Bool {
+  claim result == any booking in @schedule.bookings { booking.id == id and booking.key == key }
+
+  @position_of(id, key) is not none
+}
+
+fn Mount.position_of(self, id: Int, key: Str) -> Size? {
+  @schedule.bookings.find_where(booking => {
+    booking.id == id and sha256.constant_time_eq(booking.key, key)
+  })
 }
 
 // Returns false if no pass has that id and key. A pass that's under way is dropped where it is.
@@ -129,10 +155,7 @@ pub fn Mount.cancel(edit self, id: Int, key: Str) -> Bool {
     (booking.id == id and booking.key == key) or @schedule.bookings.has(booking)
   }
 
-  position = @schedule.bookings.find_where(booking => {
-    booking.id == id and sha256.constant_time_eq(booking.key, key)
-  }) else return false
-
+  position = @position_of(id, key) else return false
   @schedule.remove(position)
   true
 }

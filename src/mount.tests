@@ -4,7 +4,9 @@ import ./samples { at, flyover, usual_speeds }
 fn new_mount() -> Mount { Mount(usual_speeds, 1500, 0) }
 
 fn Mount.book_points(edit self, take points: List<Waypoint>) -> Booking {
-  @book("sat", "key", Track(points))
+  booking = @offer("sat", "key", Track(points))
+  @accept(booking)
+  booking
 }
 
 fn Mount.state_at(edit self, now: Second) -> (Waypoint, Activity) {
@@ -74,6 +76,14 @@ test "an id isn't used again once its pass is canceled or over, and a rejection 
   mount.advance(11)
   expect mount.book_points([at(20, 0, 0)]).id == 3
   expect not mount.cancel(1, "key") and not mount.cancel(2, "key")
+}
+
+test "an offer takes neither its time nor its id until it's accepted" {
+  var mount = new_mount()
+  expect mount.offer("sat", "key", Track([at(10, 0, 0)])).id == 1
+  expect not mount.may_cancel(1, "key")
+  expect mount.book_points([at(10, 0, 0)]).id == 1
+  expect mount.may_cancel(1, "key") and not mount.may_cancel(1, "guess")
 }
 
 test "the mount waits for a clock that was set back" {

@@ -60,12 +60,12 @@ fn answer(edit mount: Mount, request: Request) -> Reply {
   // own answer for those points.
   claim if request is :book(name, points) {
     match result {
-      :booked(pass, _) => any Mount.book(_, _, _, asked) returned booking {
+      :booked(pass, _) => any Mount.offer(_, _, _, asked) returned booking {
         protocol.is_name(name) and points == asked.points and pass == protocol.summarize(booking)
       }
       :rejected(:bad_name) => not protocol.is_name(name)
       :rejected(:flawed(_)) => points is not some(readable) or not track.is_valid(readable)
-      :rejected(:refused(reason)) => any Mount.book(_, _, _, asked) failed rejection {
+      :rejected(:refused(reason)) => any Mount.offer(_, _, _, asked) failed rejection {
         points == asked.points and rejection == reason
       }
       else => false
@@ -115,9 +115,12 @@ fn try_to_book(edit mount: Mount, name: Str, points: List<Waypoint>?) -> Booking
   if not protocol.is_name(name) { fail Reason.bad_name }
   readable = points else fail Reason.flawed(:bad_point)
   track = Track(readable) catch flaw { fail Reason.flawed(flaw) }
-  mount.book(name, codec.hex(Random.bytes(16)), track) catch rejection {
+  booking = mount.offer(name, codec.hex(Random.bytes(16)), track) catch rejection {
     fail Reason.refused(rejection)
   }
+
+  mount.accept(booking)
+  booking
 }
 
 fn cancel(edit mount: Mount, id: Int, key: Str) -> Reply {

@@ -52,21 +52,35 @@ pub fn Schedule.add(edit self, take booking: Booking) fails Collision {
   claim every other in old @bookings { @bookings.has(other) }
   claim every other in @bookings { other == old booking or (old @bookings).has(other) }
 
+  position = @position_for(booking.plan)
+  @bookings.insert(position, booking)
+}
+
+// Returns how many passes would come before this one. Fails with the earliest that's in the way.
+pub fn Schedule.position_for(self, plan: Plan) -> Size fails Collision {
+  claim fails == any other in @bookings { collide(@speeds, other.plan, plan) }
+  claim if fails Collision { id } { id == first_in_the_way(self, plan)?.id }
+  claim if succeeds {
+    result <= @bookings.size
+      and (every k in 0..result { leaves_time_for(@speeds, @bookings[k].plan, plan) })
+      and every k in result..@bookings.size { leaves_time_for(@speeds, plan, @bookings[k].plan) }
+  }
+
   var position = 0
   for i, other in @bookings {
     // The passes seen so far divide at `position`: those before the new one, and those after.
     invariant 0 <= position <= i
-    invariant every k in 0..position { leaves_time_for(@speeds, @bookings[k].plan, booking.plan) }
-    invariant every k in position..i { leaves_time_for(@speeds, booking.plan, @bookings[k].plan) }
+    invariant every k in 0..position { leaves_time_for(@speeds, @bookings[k].plan, plan) }
+    invariant every k in position..i { leaves_time_for(@speeds, plan, @bookings[k].plan) }
 
-    if fits_before(@speeds, other.plan, booking.plan) {
+    if fits_before(@speeds, other.plan, plan) {
       position = i + 1
-    } else if not fits_before(@speeds, booking.plan, other.plan) {
+    } else if not fits_before(@speeds, plan, other.plan) {
       fail Collision { id: other.id }
     }
   }
 
-  @bookings.insert(position, booking)
+  position
 }
 
 fn fits_before(speeds: Speeds, earlier: Plan, later: Plan) -> Bool {
