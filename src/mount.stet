@@ -3,7 +3,7 @@ import sha256
 import ./direction { Direction }
 import ./motion { Second, Speeds, Waypoint, is_within_limits, shortcut }
 import ./plan { Keyhole, plan_pass, stays_within_limits }
-import ./schedule { Booking, Schedule, collide, first_in_the_way }
+import ./schedule { Booking, SavedPass, Schedule, collide, first_in_the_way }
 import ./track { Track }
 
 const max_bookings = 1000
@@ -55,6 +55,37 @@ pub proof fn obeys_each_command(mount: Mount, booking: Booking, index: Int) {
 pub fn Mount.new(speeds: Speeds, keyhole: Keyhole, now: Second) -> Mount {
   dish = Waypoint { time: now, direction: Direction { azimuth: 0, elevation: 0 } }
   Mount { dish, schedule: Schedule(speeds), keyhole }
+}
+
+// What a mount is rebuilt from. The passes are earliest first.
+pub data Snapshot { speeds: Speeds, dish: Waypoint, last_id: LastId, passes: List<SavedPass> }
+
+pub type LastId = Int where it >= 0
+
+pub data Misfit { id: Int }
+
+// Fails with the earliest pass that the mount can't follow or reach, or whose id can't be right.
+pub fn Mount.restore(snapshot: Snapshot, keyhole: Keyhole) -> Mount fails Misfit {
+  claim if succeeds {
+    result.dish == snapshot.dish
+      and result.last_id == snapshot.last_id
+      and result.schedule.speeds == snapshot.speeds
+      and result.keyhole == keyhole
+      and result.schedule.bookings.map(booking => booking.saved()) == snapshot.passes
+  }
+
+  Snapshot { speeds, dish, last_id, .. } = snapshot
+  var schedule = Schedule(speeds)
+  for pass in snapshot.passes {
+    misfit = Misfit { id: pass.id }
+    booking = pass.restore(speeds) else fail misfit
+    if not 1 <= pass.id <= last_id { fail misfit }
+    if schedule.bookings.any(other => other.id == pass.id) { fail misfit }
+    if not speeds.can_move(dish, booking.plan.waypoint_at(dish.time)) { fail misfit }
+    if not schedule.append(booking) { fail misfit }
+  }
+
+  Mount { dish, schedule, keyhole, last_id }
 }
 
 pub type Rejection = too_fast | too_soon | collides(id: Int) | full

@@ -1,5 +1,5 @@
 import ./direction { Azimuth }
-import ./samples { at, flyover, usual_speeds }
+import ./samples { at, flyover, saved_pass, usual_speeds }
 
 fn new_mount() -> Mount { Mount(usual_speeds, 1500, 0) }
 
@@ -91,6 +91,45 @@ test "the mount waits for a clock that was set back" {
   _ = mount.book_points([at(20, 0, 0), at(30, 1000, 0)])
   mount.advance(25)
   expect mount.state_at(5) == (at(25, 500, 0), :tracking(1))
+}
+
+fn restore(take passes: List<SavedPass>) -> Mount {
+  Mount.restore(Snapshot { speeds: usual_speeds, dish: at(10, 0, 0), last_id: 5, passes }, 1500)
+}
+
+test "a restored mount has the same bookings, and goes on from the last id" {
+  var mount = new_mount()
+  _ = mount.book_points(flyover(600, 8800))
+  _ = mount.book_points(flyover(100, 3000))
+  var restored = restore(mount.schedule.bookings.map(booking => booking.saved()))
+  expect restored.schedule == mount.schedule
+  expect restored.book_points([at(2000, 0, 0)]).id == 6
+}
+
+test "a pass that breaks one of the mount's rules isn't restored" {
+  first = saved_pass(1, [at(20, 0, 0)])
+  second = each(
+    saved_pass(2, []),
+    saved_pass(2, [at(50, 0, 0), at(50, 0, 0)]),
+    saved_pass(2, [at(50, 0, 0), at(51, 601, 0)]),
+    saved_pass(2, [at(50, 0, 9001)]),
+    saved_pass(2, [at(21, 601, 0)]),
+    saved_pass(2, [at(20, 0, 0)]),
+    saved_pass(2, [at(15, 0, 0)]),
+    saved_pass(0, [at(50, 0, 0)]),
+    saved_pass(1, [at(50, 0, 0)]),
+    saved_pass(6, [at(50, 0, 0)]),
+  )
+
+  expect restore([first, second]) fails Misfit { id } and id == second.id
+}
+
+test "a pass isn't restored unless the dish is on it, or can get to its start" {
+  expect restore([saved_pass(1, [at(11, 601, 0)])]) fails Misfit { id: 1 }
+  expect restore([saved_pass(1, [at(5, 1, 0), at(15, 1, 0)])]) fails Misfit { id: 1 }
+  expect restore([saved_pass(1, [at(9, 0, 0)])]) fails Misfit { id: 1 }
+  expect restore([saved_pass(1, [at(11, 600, 0)])]).activity() == :slewing(1)
+  expect restore([saved_pass(1, [at(5, 35_900, 0), at(15, 100, 0)])]).activity() == :tracking(1)
 }
 
 type Delay = Int where 1 <= it <= 60

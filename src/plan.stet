@@ -39,6 +39,26 @@ pub spec fn can_follow(speeds: Speeds, waypoints: [Waypoint]) -> Bool {
   }
 }
 
+// Returns a plan that was made earlier, perhaps for other speeds, if it can be followed at these.
+pub fn Plan.restore(speeds: Speeds, commands: [Waypoint], is_flipped: Bool) -> Plan? {
+  claim (result is not none)
+    == (commands.size >= 1
+      and can_follow(speeds, commands)
+      and (is_flipped or every command in commands { command.direction.elevation <= 9000 }))
+  claim if result is some(plan) {
+    plan.speeds == speeds and plan.commands == commands and plan.is_flipped == is_flipped
+  }
+
+  if commands.is_empty() { return none }
+  if not is_flipped and commands.any(command => command.direction.is_over_the_top()) { return none }
+  for i in 1..commands.size {
+    if commands[i - 1].time >= commands[i].time { return none }
+    if not speeds.can_move(commands[i - 1], commands[i]) { return none }
+  }
+
+  Plan { speeds, commands, is_flipped }
+}
+
 // The mount can get from any command to any later one.
 pub proof fn skip_ahead(plan: Plan, from: Int, to: Int) {
   require 0 <= from <= to < plan.commands.size

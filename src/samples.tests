@@ -2,6 +2,7 @@
 import ./direction { Azimuth, Direction, Elevation }
 import ./motion { Second, Speeds, Waypoint }
 import ./plan { Plan, plan_pass }
+import ./schedule { SavedPass }
 import ./track { Track }
 
 pub fn at(time: Second, azimuth: Azimuth, elevation: Elevation) -> Waypoint {
@@ -28,4 +29,8 @@ pub const usual_speeds = Speeds { azimuth: 600, elevation: 600 }
 
 pub fn usual_plan(take points: List<Waypoint>) -> Plan? {
   plan_pass(Track(points), usual_speeds, 1500)
+}
+
+pub fn saved_pass(id: Int, take commands: List<Waypoint>) -> SavedPass {
+  SavedPass { id, name: "sat-{id}", key: "key-{id}", commands, is_flipped: false, skipped: 0 }
 }

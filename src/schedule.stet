@@ -1,9 +1,45 @@
 // The accepted passes, in the order that they'll be tracked.
-import ./motion { Second, Speeds, is_within_limits }
+import ./motion { Second, Speeds, Waypoint, is_within_limits }
 import ./plan { Plan }
 
 // `key` is the secret that cancels it, and `skipped` is how many points its plan leaves out.
 pub data Booking { id: Int, name: Text, key: Text, plan: Plan, skipped: Int }
+
+// All of a booking but the speeds, which a restart may change.
+pub data SavedPass {
+  id: Int,
+  name: Text,
+  key: Text,
+  commands: List<Waypoint>,
+  is_flipped: Bool,
+  skipped: Int,
+}
+
+pub fn Booking.saved(self) -> SavedPass {
+  SavedPass {
+    id: @id,
+    name: @name,
+    key: @key,
+    commands: @plan.commands,
+    is_flipped: @plan.is_flipped,
+    skipped: @skipped,
+  }
+}
+
+// Returns none if the plan can't be followed at these speeds.
+pub fn SavedPass.restore(self, speeds: Speeds) -> Booking? {
+  claim if result is some(booking) {
+    booking.id == @id
+      and booking.name == @name
+      and booking.key == @key
+      and booking.plan.commands == @commands
+      and booking.plan.is_flipped == @is_flipped
+      and booking.skipped == @skipped
+  }
+
+  restored = try Plan.restore(speeds, @commands, @is_flipped)
+  Booking { id: @id, name: @name, key: @key, plan: restored, skipped: @skipped }
+}
 
 pub type Schedule { pub readonly speeds: Speeds, pub readonly bookings: List<Booking> = [] }
   claim every booking in @bookings { booking.plan.speeds == @speeds }
@@ -81,6 +117,19 @@ pub fn Schedule.position_for(self, plan: Plan) -> Size fails Collision {
   }
 
   position
+}
+
+// Adds a pass after all the others, or returns false if one of them leaves no time for it.
+pub fn Schedule.append(edit self, take booking: Booking) -> Bool {
+  require booking.plan.speeds == @speeds
+  claim result
+    == every other in old @bookings { leaves_time_for(@speeds, other.plan, (old booking).plan) }
+
+  claim @bookings == if result { old @bookings + [old booking] } else { old @bookings }
+
+  if not @bookings.all(other => fits_before(@speeds, other.plan, booking.plan)) { return false }
+  @bookings.push(booking)
+  true
 }
 
 fn fits_before(speeds: Speeds, earlier: Plan, later: Plan) -> Bool {
