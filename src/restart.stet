@@ -1,0 +1,76 @@
+// What a start makes of the mount that was saved, given the clock and the options that it has.
+import ./motion { Second, Speeds, Waypoint }
+import ./mount { Mount, Snapshot }
+import ./plan { Keyhole }
+import ./schedule { SavedPass }
+
+// `dropped` has the ids of the passes that would have come back if they hadn't been dropped.
+pub data Resumed { mount: Mount, dropped: List<Int> }
+
+pub type Refusal = damaged(id: Int) | too_slow(id: Int)
+
+Refusal is Shown {
+  fn text(self) -> LogLine {
+    match self {
+      :damaged(id) => "what's saved for pass {id} is damaged"
+      :too_slow(id) => "at these speeds the mount can't follow or reach pass {id}"
+    }
+  }
+}
+
+pub fn resume(
+  take saved: Snapshot,
+  speeds: Speeds,
+  keyhole: Keyhole,
+  now: Second,
+  drops: [Int],
+) -> Resumed fails Refusal {
+  // What comes back is every pass that's neither over nor dropped, just as it was, and no other.
+  claim if succeeds {
+    result.mount.schedule.bookings.map(booking => booking.saved())
+      == (old saved).passes.filter(pass => {
+        pass.commands.any(command => command.time >= now) and not drops.has(pass.id)
+      })
+  }
+
+  // Ids go on from where they were, and the new clock and options apply.
+  claim if succeeds {
+    result.mount.last_id == (old saved).last_id
+      and result.mount.dish.time == now
+      and result.mount.schedule.speeds == speeds
+      and result.mount.keyhole == keyhole
+  }
+
+  var dish = carry_on(saved, keyhole, now)
+  Snapshot { speeds: old_speeds, last_id, passes, .. } = take saved
+  dropped =
+    passes.filter_map(pass => if is_due(pass, now) and drops.has(pass.id) { pass.id } else { none })
+  var kept = passes
+  kept.retain(pass => is_due(pass, now) and not drops.has(pass.id))
+
+  // The clock is behind what was saved, so nothing says where the dish was at this time.
+  if now < dish.time {
+    next = kept.first()?.restore(old_speeds)
+    dish = Waypoint {
+      time: now,
+      direction: next?.plan.waypoint_at(now).direction else dish.direction,
+    }
+  }
+
+  snapshot = Snapshot { speeds, dish, last_id, passes: kept }
+  restored = Mount.restore(snapshot, keyhole) catch misfit { fail Refusal.too_slow(misfit.id) }
+  Resumed { mount: restored, dropped }
+}
+
+// Returns where the dish would be if the server had kept running.
+fn carry_on(saved: Snapshot, keyhole: Keyhole, now: Second) -> Waypoint fails Refusal {
+  claim if succeeds { result.time == max(saved.dish.time, now) }
+
+  var running = Mount.restore(saved, keyhole) catch misfit { fail Refusal.damaged(misfit.id) }
+  running.advance(now)
+  running.dish
+}
+
+fn is_due(pass: SavedPass, now: Second) -> Bool {
+  pass.commands.any(command => command.time >= now)
+}

@@ -1,0 +1,103 @@
+import ./direction { Azimuth }
+import ./samples { at, saved_pass, usual_speeds }
+import ./track { Track }
+
+// Pass 1 turns the azimuth at 400 a second, and getting from there to pass 2 takes 500 a second.
+fn two_passes() -> Snapshot {
+  passes: List<SavedPass> = [
+    saved_pass(1, [at(100, 0, 1000), at(110, 4000, 1000)]),
+    saved_pass(2, [at(120, 9000, 1000)]),
+  ]
+
+  Snapshot { speeds: usual_speeds, dish: at(50, 0, 0), last_id: 3, passes }
+}
+
+fn resume_at(now: Second, azimuth_speed: Int = 600, drops: [Int] = []) -> Resumed {
+  resume(two_passes(), Speeds { azimuth: azimuth_speed, elevation: 600 }, 1500, now, drops)
+}
+
+fn Resumed.ids(self) -> List<Int> { @mount.schedule.bookings.map(booking => booking.id) }
+
+test "a pass comes back up to its last second" {
+  expect resume_at(110).ids() == [1, 2]
+  expect resume_at(111).ids() == [2]
+  expect resume_at(121).ids() == [] and resume_at(121).mount.last_id == 3
+}
+
+test "the dish goes at the old speeds until the restart, and then at the new ones" {
+  var resumed = resume_at(112, 1000)
+  expect resumed.mount.dish == at(112, 5200, 1000)
+  resumed.mount.advance(113)
+  expect resumed.mount.dish == at(113, 6200, 1000)
+}
+
+test "speeds that are too slow are refused, with the earliest pass that they'd lose" {
+  expect resume_at(60, 500).ids() == [1, 2]
+  expect resume_at(60, 499) fails :too_slow(2)
+  expect resume_at(60, 399) fails :too_slow(1)
+
+  // The dish has 4400 to go in 9 seconds.
+  expect resume_at(111, 489).ids() == [2]
+  expect resume_at(111, 488) fails :too_slow(2)
+}
+
+test "a pass is dropped where the dish has got to, before the speeds are checked" {
+  resumed = resume_at(105, 467, [1, 7])
+  expect resumed.ids() == [2] and resumed.dropped == [1]
+  expect resumed.mount.dish == at(105, 2000, 1000)
+  expect resume_at(105, 466, [1]) fails :too_slow(2)
+  expect resume_at(111, drops: [1]).dropped == []
+}
+
+test "if the clock is behind, every pass is kept, and the dish is where the next one needs it" {
+  saved = Snapshot { ..two_passes(), dish: at(108, 3200, 1000) }
+  (now, azimuth) = each((0, 0), (100, 0), (107, 2800))
+  resumed = resume(saved, usual_speeds, 1500, now, [])
+  expect resumed.ids() == [1, 2] and resumed.mount.dish == at(now, azimuth, 1000)
+  expect resume(saved, usual_speeds, 1500, now, [1]).mount.dish == at(now, 9000, 1000)
+  expect resume(saved, usual_speeds, 1500, now, [1, 2]).mount.dish == at(now, 3200, 1000)
+}
+
+test "a pass that doesn't fit at the speeds that it was saved with is damage" {
+  saved = Snapshot { ..two_passes(), speeds: Speeds { azimuth: 499, elevation: 600 } }
+  expect resume(saved, usual_speeds, 1500, 60, [2]) fails :damaged(2)
+}
+
+type Delay = Int where 1 <= it <= 60
+type Height = Int where 0 <= it <= 9000
+type Step = book(List<(Delay, Azimuth, Height)>) | cancel(u8) | wait(Delay)
+
+fn snapshot_of(running: Mount) -> Snapshot {
+  Snapshot {
+    speeds: running.schedule.speeds,
+    dish: running.dish,
+    last_id: running.last_id,
+    passes: running.schedule.bookings.map(booking => booking.saved()),
+  }
+}
+
+test "a restart gives just the mount that there'd have been without it" (steps: List<Step>) {
+  var running = Mount(usual_speeds, 1500, 0), saved = snapshot_of(running), now = 0
+  for step in steps {
+    match step {
+      :book(moves) => {
+        var points = List<Waypoint>(), time = now
+        for (delay, azimuth, height) in moves {
+          time += delay
+          points.push(at(time, azimuth, height))
+        }
+
+        booking = running.offer("sat", "key", Track(points)) catch _ { continue }
+        running.accept(booking)
+        saved = snapshot_of(running)
+      }
+      :cancel(id) => if running.cancel(id % 4, "key") { saved = snapshot_of(running) }
+      :wait(delay) => {
+        now += delay
+        running.advance(now)
+      }
+    }
+
+    expect resume(saved, usual_speeds, 1500, now, []).mount == running
+  }
+}
