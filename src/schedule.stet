@@ -1,4 +1,5 @@
 // The accepted passes, in the order that they'll be tracked.
+import bytes { Bytes }
 import ./motion { Second, Speeds, Waypoint, is_within_limits }
 import ./plan { Plan }
 
@@ -14,6 +15,8 @@ pub data SavedPass {
   is_flipped: Bool,
   skipped: Int,
 }
+
+pub SavedPass is Bytes
 
 pub fn Booking.saved(self) -> SavedPass {
   SavedPass {

@@ -1,0 +1,166 @@
+// The folder that keeps the bookings. Each pass has a file, which is written once. A small index
+// says which of them are booked, and a change is made by putting a new index in its place. So a
+// crash leaves all of a change or none, and any file that the index doesn't name is a leftover.
+import bytes { Anywhere, Bytes }
+import crc
+import file_details
+import io
+import ./motion { Speeds, Waypoint }
+import ./mount { LastId, Mount, Snapshot }
+import ./schedule { Booking, SavedPass }
+
+const index_name = "schedule"
+const draft_name = "schedule.new"
+const pass_prefix = "pass-"
+const private_mode = 0o600
+
+// The ids are earliest pass first. The dish is as it was at the last change, and where it has gone
+// since follows from the rest.
+data Index is Bytes { speeds: Speeds, dish: Waypoint, last_id: LastId, ids: List<Int> }
+
+// `files` has the id of each pass that may have a file, whether or not it's booked.
+pub type Store { folder: io.Folder, lock: io.Lock, files: Set<Int> }
+
+pub data InUse { folder: Text }
+
+InUse is Shown {
+  fn text(self) -> LogLine { "another server is using {@folder}" }
+}
+
+pub data Damaged { file: Text }
+
+Damaged is Shown {
+  fn text(self) -> LogLine {
+    "what's saved is damaged: {@file} is missing or has been changed"
+  }
+}
+
+// The new index may or may not outlast a power cut. After any other failure, nothing has changed.
+pub data Unsure { cause: io.Error }
+
+Unsure is Shown {
+  fn text(self) -> LogLine { "can't tell whether a change was saved: {@cause}" }
+}
+
+// Makes the folder if it's missing, and keeps other servers out until the result is dropped.
+pub fn Store.open(path: Path) -> Store {
+  io.make_private_folders(path)
+  folder = io.Folder.open_to_edit(path)
+  lock = folder.lock(0s) catch io.Error { reason: :busy, .. } { fail InUse { folder: folder.name } }
+  files = Set.of(folder.list_names().filter_map(name => id_in(name)))
+  Store { folder, lock, files }
+}
+
+fn pass_name(id: Int) -> Text { "{pass_prefix}{id}" }
+
+fn id_in(name: Str) -> Int? {
+  id = try (try name.strip_prefix(pass_prefix)).parse_digits(10)
+  if name == pass_name(id) { id } else { none }
+}
+
+// Returns none if nothing has ever been saved here.
+pub fn Store.load(self) -> Snapshot? {
+  if @files.is_empty() and not @folder.exists(index_name) { return none }
+  index = decode<Index>(@read(index_name)) else fail @damaged(index_name)
+
+  // A booking that was cut short leaves a file with the next id. A later one means an old index.
+  if @files.any(id => id > 0 and id - 1 > index.last_id) { fail @damaged(index_name) }
+
+  var passes = List<SavedPass>()
+  for id in index.ids {
+    name = pass_name(id)
+    pass = decode<SavedPass>(@read(name)) else fail @damaged(name)
+    if pass.id != id { fail @damaged(name) }
+    passes.push(pass)
+  }
+
+  Snapshot { speeds: index.speeds, dish: index.dish, last_id: index.last_id, passes }
+}
+
+fn Store.damaged(self, name: Str) -> Damaged { Damaged { file: @folder.name_of(name) } }
+
+fn Store.read(self, name: Str) -> List<u8> {
+  file = @folder.open(name) catch io.Error { reason: :missing, .. } { fail @damaged(name) }
+
+  // A file that was put back from a backup may have lost its mode.
+  if (file_details.metadata_of(file).mode & 0o077) != 0 {
+    file_details.set_metadata(@folder, name, mode: private_mode)
+  }
+
+  file.read_all()
+}
+
+// Saves the mount that a start has arrived at.
+pub fn Store.save_start(edit self, started: Mount) { @commit(index_of(started)) }
+
+// Saves the mount as it will be once it has accepted the booking.
+pub fn Store.save_booking(edit self, before: Mount, booking: Booking) {
+  require booking.id > before.last_id
+
+  var index = index_of(before)
+  start = booking.plan.first().time
+  position = before.schedule.bookings.count(other => other.plan.first().time < start)
+  index.ids.insert(position, booking.id)
+  index.last_id = booking.id
+  @files.add(booking.id)
+  {
+    // The file and its name have to be on the disk before any index that names it.
+    @write(pass_name(booking.id), encode(booking.saved()))
+    @folder.sync()
+    @commit(index)
+  } catch io.Error(e) {
+    @discard(booking.id)
+    fail e
+  }
+}
+
+// Saves the mount as it will be once that pass is canceled.
+pub fn Store.save_cancel(edit self, before: Mount, canceled: Int) {
+  var index = index_of(before)
+  index.ids.retain(id => id != canceled)
+  @commit(index)
+}
+
+fn index_of(current: Mount) -> Index {
+  ids = current.schedule.bookings.map(booking => booking.id)
+  Index { speeds: current.schedule.speeds, dish: current.dish, last_id: current.last_id, ids }
+}
+
+// This takes the steps of `io.save` one by one, since it matters which of them fails.
+fn Store.commit(edit self, index: Index) {
+  @write(draft_name, encode(index))
+  @folder.rename(draft_name, index_name, durable: false) catch e {
+    if e.reason is :other | :busy { fail Unsure { cause: e } }
+    fail e
+  }
+
+  @folder.sync() catch e { fail Unsure { cause: e } }
+  for id in @files.difference(Set.of(index.ids)) { @discard(id) }
+}
+
+// Always makes a new file, since a leftover may have another mode, or bytes that failed to sync.
+fn Store.write(self, name: Str, contents: [u8]) {
+  @folder.remove(name, durable: false)
+  file = @folder.create_new(name, none, mode: private_mode)
+  file.add(contents)
+  file.sync()
+}
+
+// A leftover does no harm, so one that can't be removed now waits for the next change.
+fn Store.discard(edit self, id: Int) {
+  @folder.remove(pass_name(id), durable: false) catch _ { return }
+  @files.swap_remove(id)
+}
+
+// Each file is a value, followed by its checksum.
+fn encode<T: Bytes<Anywhere>>(value: T) -> List<u8> {
+  var contents = bytes.encode(value)
+  contents.put_le32(crc.crc32c(0, contents))
+  contents
+}
+
+fn decode<T: Bytes<Anywhere> + Owned>(contents: [u8]) -> T? {
+  end = try Size.of(contents.size - 4)
+  if contents.le32(end) != crc.crc32c(0, contents[..end]) { return none }
+  bytes.try_decode<T>(contents[..end])
+}

@@ -1,0 +1,107 @@
+import system { FakeDisk }
+import ./samples { at, flyover, usual_speeds }
+import ./track { Track }
+
+with Fs, Disk, FileInfo, FileControl = FakeDisk.new()
+
+type Station { store: Store, mount: Mount }
+
+fn Station.new() -> Station {
+  var station = Station { store: Store.open("data"), mount: Mount(usual_speeds, 1500, 0) }
+  station.store.save_start(station.mount)
+  station
+}
+
+fn Station.book(edit self, take points: List<Waypoint>) {
+  booking = @mount.offer("sat", "key", Track(points))
+  @store.save_booking(@mount, booking)
+  @mount.accept(booking)
+}
+
+fn Station.cancel(edit self, id: Int) {
+  @store.save_cancel(@mount, id)
+  expect @mount.cancel(id, "key")
+}
+
+fn save_two_passes() {
+  var station = Station()
+  station.book([at(100, 0, 0)])
+  station.book([at(200, 0, 0)])
+}
+
+fn load() -> Snapshot? { Store.open("data").load() }
+
+test "a new folder has nothing saved" { expect load() is none }
+
+test "the mount loads as it was at the last change" {
+  var station = Station()
+  station.book(flyover(1000, 8800))
+  station.book([at(2000, 0, 0)])
+  station.book([at(3000, 0, 0)])
+  station.mount.advance(5)
+  station.cancel(2)
+  station.book([at(500, 0, 0)])
+  saved = station.store.load() else panic("it was saved")
+  expect Mount.restore(saved, 1500) == station.mount
+}
+
+test "a change clears away the passes that are over or canceled, and no other file" {
+  for name in ["notes", "pass-01", "pass-x"] { Fs.files["data/{name}"] = [] }
+  var station = Station()
+  for time in [100, 200, 300] { station.book([at(time, 0, 0)]) }
+  station.mount.advance(101)
+  station.cancel(3)
+  expect io.list_names("data") == ["notes", "pass-01", "pass-2", "pass-x", "schedule"]
+}
+
+test "only one store is open on a folder at a time" {
+  _first = Store.open("data")
+  expect Store.open("data") fails InUse { .. }
+}
+
+fn mode_of(path: Path) -> Int { file_details.metadata_of(io.open(path)).mode }
+
+test "the folder and its files are private, even a file that was put back with another mode" {
+  save_two_passes()
+  expect mode_of("data") == 0o700
+  file_details.chmod("data/pass-2", 0o644)
+  _ = load()
+  for name in io.list_names("data") { expect mode_of("data/{name}") == 0o600 }
+}
+
+test "any byte that's changed, and any file that's cut short or missing, is damage" {
+  save_two_passes()
+  name = each("data/schedule", "data/pass-1", "data/pass-2")
+  whole = copy Fs.files.get(name) else panic("it was saved")
+  for position in 0..whole.size {
+    var changed = copy whole
+    changed[position] ^= 1
+    for contents in [changed, copy whole[..position]] {
+      Fs.files[name] = contents
+      expect load() fails Damaged { file } and file == name
+    }
+  }
+
+  io.remove("data/{name.trim_prefix("data/")}")
+  expect load() fails Damaged { file } and file == name
+}
+
+test "one pass's file in the place of another's is damage" {
+  save_two_passes()
+  io.save("data/pass-1", io.read("data/pass-2"))
+  expect load() fails Damaged { file: "data/pass-1" }
+}
+
+test "an index from before two bookings is damage" {
+  _ = Station()
+  first_index = io.read("data/schedule")
+  save_two_passes()
+  io.save("data/schedule", first_index)
+  expect load() fails Damaged { file: "data/schedule" }
+}
+
+test "what a crash leaves of an unfinished booking isn't damage" {
+  save_two_passes()
+  for name in ["pass-3", "schedule.new"] { Fs.files["data/{name}"] = [1, 2] }
+  expect load()?.passes.size == 2
+}
