@@ -1,4 +1,5 @@
-// A panic would lose every booking, so the guards of all these modules are proved.
+// A panic would stop the dish, and without --data lose every booking. So the guards of all these
+// modules are proved.
 must only panic explicitly
 
 import cli
@@ -10,16 +11,22 @@ import tasks
 import server/mailbox
 import ./clients
 import ./motion { Speed, Speeds }
+import ./mount { Mount, Snapshot }
 import ./owner { Requests }
 import ./plan { Keyhole }
+import ./restart { Resumed }
+import ./store { Store }
 
 // Shares one simulated mount among tracking clients.
-data Options is cli.Cli {
+data Options {
   listen: net.Address,           // where clients connect
   azimuth_speed: Speed = 600,    // in hundredths of a degree a second
   elevation_speed: Speed = 600,  // in hundredths of a degree a second
   keyhole: Keyhole = 1500,       // points nearer the zenith than this may be left out of a plan
+  data: cli.File?,               // the folder that keeps the bookings across a restart
 }
+
+Options is cli.Cli { data as "--data DIR" }
 
 // The exit code is 2 for a bad option, and 1 for any other failure.
 fn main() {
@@ -30,11 +37,32 @@ fn main() {
 }
 
 fn serve(options: Options) {
+  var store: Store? = if options.data is some(folder) { Store.open(folder.path()) } else { none }
+  var resumed = resume(store?.load(), options)
   listener = net.listen(options.listen.host, options.listen.port)
+
+  // This comes after all else that can fail, so that a start that fails changes nothing.
+  if edit store is some(opened) {
+    opened.save_start(resumed.mount)
+    logging.log(:info, "passes restored", numbers: [
+      ("count", resumed.mount.schedule.bookings.size),
+    ])
+  }
+
   port = net.LocalPort.of_conn(listener) else options.listen.port.number()
   Console.line("listening on {options.listen.line_with_port(port)}")
-  speeds = Speeds { azimuth: options.azimuth_speed, elevation: options.elevation_speed }
   with Requests = mailbox.new() {
-    tasks.cancel_when(() => clients.serve(listener), () => owner.run(speeds, options.keyhole))
+    tasks.cancel_when(
+      () => owner.run(edit resumed.mount, edit store),
+      () => clients.serve(listener),
+    )
   }
+}
+
+fn resume(take saved: Snapshot?, options: Options) -> Resumed {
+  speeds = Speeds { azimuth: options.azimuth_speed, elevation: options.elevation_speed }
+  now = owner.now()
+  snapshot = take saved
+    else return Resumed { mount: Mount(speeds, options.keyhole, now), dropped: [] }
+  restart.resume(snapshot, speeds, options.keyhole, now, [])
 }

@@ -4,7 +4,9 @@ import error
 import net
 import random
 import tasks
-import server/scenarios { checkpoint, close, move_clock, send_sigterm, wait, write_bytes }
+import server/scenarios {
+  checkpoint, close, kill, move_clock, power_loss, send_sigterm, set_disk_fault, wait, write_bytes,
+}
 import ./motion { Waypoint }
 import ./samples { at, flyover }
 
@@ -688,5 +690,187 @@ test "a shutdown closes idle connections, and doesn't wait for them" with scenar
     expect since.exit_codes() == [0]
     expect checkpoint().at - since.at < 2000
     expect is_closed("ann")
+  })
+}
+
+fn with_data(scenario: fn()) { with_server(["--data", "data"], scenario) }
+
+// Sends one line on a new connection, since an old one doesn't outlast a restart.
+fn ask(line: Str) -> Text {
+  reply = send("once", "{line}\n")
+  close("once")
+  reply
+}
+
+// Books a pass, which has to get a reply that starts so, and returns its key.
+fn book_for_key(words: Str, start: Str) -> Text {
+  reply = ask("book {words}")
+  expect reply.starts_with("booked {start} ")
+  last_word(reply)
+}
+
+fn start_with(options: Str) {
+  scenarios.start("--listen 127.0.0.1:8090 --data data {options}".words().map(word => Text(word)))
+}
+
+fn restart_with(options: Str = "") {
+  kill()
+  start_with(options)
+}
+
+test "bookings, cancels, keys and ids outlast a power cut" with scenarios {
+  with_data(() => {
+    time = now() + 3600
+    first_key = book_for_key("iss {format_points(sparse_overhead_pass(time))}", "1 flipped 0")
+    second_key = book_for_key("b {time + 600},0,1000", "2")
+    expect ask("cancel 2 {second_key}") == "canceled 2\n"
+    power_loss()
+    since = checkpoint()
+    start_with("")
+    expect since.log_lines() == ["info: passes restored count=1"]
+    expect ask("list") == "passes 1\npass 1 iss {time} {time + 90} flipped 0\n"
+    expect ask("plan 1")
+      == "plan 1 {time},9000,5000 {time + 30},9000,7500 "
+        + "{time + 60},9000,10500 {time + 90},9000,13000\n"
+
+    expect ask("book next {time + 119},27000,5000") == "rejected collides 1\n"
+    third_key = book_for_key("next {time + 120},27000,5000", "3")
+    expect ask("cancel 1 {first_key}") == "canceled 1\n"
+    expect ask("cancel 3 {third_key}") == "canceled 3\n"
+    for _ in 0..2 { restart_with() }
+    expect ask("list") == "passes 0\n"
+    _ = book_for_key("a {time},0,1000", "4")
+  })
+}
+
+fn stay_down(from: Int, until: Int) {
+  wait_until(from)
+  kill()
+  wait_until(until)
+  start_with("")
+}
+
+test "the dish carries on while the server is down" with scenarios {
+  with_data(() => {
+    time = now()
+    _ = book_for_key("a {time + 10},0,1000 {time + 30},2000,3000", "1")
+    stay_down(time + 15, time + 19)
+    wait_until(time + 20)
+    expect ask("position") == "position {time + 20},1000,2000 tracking 1\n"
+    stay_down(time + 25, time + 39)
+    wait_until(time + 40)
+    expect ask("list") == "passes 0\n"
+    expect ask("position") == "position {time + 40},2000,3000 idle\n"
+    expect scenarios.read_file_bytes("data/pass-1") is none
+  })
+}
+
+test "the dish stays where a cancel left it, across a restart" with scenarios {
+  with_data(() => {
+    time = now()
+    key = book_for_key("a {time + 10},0,1000 {time + 30},2000,3000", "1")
+    wait_until(time + 15)
+    expect ask("cancel 1 {key}") == "canceled 1\n"
+    expect ask("position") == "position {time + 15},500,1500 idle\n"
+    stay_down(time + 39, time + 40)
+    expect ask("position") == "position {time + 40},500,1500 idle\n"
+  })
+}
+
+test "new options leave a kept plan alone, and apply to new bookings" with scenarios {
+  with_data(() => {
+    time = now() + 3600
+    _ = book_for_key("z {time},0,8000 {time + 1},9000,8900 {time + 2},0,8000", "1 upright 1")
+    restart_with("--keyhole 0 --azimuth-speed 9000 --elevation-speed 900")
+    expect ask("list") == "passes 1\npass 1 z {time} {time + 2} upright 1\n"
+    expect ask("plan 1") == "plan 1 {time},0,8000 {time + 2},0,8000\n"
+    _ = book_for_key(
+      "z {time + 600},0,8000 {time + 601},9000,8900 {time + 602},0,8000",
+      "2 upright 0",
+    )
+  })
+}
+
+test "the dish goes through each gap at the speeds of the run before it" with scenarios {
+  with_server(["--data", "data", "--azimuth-speed", "100"], () => {
+    time = now() + 2
+    wait_until(time)
+    _ = book_for_key("a {time + 3600},17000,0", "1")
+    kill()
+    wait_until(time + 10)
+    start_with("--azimuth-speed 200")
+    stay_down(time + 12, time + 20)
+    wait_until(time + 21)
+    expect ask("position") == "position {time + 21},3600,0 slewing 1\n"
+  })
+}
+
+test "a restart cures a clock that had jumped ahead, and keeps what was booked" with scenarios {
+  with_data(() => {
+    time = now() + 3600
+    move_clock(24h)
+    _ = book_for_key("late {time + 86_400},0,1000", "1")
+    move_clock(-24h)
+    restart_with()
+    wait_until(time - 3000)
+    expect ask("position") == "position {time - 3000},0,1000 waiting 1\n"
+    expect ask("list") == "passes 1\npass 1 late {time + 86_400} {time + 86_400} upright 0\n"
+    _ = book_for_key("a {time},0,1000", "2 upright 0")
+  })
+}
+
+test "without a folder, nothing is written and a restart forgets the bookings" with scenarios {
+  with_server(() => {
+    time = now() + 3600
+    key = book_for_key("a {time},0,1000", "1")
+    expect scenarios.count_writes_containing(key) == 0
+    kill()
+    scenarios.start([])
+    expect ask("list") == "passes 0\n"
+    _ = book_for_key("a {time},0,1000", "1")
+  })
+}
+
+test "a change that can't be saved isn't made, and the server goes on" with scenarios {
+  with_data(() => {
+    time = now() + 3600
+    key = book_for_key("a {time},0,1000", "1")
+    first = "pass 1 a {time} {time} upright 0\n"
+    since = checkpoint()
+    set_disk_fault(each(:full, :error))
+    expect ask("book b {time + 600},0,1000") == "rejected not_saved\n"
+    expect ask("book b {time},0,1000") == "rejected collides 1\n"
+    expect ask("cancel 1 {key}") == "not_saved 1\n"
+    expect ask("cancel 1 {"0".repeat(32)}") == "unknown 1\n"
+    expect ask("list") == "passes 1\n{first}"
+    expect since.was_logged(`booking rejected name="b" reason="not_saved"`)
+    expect since.was_logged("cancel rejected reason=not_saved") and not since.was_logged(key)
+
+    wait_until(time - 3000)
+    expect send("watcher", "watch\n") == "watching\n"
+    wait(2s)
+    expect send("watcher", "")
+      == "position {time - 2999},0,1000 waiting 1\nposition {time - 2998},0,1000 waiting 1\n"
+
+    set_disk_fault(:ok)
+    _ = book_for_key("b {time + 600},0,1000", "2")
+    restart_with()
+    expect ask("list") == "passes 2\n{first}pass 2 b {time + 600} {time + 600} upright 0\n"
+  })
+}
+
+test "a server that can't tell whether a change was saved exits without answering" with scenarios {
+  with_data(() => {
+    time = now() + 3600
+    key = book_for_key("a {time},0,1000", "1")
+
+    // Only the change's last sync fails.
+    (line, good_syncs) = each(("book b {time + 600},0,1000\n", 3), ("cancel 1 {key}\n", 1))
+    since = checkpoint()
+    set_disk_fault(:error_after(good_syncs))
+    reply = write_bytes("ann", line + "list\n", 1s)
+    expect reply.bytes().is_empty() and reply.is_closed()
+    wait(2s)
+    expect since.exit_codes() == [1] and since.was_logged("can't tell whether a change was saved")
   })
 }

@@ -2,51 +2,58 @@
 part privacy
 
 import codec
+import io
 import logging
 import server/mailbox
-import ./motion { Second, Speeds, Waypoint }
+import ./motion { Second, Waypoint }
 import ./mount { Mount }
-import ./plan { Keyhole, is_way_to_track }
+import ./plan { is_way_to_track }
 import ./protocol { Reason, Reply, Request }
 import ./schedule { Booking }
+import ./store { Store, Unsure }
 import ./track { Track }
 
 pub shared port Requests = mailbox.Mailbox<Request, Reply>
 
-// Answers requests until the task is canceled.
-pub fn run(speeds: Speeds, keyhole: Keyhole) {
-  var mount = Mount(speeds, keyhole, now())
-  mailbox.serve(Requests, request => {
+// Answers requests until the task is canceled, or it can't tell whether a change was saved.
+pub fn run(edit mount: Mount, edit store: Store?) fails Unsure {
+  while mailbox.receive(Requests) is some((ticket, request)) {
     mount.advance(now())
-    answer(edit mount, request)
-  })
+    Requests.reply(ticket, answer(edit mount, edit store, request))
+  }
 }
 
-fn now() -> Second {
+pub fn now() -> Second {
   Second.of(Clock.now().seconds()) else panic("the clock isn't between the years 1970 and 9999")
 }
 
-fn answer(edit mount: Mount, request: Request) -> Reply {
-  // A pass is dropped just when it's canceled with its own id and key.
+fn answer(edit mount: Mount, edit store: Store?, request: Request) -> Reply fails Unsure {
+  // A pass is removed just when it's canceled with its own id and key, and that's saved.
   claim every booking in old mount.schedule.bookings {
-    mount.schedule.bookings.has(booking) == (request != :cancel(booking.id, booking.key))
+    mount.schedule.bookings.has(booking)
+      == (request != :cancel(booking.id, booking.key) or fails or result is :not_saved(_))
   }
 
-  // A client is told `canceled` just when its id and key were right, and so its pass is gone.
-  claim if request is :cancel(id, key) {
+  // A client is told `canceled` or `not_saved` just when its id and key were right.
+  claim if succeeds and request is :cancel(id, key) {
     is_right = any booking in old mount.schedule.bookings {
       booking.id == id and booking.key == key
     }
 
-    result == if is_right { :canceled(id) } else { :unknown(id) }
+    if is_right {
+      result == :canceled(id) or result == :not_saved(id)
+    } else {
+      result == :unknown(id)
+    }
   }
 
-  claim if result is not :booked(_, _) {
-    every booking in mount.schedule.bookings { (old mount.schedule.bookings).has(booking) }
+  claim if fails or result is not :booked(_, _) {
+    mount.last_id == old mount.last_id
+      and every booking in mount.schedule.bookings { (old mount.schedule.bookings).has(booking) }
   }
 
   // A client that's told `booked` has a pass with its name and key, which tracks its points.
-  claim if result is :booked(pass, key) {
+  claim if succeeds and result is :booked(pass, key) {
     request is :book(name, some(points)) and any booking in mount.schedule.bookings {
       protocol.summarize(booking) == pass
         and booking.id > old mount.last_id
@@ -57,8 +64,8 @@ fn answer(edit mount: Mount, request: Request) -> Reply {
   }
 
   // A bad name is never booked. Unless its name or its points are bad, a booking gets the mount's
-  // own answer for those points.
-  claim if request is :book(name, points) {
+  // own answer for those points, or `not_saved` if the mount would have accepted it.
+  claim if succeeds and request is :book(name, points) {
     match result {
       :booked(pass, _) => any Mount.offer(_, _, _, asked) returned booking {
         protocol.is_name(name) and points == asked.points and pass == protocol.summarize(booking)
@@ -68,18 +75,21 @@ fn answer(edit mount: Mount, request: Request) -> Reply {
       :rejected(:refused(reason)) => any Mount.offer(_, _, _, asked) failed rejection {
         points == asked.points and rejection == reason
       }
+      :rejected(:not_saved) => any Mount.offer(_, _, _, asked) returned _ {
+        protocol.is_name(name) and points == asked.points
+      }
       else => false
     }
   }
 
   // Nobody can guess a key: each is 16 random bytes that were drawn for that request.
-  claim if result is :booked(_, key) {
+  claim if succeeds and result is :booked(_, key) {
     any Random.bytes(size) returned bytes { size == 16 and key == codec.hex(bytes) }
   }
 
   match request {
-    :book(name, points) => book(edit mount, name, points)
-    :cancel(id, key) => cancel(edit mount, id, key)
+    :book(name, points) => book(edit mount, edit store, name, points)
+    :cancel(id, key) => cancel(edit mount, edit store, id, key)
     :list => :passes(mount.schedule.bookings.map(booking => protocol.summarize(booking)))
     :plan(id) => {
       found =
@@ -90,8 +100,8 @@ fn answer(edit mount: Mount, request: Request) -> Reply {
   }
 }
 
-fn book(edit mount: Mount, name: Str, points: List<Waypoint>?) -> Reply {
-  booking = try_to_book(edit mount, name, points) catch reason {
+fn book(edit mount: Mount, edit store: Store?, name: Str, points: List<Waypoint>?) -> Reply {
+  booking = try_to_book(edit mount, edit store, name, points) catch Reason(reason) {
     logging.log(
       :warn,
       "booking rejected",
@@ -111,7 +121,8 @@ fn book(edit mount: Mount, name: Str, points: List<Waypoint>?) -> Reply {
   :booked(pass, booking.key)
 }
 
-fn try_to_book(edit mount: Mount, name: Str, points: List<Waypoint>?) -> Booking fails Reason {
+fn try_to_book(edit mount: Mount, edit store: Store?, name: Str, points: List<Waypoint>?) -> Booking
+    fails Reason | Unsure {
   if not protocol.is_name(name) { fail Reason.bad_name }
   readable = points else fail Reason.flawed(:bad_point)
   track = Track(readable) catch flaw { fail Reason.flawed(flaw) }
@@ -119,12 +130,32 @@ fn try_to_book(edit mount: Mount, name: Str, points: List<Waypoint>?) -> Booking
     fail Reason.refused(rejection)
   }
 
+  if edit store is some(opened) {
+    opened.save_booking(mount, booking) catch io.Error(e) {
+      logging.log(:error, "booking not saved", [("cause", "{e}")])
+      fail Reason.not_saved
+    }
+  }
+
   mount.accept(booking)
   booking
 }
 
-fn cancel(edit mount: Mount, id: Int, key: Str) -> Reply {
-  if not mount.cancel(id, key) { return :unknown(id) }
+fn cancel(edit mount: Mount, edit store: Store?, id: Int, key: Str) -> Reply {
+  if not mount.may_cancel(id, key) { return :unknown(id) }
+  if edit store is some(opened) {
+    opened.save_cancel(mount, id) catch io.Error(e) {
+      logging.log(
+        :error,
+        "cancel rejected",
+        [("reason", "not_saved"), ("cause", "{e}")],
+        [("id", id)],
+      )
+      return :not_saved(id)
+    }
+  }
+
+  _ = mount.cancel(id, key)
   logging.log(:info, "booking canceled", numbers: [("id", id)])
   :canceled(id)
 }

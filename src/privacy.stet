@@ -2,15 +2,19 @@
 part of owner
 
 // Two mounts that differ only in their keys give the same reply to any request, unless it's a
-// cancel that has the right key for one of them.
-pub fn keys_change_no_reply(edit a: Mount, edit b: Mount, request: Request) -> ProofOnly<Bool>
-    fails nothing {
+// cancel that has the right key for one of them, or the disk fails one of them.
+pub fn keys_change_no_reply(
+  edit a: Mount,
+  edit b: Mount,
+  edit store: Store?,
+  request: Request,
+) -> ProofOnly<Bool> fails nothing {
   proved require differ_only_in_keys(a, b)
   proved require not knows_a_key(request, a) and not knows_a_key(request, b)
   claim result
 
-  from_a = answer(edit a, request)
-  from_b = answer(edit b, request)
+  from_a = answer(edit a, edit store, request) catch _ { return proof_only(true) }
+  from_b = answer(edit b, edit store, request) catch _ { return proof_only(true) }
 
   // A booking is the hard case, since both mounts have to find the same pass in its way.
   prove if request is :book(_, _) { are_alike(from_a, from_b) }
@@ -32,7 +36,10 @@ spec fn knows_a_key(request: Request, mount: Mount) -> Bool {
   any booking in mount.schedule.bookings { request == :cancel(booking.id, booking.key) }
 }
 
-// A new booking's own key is left out, since `answer` claims that it's freshly drawn.
+// A new booking's own key is left out, since `answer` claims that it's freshly drawn. Whether a
+// booking that the mount accepts can be saved is up to the disk.
 spec fn are_alike(a: Reply, b: Reply) -> Bool {
+  if a is :rejected(:not_saved) and b is :booked(_, _) { return true }
+  if b is :rejected(:not_saved) and a is :booked(_, _) { return true }
   if a is :booked(pass, _) and b is :booked(other, _) { pass == other } else { a == b }
 }

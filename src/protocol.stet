@@ -22,12 +22,13 @@ pub type Reply =
   | booked(Summary, key: Text)
   | rejected(Reason)
   | canceled(id: Int)
+  | not_saved(id: Int)
   | passes(List<Summary>)
   | plan(id: Int, commands: List<Waypoint>)
   | unknown(id: Int)
   | position(Waypoint, Activity)
 
-pub type Reason = bad_name | flawed(Flaw) | refused(Rejection)
+pub type Reason = bad_name | flawed(Flaw) | refused(Rejection) | not_saved
 
 // What any client may know of a booking, which leaves out its key.
 pub data Summary { id: Int, name: Text, start: Second, end: Second, mode: Mode, skipped: Int }
@@ -103,6 +104,7 @@ pub fn format(reply: Reply) -> Text {
     :booked(pass, key) => "booked {pass.id} {pass.mode.name} {pass.skipped} {key}\n"
     :rejected(reason) => "rejected {format_reason(reason)}\n"
     :canceled(id) => "canceled {id}\n"
+    :not_saved(id) => "not_saved {id}\n"
     :passes(passes) => "passes {passes.size}\n" + passes.map(pass => format_pass(pass)).join("")
     :plan(id, commands) =>
       "plan {id} {commands.map(command => format_waypoint(command)).join(" ")}\n"
@@ -119,6 +121,7 @@ pub fn format_reason(reason: Reason) -> Text {
     :refused(:too_soon) => "too_soon"
     :refused(:collides(id)) => "collides {id}"
     :refused(:full) => "full"
+    :not_saved => "not_saved"
   }
 }
 
