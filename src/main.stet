@@ -24,9 +24,10 @@ data Options {
   elevation_speed: Speed = 600,  // in hundredths of a degree a second
   keyhole: Keyhole = 1500,       // points nearer the zenith than this may be left out of a plan
   data: cli.File?,               // the folder that keeps the bookings across a restart
-}
+  drop: List<Int>,               // a saved pass to remove for good
+} where drop.is_empty() or data is not none, "--drop needs --data"
 
-Options is cli.Cli { data as "--data DIR" }
+Options is cli.Cli { data as "--data DIR", drop as "--drop ID" }
 
 // The exit code is 2 for a bad option, and 1 for any other failure.
 fn main() {
@@ -44,9 +45,7 @@ fn serve(options: Options) {
   // This comes after all else that can fail, so that a start that fails changes nothing.
   if edit store is some(opened) {
     opened.save_start(resumed.mount)
-    logging.log(:info, "passes restored", numbers: [
-      ("count", resumed.mount.schedule.bookings.size),
-    ])
+    log_start(resumed, options.drop)
   }
 
   port = net.LocalPort.of_conn(listener) else options.listen.port.number()
@@ -64,5 +63,18 @@ fn resume(take saved: Snapshot?, options: Options) -> Resumed {
   now = owner.now()
   snapshot = take saved
     else return Resumed { mount: Mount(speeds, options.keyhole, now), dropped: [] }
-  restart.resume(snapshot, speeds, options.keyhole, now, [])
+  restart.resume(snapshot, speeds, options.keyhole, now, options.drop)
+}
+
+fn log_start(resumed: Resumed, drops: [Int]) {
+  for id in Set.of(drops) {
+    if resumed.dropped.has(id) {
+      logging.log(:info, "booking dropped", numbers: [("id", id)])
+    } else {
+      logging.log(:warn, "drop ignored, since it isn't booked", numbers: [("id", id)])
+    }
+  }
+
+  count = resumed.mount.schedule.bookings.size
+  logging.log(:info, "passes restored", numbers: [("count", count)])
 }

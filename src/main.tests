@@ -874,3 +874,100 @@ test "a server that can't tell whether a change was saved exits without answerin
     expect since.exit_codes() == [1] and since.was_logged("can't tell whether a change was saved")
   })
 }
+
+// Runs a server that has to exit with 1 before it listens, and returns why it did.
+fn failed_start(options: Str, port: Int = 8090) -> Text {
+  result = scenarios.run_command("--listen 127.0.0.1:{port} --data data {options}")
+  expect result.exit_code == 1 and result.stdout == ""
+  result.stderr
+}
+
+test "speeds that would lose a pass stop the start, unless that pass is dropped" with scenarios {
+  with_data(() => {
+    time = now() + 3600
+    _ = book_for_key("a {time},0,1000 {time + 10},4000,1000", "1")
+    _ = book_for_key("b {time + 20},9000,1000", "2")
+    first = "pass 1 a {time} {time + 10} upright 0\n"
+    both = "passes 2\n{first}pass 2 b {time + 20} {time + 20} upright 0\n"
+    restart_with("--azimuth-speed 500")
+    expect ask("list") == both
+
+    kill()
+    expect failed_start("--azimuth-speed 499").ends_with("can't follow or reach pass 2\n")
+    expect failed_start("--azimuth-speed 399 --drop 2").ends_with("can't follow or reach pass 1\n")
+    start_with("")
+    expect ask("list") == both
+
+    since = checkpoint()
+    restart_with("--azimuth-speed 499 --drop 2 --drop 7")
+    expect since.log_lines() == [
+      "info: booking dropped id=2",
+      "warn: drop ignored, since it isn't booked id=7",
+      "info: passes restored count=1",
+    ]
+
+    expect ask("list") == "passes 1\n{first}"
+    power_loss()
+    start_with("")
+    expect ask("list") == "passes 1\n{first}"
+    _ = book_for_key("c {time + 600},0,1000", "3")
+  })
+}
+
+test "a pass that's dropped while it's under way leaves the dish where it is" with scenarios {
+  with_data(() => {
+    time = now()
+    _ = book_for_key("a {time + 10},0,1000 {time + 30},2000,3000", "1")
+    kill()
+    wait_until(time + 15)
+    start_with("--drop 1")
+    stay_down(time + 20, time + 40)
+    expect ask("position") == "position {time + 40},500,1500 idle\n"
+  })
+}
+
+test "dropping a pass without a folder is a bad option" with scenarios {
+  with_server(() => {
+    result = scenarios.run_command("--listen 127.0.0.1:9000 --drop 1")
+    expect result.exit_code == 2 and result.stderr.contains("--drop needs --data")
+  })
+}
+
+fn book_three_passes() -> Text {
+  for id in 1..=3 { _ = book_for_key("a {now() + id * 3600},0,1000", "{id}") }
+  ask("list")
+}
+
+test "a start drops nothing if its folder or its port is taken, or a pass is damaged"
+    with scenarios {
+  with_data(() => {
+    passes = book_three_passes()
+    expect failed_start("--drop 1", port: 9000).contains("another server is using")
+    expect ask("list") == passes
+
+    send_sigterm()
+    holder = net.listen("127.0.0.1", 9000)
+    expect failed_start("--drop 1", port: 9000).contains("9000")
+    _ = take holder
+    start_with("")
+    expect ask("list") == passes
+
+    send_sigterm()
+    whole = scenarios.read_file_bytes("data/pass-1") else panic("pass 1 was saved")
+    var changed = copy whole
+    changed[changed.size / 2] ^= 1
+    scenarios.write_file("data/pass-1", changed)
+    expect failed_start(each("", "--drop 2")).contains("damaged: data/pass-1")
+    scenarios.write_file("data/pass-1", whole)
+    start_with("")
+    expect ask("list") == passes
+  })
+}
+
+test "the server doesn't start if its folder is a file" with scenarios {
+  with_server(() => {
+    scenarios.write_file("taken", "text")
+    result = scenarios.run_command("--listen 127.0.0.1:9000 --data taken")
+    expect result.exit_code == 1 and result.stderr.contains("taken")
+  })
+}
