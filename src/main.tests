@@ -971,3 +971,25 @@ test "the server doesn't start if its folder is a file" with scenarios {
     expect result.exit_code == 1 and result.stderr.contains("taken")
   })
 }
+
+test "a start drops nothing if the disk fails, whichever sync is the first to" with scenarios {
+  with_data(() => {
+    passes = book_three_passes()
+    kill()
+    var good_syncs = 0
+    loop {
+      set_disk_fault(:error_after(good_syncs), optional: true)
+      server = scenarios.start_command("--listen 127.0.0.1:8090 --data data --drop 1")
+      code = server.wait_for_exit(5s) else break
+      expect code == 1 and not server.stderr().contains("dropped")
+
+      set_disk_fault(:ok)
+      start_with("")
+      expect ask("list") == passes
+      kill()
+      good_syncs += 1
+    }
+
+    expect good_syncs >= 2 and ask("list").starts_with("passes 2\n")
+  })
+}

@@ -11,6 +11,7 @@ import ./schedule { Booking, SavedPass }
 
 const index_name = "schedule"
 const draft_name = "schedule.new"
+const undo_name = "schedule.old"
 const pass_prefix = "pass-"
 const private_mode = 0o600
 
@@ -90,8 +91,19 @@ fn Store.read(self, name: Str) -> List<u8> {
   file.read_all()
 }
 
-// Saves the mount that a start has arrived at.
-pub fn Store.save_start(edit self, started: Mount) { @commit(index_of(started)) }
+// Saves the mount that a start has arrived at. A start that fails mustn't drop a pass, so the old
+// index is put back if the new one can't be synced. It's copied first, while the disk still works.
+pub fn Store.save_start(edit self, started: Mount) {
+  if not @folder.exists(index_name) { return @commit(index_of(started)) }
+  @write(undo_name, @read(index_name))
+  @commit(index_of(started)) catch Unsure(unsure) {
+    @folder.rename(undo_name, index_name, durable: false) catch _ { fail unsure }
+    @folder.sync() catch _ { fail unsure }
+    fail unsure.cause
+  }
+
+  @folder.remove(undo_name, durable: false) catch _ {}  // The next start replaces it anyway.
+}
 
 // Saves the mount as it will be once it has accepted the booking.
 pub fn Store.save_booking(edit self, before: Mount, booking: Booking) {
