@@ -44,7 +44,7 @@ fn serve(options: Options) {
 
   // This comes after all else that can fail, so that a start that fails changes nothing.
   if edit store is some(opened) {
-    opened.save_start(resumed.mount)
+    as_cleanup(() => opened.save_start(resumed.mount))
     log_start(resumed, options.drop)
   }
 

@@ -993,3 +993,92 @@ test "a start drops nothing if the disk fails, whichever sync is the first to" w
     expect good_syncs >= 2 and ask("list").starts_with("passes 2\n")
   })
 }
+
+// Waits for the reply, even from a slow disk. It's empty if the server goes away first.
+fn try_to_ask(connection: Str, line: Str) -> Text {
+  reply = write_bytes(connection, "{line}\n", 20s).bytes().utf8_lossy()
+  close(connection)
+  reply
+}
+
+// The pass with this name is a single point, at this time.
+fn is_listed(passes: Str, name: Str, time: Int) -> Bool {
+  passes.contains(" {name} {time} {time} upright 0\n")
+}
+
+test "whatever fails, clients that act at once were told the truth" with scenarios {
+  with_data(() => {
+    time = now() + 86_400
+    kept_key = book_for_key("kept {time},0,1000", "1")
+    gone_key = book_for_key("gone {time + 100},0,1000", "2")
+    lines: List<Text> = [
+      "book ann {time + 200},0,1000",
+      "book bob {time + 300},0,1000",
+      "cancel 2 {gone_key}",
+    ]
+    replies = simulate(except: [:clock_jump], () => {
+      tasks.map_index(3, i => try_to_ask("client-{i}", lines[i]))
+    })
+
+    // What's listed now has to last too, even if it rests on a sync that failed.
+    passes = ask("list")
+    power_loss()
+    start_with("")
+    expect ask("list") == passes and is_listed(passes, "kept", time)
+
+    if replies[2] != "" {
+      expect replies[2]
+        == if is_listed(passes, "gone", time + 100) { "not_saved 2\n" } else { "canceled 2\n" }
+    }
+
+    // No id has been left free for a later pass.
+    ids = passes.lines()[1..].filter_map(line => line.words().get(1)?.to_int())
+    _ = book_for_key("last {time + 400},0,1000", "{max(ids.max() else 0, 2) + 1}")
+
+    for i, name in ["ann", "bob"] {
+      start = time + 200 + 100 * i
+      match replies[i].words().list() {
+        ["booked", id, "upright", "0", key] => {
+          expect passes.contains("pass {id} {name} {start} {start} upright 0\n")
+          expect ask("plan {id}") == "plan {id} {start},0,1000\n"
+          expect ask("cancel {id} {key}") == "canceled {id}\n"
+        }
+        ["rejected", "not_saved"] => expect not is_listed(passes, name, start)
+        else => expect replies[i] == ""
+      }
+    }
+
+    expect ask("cancel 1 {kept_key}") == "canceled 1\n"
+  })
+}
+
+test "whatever fails during a start, no other pass is lost" with scenarios {
+  with_data(() => {
+    passes = book_three_passes()
+    others = passes.lines()[2..].map(line => "{line}\n").join("")
+    kill()
+    simulate(except: [:clock_jump], () => start_with("--drop 1 --azimuth-speed 500"))
+
+    // The port opens before the start is saved, so it takes an answer to show that that's done.
+    expect try_to_ask("ann", "list") == "passes 2\n{others}"
+    power_loss()
+    start_with("")
+    expect ask("list") == "passes 2\n{others}"
+  })
+}
+
+test "a shutdown lets a save that's under way finish, and exits with 0" with scenarios {
+  with_data(() => {
+    time = now() + 3600
+    since = checkpoint()
+    set_disk_fault(:slow(500ms))
+    send_without_reading("ann", "book a {time},0,1000\n")
+    wait(each(200ms, 700ms, 1200ms, 1700ms))
+    send_sigterm()
+    expect since.exit_codes() == [0]
+    set_disk_fault(:ok)
+    power_loss()
+    start_with("")
+    expect ask("list") == "passes 1\npass 1 a {time} {time} upright 0\n"
+  })
+}

@@ -19,7 +19,10 @@ pub shared port Requests = mailbox.Mailbox<Request, Reply>
 pub fn run(edit mount: Mount, edit store: Store?) fails Unsure {
   while mailbox.receive(Requests) is some((ticket, request)) {
     mount.advance(now())
-    Requests.reply(ticket, answer(edit mount, edit store, request))
+
+    // A shutdown lets a save finish, since one that's cut short may not know how far it got.
+    reply = as_cleanup(() => answer(edit mount, edit store, request))
+    Requests.reply(ticket, reply)
   }
 }
 
