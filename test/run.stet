@@ -1,6 +1,8 @@
 // Checks the built server for what a simulation can't show: real sockets, speed and size.
 // It runs with the program's path in PROGRAM and a free port in PORT.
+import crc
 import exec
+import io
 import net
 import settings
 import streams
@@ -115,14 +117,54 @@ fn check_taking_turns(server: exec.Child, port: net.Port, keys: [Text]) {
   }
 }
 
-fn main() {
+// Returns once the server is listening.
+fn start_server(port: net.Port, folder: Str? = none) -> exec.Child {
   program = Env.get("PROGRAM") else panic("PROGRAM isn't set")
-  port = settings.port("PORT") else panic("PORT isn't set")
-  command = exec.any_program(program, ["--listen", "127.0.0.1:{port}"])
+  var arguments: List<Text> = ["--listen", "127.0.0.1:{port}"]
+  if folder is some(name) { arguments.push("--data={name}") }
+  command = exec.any_program(program, arguments)
   :started(server) = exec.start(command, exec.Start { output: :pipe, error: :inherit })
     else panic("the server didn't start")
   if Exec.stream(server, :output)?.next() is none { panic("the server didn't start") }
+  server
+}
 
+// Returns a checksum of every pass and its plan.
+fn read_full_schedule(port: net.Port) -> u32 {
+  var client = Client.new(port), checksum = u32(0)
+  client.send("list")
+  for id in 1..=1000 { client.send("plan {id}") }
+  check_start(client.receive(), "passes 1000")
+  for _ in 0..2000 { checksum = crc.crc32c(checksum, client.receive()) }
+  checksum
+}
+
+// The largest schedule comes back within ten seconds of a kill, and canceling it empties the
+// folder.
+fn check_largest_restart(port: net.Port) {
+  killed = start_server(port, "kept")
+  keys = check_largest_schedule(port)
+  before = read_full_schedule(port)
+  _ = exec.stop(killed, :kill, 10s)
+
+  began = Clock.monotonic()
+  server = start_server(port, "kept")
+  if Clock.monotonic() - began > 10s { panic("a full schedule took over ten seconds to load") }
+  if read_full_schedule(port) != before { panic("the schedule has changed") }
+
+  var client = Client.new(port)
+  for i, key in keys {
+    client.send("cancel {i + 1} {key}")
+    check_start(client.receive(), "canceled {i + 1}")
+  }
+
+  if io.list("kept").sum(entry => entry.stat.size) > 1000 { panic("passes have piled up") }
+  _ = exec.stop(server, :term, 10s)
+}
+
+fn main() {
+  port = settings.port("PORT") else panic("PORT isn't set")
+  server = start_server(port)
   check_many_clients(port)
   check_half_close(port)
   check_watching(port)
@@ -134,4 +176,6 @@ fn main() {
   if stopped is not :exited(0) and Process.system() is not :windows {
     panic("the server didn't stop cleanly")
   }
+
+  check_largest_restart(port)
 }
