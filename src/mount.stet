@@ -3,7 +3,7 @@ import sha256
 import ./direction { Direction }
 import ./motion { Second, Speeds, Waypoint, is_within_limits, shortcut }
 import ./plan { Keyhole, plan_pass, stays_within_limits }
-import ./schedule { Booking, SavedPass, Schedule, collide, first_in_the_way }
+import ./schedule { Booking, SavedPass, Schedule, collide, first_in_the_way, leaves_time_for }
 import ./track { Track }
 
 const max_bookings = 1000
@@ -64,6 +64,21 @@ pub type LastId = Int where it >= 0
 
 pub data Misfit { id: Int }
 
+// The mount can follow the pass at this position, and reach it from the dish and from each pass
+// before it. Its id has been given out, and to none of those.
+pub spec fn fits(snapshot: Snapshot, position: Int) -> Bool {
+  Snapshot { speeds, dish, last_id, passes } = snapshot
+  0 <= position < passes.size
+    and passes[position].restore(speeds) is some(booking)
+    and 1 <= booking.id <= last_id
+    and is_on_course(dish, booking)
+    and every i in 0..position {
+      passes[i].restore(speeds) is some(earlier)
+        and earlier.id != booking.id
+        and leaves_time_for(speeds, earlier.plan, booking.plan)
+    }
+}
+
 // Fails with the earliest pass that the mount can't follow or reach, or whose id can't be right.
 pub fn Mount.restore(snapshot: Snapshot, keyhole: Keyhole) -> Mount fails Misfit {
   claim if succeeds {
@@ -74,9 +89,23 @@ pub fn Mount.restore(snapshot: Snapshot, keyhole: Keyhole) -> Mount fails Misfit
       and result.schedule.bookings.map(booking => booking.saved()) == snapshot.passes
   }
 
+  claim succeeds == every i in 0..snapshot.passes.size { fits(snapshot, i) }
+  claim if fails Misfit { id } {
+    any j in 0..snapshot.passes.size {
+      snapshot.passes[j].id == id
+        and not fits(snapshot, j)
+        and every i in 0..j { fits(snapshot, i) }
+    }
+  }
+
   Snapshot { speeds, dish, last_id, .. } = snapshot
   var schedule = Schedule(speeds)
-  for pass in snapshot.passes {
+  for position, pass in snapshot.passes {
+    invariant schedule.bookings.size == position
+    invariant every i in 0..position {
+      snapshot.passes[i].restore(speeds) == schedule.bookings[i] and fits(snapshot, i)
+    }
+
     misfit = Misfit { id: pass.id }
     booking = pass.restore(speeds) else fail misfit
     if not 1 <= pass.id <= last_id { fail misfit }
@@ -86,6 +115,14 @@ pub fn Mount.restore(snapshot: Snapshot, keyhole: Keyhole) -> Mount fails Misfit
   }
 
   Mount { dish, schedule, keyhole, last_id }
+}
+
+// Whatever a mount has accepted, it can be restored at the same speeds.
+pub proof fn fits_its_own_snapshot(mount: Mount, snapshot: Snapshot, position: Int) {
+  require snapshot.speeds == mount.schedule.speeds, snapshot.dish == mount.dish
+  require snapshot.last_id == mount.last_id, 0 <= position < snapshot.passes.size
+  require snapshot.passes == mount.schedule.bookings.map(booking => booking.saved())
+  claim fits(snapshot, position)
 }
 
 pub type Rejection = too_fast | too_soon | collides(id: Int) | full

@@ -85,6 +85,24 @@ fn answer(edit mount: Mount, edit store: Store?, request: Request) -> Reply fail
     }
   }
 
+  // With a folder, a client is told `booked` or `canceled` only once that very change is saved.
+  claim if succeeds and old store is not none and result is :booked(pass, key) {
+    any Store.save_booking(_, _, saved) returned _ {
+      protocol.summarize(saved) == pass and saved.key == key and mount.schedule.bookings.has(saved)
+    }
+  }
+
+  claim if succeeds and old store is not none and result is :canceled(id) {
+    any Store.save_cancel(_, _, saved) returned _ { saved == id }
+  }
+
+  // Nothing but a failed save is a reason for `not_saved`, or for giving no answer.
+  claim if fails or result is :rejected(:not_saved) | :not_saved(_) {
+    old store is not none and (Store.save_booking failed or Store.save_cancel failed)
+  }
+
+  claim (store is none) == (old store is none)
+
   // Nobody can guess a key: each is 16 random bytes that were drawn for that request.
   claim if succeeds and result is :booked(_, key) {
     any Random.bytes(size) returned bytes { size == 16 and key == codec.hex(bytes) }

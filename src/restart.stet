@@ -1,5 +1,5 @@
 // What a start makes of the mount that was saved, given the clock and the options that it has.
-import ./motion { Second, Speeds, Waypoint }
+import ./motion { Second, Speeds, Waypoint, is_within_limits }
 import ./mount { Mount, Snapshot }
 import ./plan { Keyhole }
 import ./schedule { SavedPass }
@@ -41,6 +41,11 @@ pub fn resume(
       and result.mount.keyhole == keyhole
   }
 
+  // Through the gap, the dish moves no faster than it could before.
+  claim if succeeds and (old saved).dish.time <= now {
+    is_within_limits((old saved).speeds, (old saved).dish, result.mount.dish)
+  }
+
   var dish = carry_on(saved, keyhole, now)
   Snapshot { speeds: old_speeds, last_id, passes, .. } = take saved
   dropped =
@@ -64,7 +69,9 @@ pub fn resume(
 
 // Returns where the dish would be if the server had kept running.
 fn carry_on(saved: Snapshot, keyhole: Keyhole, now: Second) -> Waypoint fails Refusal {
-  claim if succeeds { result.time == max(saved.dish.time, now) }
+  claim if succeeds {
+    result.time == max(saved.dish.time, now) and is_within_limits(saved.speeds, saved.dish, result)
+  }
 
   var running = Mount.restore(saved, keyhole) catch misfit { fail Refusal.damaged(misfit.id) }
   running.advance(now)

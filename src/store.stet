@@ -176,3 +176,10 @@ fn decode<T: Bytes<Anywhere> + Owned>(contents: [u8]) -> T? {
   if contents.le32(end) != crc.crc32c(0, contents[..end]) { return none }
   bytes.try_decode<T>(contents[..end])
 }
+
+// What's written reads back as it was, so all that's proved of a plan holds when it comes back.
+pub proof fn a_pass_reads_back(pass: SavedPass) { claim decode<SavedPass>(encode(pass)) == pass }
+
+pub proof fn an_index_reads_back(current: Mount) {
+  claim decode<Index>(encode(index_of(current))) == index_of(current)
+}
