@@ -7,11 +7,12 @@ for each pass the server decides whether to flip over the top. It rejects passes
 ## Running it
 
     stet build
-    tmp/main --listen 127.0.0.1:4533
+    tmp/main --listen 127.0.0.1:4533 --data data
 
 `--azimuth-speed` and `--elevation-speed` set the motors' limits (600 a second by default).
 `--keyhole` is how near the zenith a point has to be before a plan may leave it out (1500 by
-default). Flip decisions and rejected bookings are logged to standard error.
+default). `--data` names a folder that keeps the bookings across a restart. Flip decisions and
+rejected bookings are logged to standard error.
 
 In bash, this books a short pass through the zenith, and watches the dish for 30 seconds. The
 azimuth stays at 9000 while the elevation goes from 8000 to 10000.
@@ -27,10 +28,51 @@ azimuth stays at 9000 while the elevation goes from 8000 to 10000.
 - Keep the port on the club's own network. Members are trusted: there's no sign-in, quota or limit on
   how far ahead they book, so anyone who can reach the port can fill the schedule or take every
   connection.
-- Bookings don't outlast a restart, so members have to book again after one.
-- A pass whose key is lost stays until it's over. There's no operator's key.
+- Without `--data`, nothing is written, so members have to book again after a restart.
+- There's no operator's key. A pass whose key is lost stays until it's over, or you drop it.
 - If the clock has jumped ahead by mistake, put it right and restart the server. Otherwise the dish
-  stands still, and passes are `too_soon`, until the mistaken time comes.
+  stands still, and passes are `too_soon`, until the mistaken time comes. The passes that it jumped
+  over count as done, and are gone for good after any booking, cancel or start under that clock.
+
+### Keeping the bookings
+
+With `--data DIR`, the server keeps its bookings in that folder, which it makes if it's missing.
+`booked` and `canceled` are sent only once the change would survive a power cut. A change that was
+never answered may be kept or not, but never in part.
+
+If a change can't be saved, as on a full disk, it isn't made. The client gets `not_saved`, and the
+log says why. The server goes on tracking and answering, and saves again once it can. If it can't
+tell whether a change was saved, it exits with 1 and doesn't answer.
+
+The folder has a file `pass-ID` for each pass, and an index called `schedule`, which may have a
+`.new` or an `.old` beside it. Only the server's account can read them. The files of passes that are
+over or canceled go at the next change or start. A full schedule of the longest passes takes about
+60 MB, and loads in under a second. To back the folder up, stop the server and copy all of it.
+
+### Starting again
+
+Every pass that isn't over comes back with its id, name, key, plan, MODE and SKIPPED, and the log
+says how many did. Ids go on from the highest ever given. The dish carries on through the gap at the
+old speeds, so it's where it would have been had the server kept running.
+
+The server goes by the clock that it starts with. If that's behind what was saved, every saved pass
+is kept, and the dish starts where the next one needs it.
+
+A plan is never remade, so new options apply only to new bookings, and to the dish from then on. If
+at the new speeds the mount can't follow a kept plan, or reach its start from the dish or the pass
+before, the server doesn't start, and names the earliest such pass. Correct the speeds, or drop it.
+
+`--drop ID` removes a pass for good, as a cancel at that moment would, before the speeds are checked.
+It may be repeated, and needs `--data`. Each drop is logged. An id that isn't booked is logged and
+ignored.
+
+The server also doesn't start if the folder can't be read or written, if another server is using it,
+or if what's saved is damaged. A last write that a crash cut short isn't damage. For damage, it names
+the file: put back a backup of the whole folder, or start on a new one and tell the members. Either
+way, ids that were given since may be given again.
+
+A start that fails says why on standard error, and exits with 1, or with 2 for a bad option. It drops
+nothing, and leaves every booking as it was.
 
 ## Protocol
 
@@ -41,7 +83,7 @@ elevation 0 to 9000. In replies, an elevation over 9000 means that the dish is o
 | Send | Reply |
 |-|-|
 | `book NAME POINT...` | `booked ID MODE SKIPPED KEY`, or `rejected REASON` |
-| `cancel ID KEY` | `canceled ID`, or `unknown ID` if either is wrong |
+| `cancel ID KEY` | `canceled ID`, `unknown ID` if either is wrong, or `not_saved ID` if it couldn't be saved, and the pass stays |
 | `list` | `passes COUNT`, then `pass ID NAME START END MODE SKIPPED` for each, earliest first |
 | `plan ID` | `plan ID POINT...` with the commanded directions, or `unknown ID` |
 | `position` | `position POINT STATE`: `idle`, `slewing ID`, `waiting ID` or `tracking ID` |
@@ -61,6 +103,7 @@ SKIPPED is how many points in the keyhole the plan leaves out. Any other line ge
 | `bad_point`, `out_of_order` | A point is misspelled or out of range, or the times don't rise |
 | `no_points`, `too_many_points`, `too_long` | A pass has 1 to 3,600 points, within 24 hours |
 | `full` | 1,000 passes are booked already |
+| `not_saved` | It would have been accepted, but couldn't be saved |
 
 ## When a pass is flipped
 
@@ -78,7 +121,7 @@ degrees upright, and 9 flipped. Send a point every few seconds near the zenith.
 
 ## What's proved
 
-Plans:
+Plans, by the options when the pass was booked:
 - A flip adds 18000 to the azimuth, modulo 36000, and takes the elevation from 18000. Flipping twice
   gives back the original.
 - In an accepted plan, neither axis has further to go between two commands than it can in that time.
@@ -95,15 +138,29 @@ Bookings:
 - The mount accepts a valid pass unless it's `full`, `too_soon`, `too_fast` or `collides`. It gives
   the first of those that's true, and `collides` names the earliest pass in the way. Only the pass's
   best plan is tried, and that starts upright.
-- A booking with a valid name and points gets the mount's own answer.
+- A booking with a valid name and points gets the mount's own answer, unless the mount would accept
+  it and saving it fails.
 - A word that could be read as a point is never booked as a name.
 - A client that's told `booked` has a pass with its name and key, and with a plan for its points.
 - No two passes share an id, and an id is never used again while the server runs.
-- A pass stays booked, unchanged, until it's over or is canceled with its id and key. The reply is
-  `canceled` just when both are right.
+- While the server runs, a pass stays booked, unchanged, until it's over or is canceled with its id
+  and key. The reply is `canceled` just when both are right, unless saving that fails.
 - A key is 16 bytes that were drawn from the system's random numbers for that booking.
 - Given the same passes and the same dish, other keys would make no difference to the reply to any
-  request, unless it's a `cancel` with a right key.
+  request, unless it's a `cancel` with a right key. That leaves out whether a save fails.
+
+Saving and starting again:
+- With `--data`, a client is told `booked` or `canceled` only after the call that saves that change
+  has succeeded. `not_saved` comes only from a save that failed, and the bookings stay as they were.
+  That the call puts the right files safely on the disk is only tested.
+- The bytes that are made for a pass, or for the index, read back as just what they were made from.
+- Of the passes that were loaded, just those that are neither over nor dropped come back, each with
+  its id, name, key, commands, MODE and SKIPPED. Ids go on from the last one that was loaded.
+- Passes that came back never overlap, and the dish can follow them all at the new speeds.
+- A mount can be rebuilt just when each pass has an id of its own that was given out, and can be
+  followed and reached. Otherwise the earliest that can't is named. Whatever a mount has accepted
+  passes that check at the same speeds.
+- Unless the clock is behind, the dish goes no further in the gap than the old speeds allow.
 
 The dish:
 - When a command's time comes, the dish is there, and it never moves faster than its limits.
@@ -129,7 +186,12 @@ is outside the years 1970 to 9999, or if it has lost track of an open connection
 - The options and their defaults, the log, following the clock, streaming, clients that book at
   once, and shutdown.
 - Slow clients and watchers, and the limits on connections, their quiet time and their lines.
-- On the built server, by test/run.stet: a full schedule, half-closed connections, and that clients
-  take turns.
+- That what a client was told holds after kills, power cuts, and full or failing disks, in simulation.
+- That the dish is just where it would have been after a restart, and where it starts if the clock is
+  behind.
+- The folder: noticing damage, keeping other accounts and servers out, and clearing old passes away.
+- What a start that fails says, and that it drops nothing.
+- On the built server, by test/run.stet: a full schedule, loading it within ten seconds, half-closed
+  connections, and that clients take turns.
 
 NOTES.md has the smaller rules.
