@@ -62,17 +62,17 @@ A plan is never remade, so new options apply only to new bookings, and to the di
 at the new speeds the mount can't follow a kept plan, or reach its start from the dish or the pass
 before, the server doesn't start, and names the earliest such pass. Correct the speeds, or drop it.
 
-`--drop ID` removes a pass for good, as a cancel at that moment would, before the speeds are checked.
-It may be repeated, and needs `--data`. Each drop is logged. An id that isn't booked is logged and
-ignored.
+`--drop ID` removes a pass for good, as a cancel at that moment would, before the speeds are
+checked. It may be repeated, and needs `--data`. Each drop is logged. An id that isn't booked is
+logged and ignored.
 
 The server also doesn't start if the folder can't be read or written, if another server is using it,
-or if what's saved is damaged. A last write that a crash cut short isn't damage. For damage, it names
-the file: put back a backup of the whole folder, or start on a new one and tell the members. Either
-way, ids that were given since may be given again.
+or if what's saved is damaged. A last write that a crash cut short isn't damage. For damage, it
+names the file: put back a backup of the whole folder, or start on a new one and tell the members.
+Either way, ids that were given since may be given again.
 
-A start that fails says why on standard error, and exits with 1, or with 2 for a bad option. It drops
-nothing, and leaves every booking as it was.
+A start that fails says why on standard error, and exits with 1, or with 2 for a bad option. It
+drops nothing, and leaves every booking as it was.
 
 ## Protocol
 
@@ -186,9 +186,10 @@ is outside the years 1970 to 9999, or if it has lost track of an open connection
 - The options and their defaults, the log, following the clock, streaming, clients that book at
   once, and shutdown.
 - Slow clients and watchers, and the limits on connections, their quiet time and their lines.
-- That what a client was told holds after kills, power cuts, and full or failing disks, in simulation.
-- That the dish is just where it would have been after a restart, and where it starts if the clock is
-  behind.
+- That what a client was told holds after kills, power cuts, and full or failing disks, in
+  simulation.
+- That the dish is just where it would have been after a restart, and where it starts if the clock
+  is behind.
 - The folder: noticing damage, keeping other accounts and servers out, and clearing old passes away.
 - What a start that fails says, and that it drops nothing.
 - On the built server, by test/run.stet: a full schedule, loading it within ten seconds, half-closed

@@ -109,7 +109,11 @@ pub fn Schedule.position_for(self, plan: Plan) -> Size fails Collision {
   for i, other in @bookings {
     // The passes seen so far divide at `position`: those before the new one, and those after.
     invariant 0 <= position <= i
+
+    // Those before it leave time for it.
     invariant every k in 0..position { leaves_time_for(@speeds, @bookings[k].plan, plan) }
+
+    // It leaves time for those after it.
     invariant every k in position..i { leaves_time_for(@speeds, plan, @bookings[k].plan) }
 
     if fits_before(@speeds, other.plan, plan) {
