@@ -1,9 +1,10 @@
 # Notes
 
 ## Open questions
-- Should passes that a mistaken clock jumps over be recoverable? They count as done, as before, and
-  done passes mustn't pile up. So they leave the folder at the next booking, cancel or start under
-  that clock. They only come back if the clock is put right and the server restarted before then.
+- Is it right that a slow dish leaves off parking early? The ticket has it set off a minute before a
+  pass. With an axis slower than 300 a second, that can be too late, and rule 4 comes first. So in
+  any second when a step toward the park direction would make it late, it heads for the pass
+  instead. The alternative is to refuse `--park` at such speeds.
 
 ## Rules that must always hold
 1. Flipping a direction points at the same part of the sky, and flipping twice gives it back.
@@ -28,6 +29,7 @@
 14. A change that can't be saved isn't made, and none is ever kept in part.
 15. No other ordinary account on the machine can learn a key from the folder.
 16. The server never quietly starts with passes missing, and a start that fails drops nothing.
+17. With `--park` and no pass booked, the dish gets to the park direction, and stays there.
 
 Rules 4, 5, 11 and 12 go by the options when the pass was booked, since a plan is never remade.
 
@@ -48,8 +50,10 @@ Rules 4, 5, 11 and 12 go by the options when the pass was booked, since a plan i
   points that were left out. For a low orbit that's up to about 6 degrees at the default speeds, and
   12 at half of them.
 - Two passes can't share a second, even if they point the same way. The first one booked keeps it.
-- Unless it was saved, the dish starts at azimuth 0 and elevation 0. It slews to the next pass as
-  soon as it's free, and stays where it is if there's none.
+- Unless it was saved, the dish starts at azimuth 0 and elevation 0, even with `--park`. Without
+  `--park`, it slews to the next pass as soon as it's free, and stays where it is if there's none.
+- A slow dish that has set off early goes back to `parking` if its azimuth comes round to where the
+  park direction is on its way, for as long as that can't make it late.
 - A booking outlasts its connection. Canceling a pass that's under way frees the dish at once.
 - A pass whose key is lost stays until it's over or dropped. A client that's cut off before it reads
   `booked` has no key, and its retry `collides` with its own pass.
@@ -60,11 +64,13 @@ Rules 4, 5, 11 and 12 go by the options when the pass was booked, since a plan i
 - The log's count of passes that came back leaves out those that were dropped. A pass that ended
   while the server was down isn't booked, so `--drop` ignores it.
 - After a start with the clock behind what was saved, the dish is where the next pass needs it, or
-  where it was saved if there's none.
+  where it was saved if there's none. With `--park`, it parks from there.
 - Files in the folder that aren't the server's are left alone.
 - Members are trusted: there's no sign-in, quota or limit on how far ahead they book.
-- If the clock is set back, the dish waits for it to catch up. If it jumps ahead, the passes that it
-  jumps over count as done. After it has jumped ahead by mistake, the operator restarts the server.
+- If the clock is set back, the dish waits for it to catch up. After it has jumped ahead by mistake,
+  the operator restarts the server.
+- Passes that the clock jumps over are done, even if it was mistaken. They leave the folder at the
+  next booking, cancel or start under that clock, and nothing brings them back after that.
 - Clients take turns, a line each, so one that sends many doesn't hold up the others.
 - The 128 KiB limit on a line counts its newline.
 - A position waits its turn behind a watcher's replies. If it's still held back a second later, the
