@@ -52,6 +52,13 @@ pub fn Speeds.slew(self, from: Waypoint, to: Waypoint, now: Second) -> Waypoint 
   Waypoint { time: now, direction }
 }
 
+// The same, for a direction that the dish needn't reach by any time.
+pub fn Speeds.head_for(self, from: Waypoint, to: Direction, now: Second) -> Waypoint {
+  require from.time <= now
+
+  @slew(from, Waypoint { time: now, direction: to }, now)
+}
+
 // Returns where the dish is at `now` if both axes move evenly from one waypoint to the other.
 pub fn between(from: Waypoint, to: Waypoint, now: Second) -> Waypoint {
   require from.time <= now <= to.time, from.time < to.time
