@@ -62,7 +62,7 @@ fn resume(take saved: Snapshot?, options: Options) -> Resumed {
   speeds = Speeds { azimuth: options.azimuth_speed, elevation: options.elevation_speed }
   now = owner.now()
   snapshot = take saved
-    else return Resumed { mount: Mount(speeds, options.keyhole, now), dropped: [] }
+    else return Resumed { mount: Mount(speeds, options.keyhole, none, now), dropped: [] }
   restart.resume(snapshot, speeds, options.keyhole, now, options.drop)
 }
 

@@ -2,6 +2,7 @@
 import sha256
 import ./direction { Direction }
 import ./motion { Second, Speeds, Waypoint, is_within_limits, shortcut }
+import ./parking
 import ./plan { Keyhole, plan_pass, stays_within_limits }
 import ./schedule { Booking, SavedPass, Schedule, collide, first_in_the_way, leaves_time_for }
 import ./track { Track }
@@ -12,6 +13,7 @@ pub type Mount {
   pub readonly dish: Waypoint,
   pub readonly schedule: Schedule,
   pub readonly keyhole: Keyhole,
+  pub readonly park: Direction?,
   pub readonly last_id: Int = 0,
 }
   // The dish is on the pass that's under way, and can be at the start of each other one in time.
@@ -31,10 +33,11 @@ pub type Mount {
     }
   }
 
-  // Nothing changes the operator's limits, or moves the dish faster than they allow.
+  // Nothing changes the operator's options, or moves the dish faster than they allow.
   claim every method {
     @schedule.speeds == old @schedule.speeds
       and @keyhole == old @keyhole
+      and @park == old @park
       and is_within_limits(@schedule.speeds, old @dish, @dish)
   }
 
@@ -52,9 +55,9 @@ pub proof fn obeys_each_command(mount: Mount, booking: Booking, index: Int) {
 }
 
 // The dish starts out looking north, at the horizon.
-pub fn Mount.new(speeds: Speeds, keyhole: Keyhole, now: Second) -> Mount {
+pub fn Mount.new(speeds: Speeds, keyhole: Keyhole, park: Direction?, now: Second) -> Mount {
   dish = Waypoint { time: now, direction: Direction { azimuth: 0, elevation: 0 } }
-  Mount { dish, schedule: Schedule(speeds), keyhole }
+  Mount { dish, schedule: Schedule(speeds), keyhole, park }
 }
 
 // What a mount is rebuilt from. The passes are earliest first.
@@ -114,7 +117,7 @@ pub fn Mount.restore(snapshot: Snapshot, keyhole: Keyhole) -> Mount fails Misfit
     if not schedule.append(booking) { fail misfit }
   }
 
-  Mount { dish, schedule, keyhole, last_id }
+  Mount { dish, schedule, keyhole, park: none, last_id }
 }
 
 // Whatever a mount has accepted, it can be restored at the same speeds.
@@ -258,7 +261,7 @@ fn Mount.follow_next_pass(edit self, now: Second) {
   }
 
   next = @schedule.bookings.first() else {
-    @dish.time = now
+    @dish = @schedule.speeds.head_for(@dish, @park else @dish.direction, now)
     return
   }
 
@@ -270,6 +273,10 @@ fn Mount.follow_next_pass(edit self, now: Second) {
     return
   }
 
+  if @park is some(park) {
+    @dish = parking.pass_the_time(@schedule.speeds, @dish, park, next.plan.first(), now)
+  }
+
   @dish = @schedule.speeds.slew(@dish, target, now)
   proof stays_within_limits(next.plan, now, next.plan.last().time)
 
@@ -279,10 +286,16 @@ fn Mount.follow_next_pass(edit self, now: Second) {
   }
 }
 
-pub type Activity = idle | slewing(id: Int) | waiting(id: Int) | tracking(id: Int)
+pub type Activity =
+  | idle
+  | parking
+  | parked
+  | slewing(id: Int)
+  | waiting(id: Int)
+  | tracking(id: Int)
 
 pub fn Mount.activity(self) -> Activity {
-  claim (result is :idle) == @schedule.bookings.is_empty()
+  claim (result is :idle) == (@schedule.bookings.is_empty() and @park is none)
   claim every booking in @schedule.bookings {
     (result == :tracking(booking.id))
       == (booking.plan.first().time <= @dish.time <= booking.plan.last().time)
@@ -290,10 +303,20 @@ pub fn Mount.activity(self) -> Activity {
 
   claim if @schedule.bookings.first() is some(next) and @dish.time < next.plan.first().time {
     is_there = @dish.direction == next.plan.first().direction
-    result == if is_there { :waiting(next.id) } else { :slewing(next.id) }
+    @is_free_to_park() or result == if is_there { :waiting(next.id) } else { :slewing(next.id) }
+  }
+
+  if @is_free_to_park() {
+    return if @park == @dish.direction { :parked } else { :parking }
   }
 
   next = @schedule.bookings.first() else return :idle
   if next.covers(@dish.time) { return :tracking(next.id) }
   if @dish.direction == next.plan.first().direction { :waiting(next.id) } else { :slewing(next.id) }
+}
+
+fn Mount.is_free_to_park(self) -> Bool {
+  park = @park else return false
+  next = @schedule.bookings.first() else return true
+  parking.has_time_to_park(@schedule.speeds, @dish, park, next.plan.first())
 }

@@ -1,7 +1,7 @@
 import ./direction { Azimuth }
-import ./samples { at, flyover, saved_pass, usual_speeds }
+import ./samples { at, flyover, saved_pass, slow_speeds, straight_up, usual_speeds }
 
-fn new_mount() -> Mount { Mount(usual_speeds, 1500, 0) }
+fn new_mount() -> Mount { Mount(usual_speeds, 1500, none, 0) }
 
 fn Mount.book_points(edit self, take points: List<Waypoint>) -> Booking {
   booking = @offer("sat", "key", Track(points))
@@ -93,6 +93,41 @@ test "the mount waits for a clock that was set back" {
   expect mount.state_at(5) == (at(25, 500, 0), :tracking(1))
 }
 
+test "with a park direction and no pass, the dish gets there and stays, at any speeds" (
+  speeds: Speeds,
+  park: Direction,
+) {
+  var mount = Mount(speeds, 1500, park, 0)
+  for now in [18_000, 18_001, 253_402_300_799] {
+    expect mount.state_at(now) == (Waypoint { time: now, direction: park }, :parked)
+  }
+}
+
+test "the dish parks for a second between passes that are 61 seconds apart" {
+  var mount = Mount(usual_speeds, 1500, straight_up, 0)
+  for time in [100, 161] { _ = mount.book_points([at(time, 6000, 1200)]) }
+  expect mount.state_at(100) == (at(100, 6000, 1200), :tracking(1))
+  expect mount.state_at(101) == (at(101, 5400, 1800), :slewing(2))
+  expect mount.state_at(102) == (at(102, 6000, 1200), :waiting(2))
+}
+
+test "a pass that starts in the park direction is waited for in its last minute" {
+  var mount = Mount(usual_speeds, 1500, straight_up, 0)
+  _ = mount.book_points([at(100, 0, 9000)])
+  expect mount.state_at(39) == (at(39, 0, 9000), :parked)
+  expect mount.state_at(40) == (at(40, 0, 9000), :waiting(1))
+}
+
+test "a slow dish that's parked sets off in time, and parks again if the pass is canceled" {
+  var mount = Mount(slow_speeds, 1500, straight_up, 0)
+  _ = mount.book_points([at(1000, 18_000, 0)])
+  expect mount.state_at(819) == (at(819, 0, 9000), :parked)
+  expect mount.state_at(820) == (at(820, 0, 9000), :slewing(1))
+  expect mount.state_at(830) == (at(830, 1000, 3000), :slewing(1))
+  expect mount.cancel(1, "key")
+  expect mount.state_at(831) == (at(831, 900, 3600), :parking)
+}
+
 fn restore(take passes: List<SavedPass>) -> Mount {
   Mount.restore(Snapshot { speeds: usual_speeds, dish: at(10, 0, 0), last_id: 5, passes }, 1500)
 }
@@ -132,12 +167,17 @@ test "a pass isn't restored unless the dish is on it, or can get to its start" {
   expect restore([saved_pass(1, [at(5, 35_900, 0), at(15, 100, 0)])]).activity() == :tracking(1)
 }
 
-type Delay = Int where 1 <= it <= 60
+type Delay = Int where 1 <= it <= 250
 type Height = Int where 0 <= it <= 9000
 type Step = book(List<(Delay, Azimuth, Height)>) | cancel(u8) | wait(Delay)
 
-test "the dish moves the same way however seldom it's looked at" (steps: List<Step>) {
-  var watched = new_mount(), unwatched = new_mount(), now = 0
+test "the dish moves the same way however seldom it's looked at" (
+  steps: List<Step>,
+  park: Direction?,
+  is_slow: Bool,
+) {
+  first = Mount(if is_slow { slow_speeds } else { usual_speeds }, 1500, park, 0)
+  var watched = copy first, unwatched = copy first, now = 0
   for step in steps {
     match step {
       :book(moves) => {
@@ -152,7 +192,12 @@ test "the dish moves the same way however seldom it's looked at" (steps: List<St
       }
       :cancel(id) => expect watched.cancel(id % 4, "key") == unwatched.cancel(id % 4, "key")
       :wait(delay) => {
-        for second in 1..=delay { watched.advance(now + second) }
+        for second in 1..=delay {
+          before = watched.dish
+          watched.advance(now + second)
+          expect watched.schedule.speeds.can_move(before, watched.dish)
+        }
+
         now += delay
         expect unwatched.state_at(now) == (watched.dish, watched.activity())
       }

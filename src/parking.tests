@@ -1,8 +1,5 @@
 import ./motion { Speed }
-import ./samples { at, usual_speeds }
-
-const straight_up = Direction { azimuth: 0, elevation: 9000 }
-const slow_speeds = Speeds { azimuth: 100, elevation: 600 }
+import ./samples { at, slow_speeds, straight_up, usual_speeds }
 
 test "the dish parks until a minute before the pass" {
   start = at(1000, 6000, 1200)

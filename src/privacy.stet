@@ -24,6 +24,7 @@ pub fn keys_change_no_reply(
 spec fn differ_only_in_keys(a: Mount, b: Mount) -> Bool {
   a.dish == b.dish
     and a.keyhole == b.keyhole
+    and a.park == b.park
     and a.last_id == b.last_id
     and a.schedule.speeds == b.schedule.speeds
     and a.schedule.bookings.size == b.schedule.bookings.size

@@ -132,6 +132,8 @@ fn format_pass(pass: Summary) -> Text {
 fn format_activity(activity: Activity) -> Text {
   match activity {
     :idle => "idle"
+    :parking => "parking"
+    :parked => "parked"
     :slewing(id) => "slewing {id}"
     :waiting(id) => "waiting {id}"
     :tracking(id) => "tracking {id}"

@@ -77,7 +77,7 @@ fn snapshot_of(running: Mount) -> Snapshot {
 }
 
 test "a restart gives just the mount that there'd have been without it" (steps: List<Step>) {
-  var running = Mount(usual_speeds, 1500, 0), saved = snapshot_of(running), now = 0
+  var running = Mount(usual_speeds, 1500, none, 0), saved = snapshot_of(running), now = 0
   for step in steps {
     match step {
       :book(moves) => {

@@ -26,6 +26,8 @@ fn hundredths(radians: F64) -> Int {
 }
 
 pub const usual_speeds = Speeds { azimuth: 600, elevation: 600 }
+pub const slow_speeds = Speeds { azimuth: 100, elevation: 600 }
+pub const straight_up = Direction { azimuth: 0, elevation: 9000 }
 
 pub fn usual_plan(take points: List<Waypoint>) -> Plan? {
   plan_pass(Track(points), usual_speeds, 1500)

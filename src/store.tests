@@ -7,7 +7,7 @@ with Fs, Disk, FileInfo, FileControl = FakeDisk.new()
 type Station { store: Store, mount: Mount }
 
 fn Station.new() -> Station {
-  var station = Station { store: Store.open("data"), mount: Mount(usual_speeds, 1500, 0) }
+  var station = Station { store: Store.open("data"), mount: Mount(usual_speeds, 1500, none, 0) }
   station.store.save_start(station.mount)
   station
 }
