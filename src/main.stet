@@ -63,7 +63,7 @@ fn resume(take saved: Snapshot?, options: Options) -> Resumed {
   now = owner.now()
   snapshot = take saved
     else return Resumed { mount: Mount(speeds, options.keyhole, none, now), dropped: [] }
-  restart.resume(snapshot, speeds, options.keyhole, now, options.drop)
+  restart.resume(snapshot, speeds, options.keyhole, none, now, options.drop)
 }
 
 fn log_start(resumed: Resumed, drops: [Int]) {

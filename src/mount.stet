@@ -61,7 +61,13 @@ pub fn Mount.new(speeds: Speeds, keyhole: Keyhole, park: Direction?, now: Second
 }
 
 // What a mount is rebuilt from. The passes are earliest first.
-pub data Snapshot { speeds: Speeds, dish: Waypoint, last_id: LastId, passes: List<SavedPass> }
+pub data Snapshot {
+  speeds: Speeds,
+  park: Direction?,
+  dish: Waypoint,
+  last_id: LastId,
+  passes: List<SavedPass>,
+}
 
 pub type LastId = Int where it >= 0
 
@@ -70,7 +76,7 @@ pub data Misfit { id: Int }
 // The mount can follow the pass at this position, and reach it from the dish and from each pass
 // before it. Its id has been given out, and to none of those.
 pub spec fn fits(snapshot: Snapshot, position: Int) -> Bool {
-  Snapshot { speeds, dish, last_id, passes } = snapshot
+  Snapshot { speeds, dish, last_id, passes, .. } = snapshot
   0 <= position < passes.size
     and passes[position].restore(speeds) is some(booking)
     and 1 <= booking.id <= last_id
@@ -89,6 +95,7 @@ pub fn Mount.restore(snapshot: Snapshot, keyhole: Keyhole) -> Mount fails Misfit
       and result.last_id == snapshot.last_id
       and result.schedule.speeds == snapshot.speeds
       and result.keyhole == keyhole
+      and result.park == snapshot.park
       and result.schedule.bookings.map(booking => booking.saved()) == snapshot.passes
   }
 
@@ -101,7 +108,7 @@ pub fn Mount.restore(snapshot: Snapshot, keyhole: Keyhole) -> Mount fails Misfit
     }
   }
 
-  Snapshot { speeds, dish, last_id, .. } = snapshot
+  Snapshot { speeds, park, dish, last_id, .. } = snapshot
   var schedule = Schedule(speeds)
   for position, pass in snapshot.passes {
     invariant schedule.bookings.size == position
@@ -117,7 +124,7 @@ pub fn Mount.restore(snapshot: Snapshot, keyhole: Keyhole) -> Mount fails Misfit
     if not schedule.append(booking) { fail misfit }
   }
 
-  Mount { dish, schedule, keyhole, park: none, last_id }
+  Mount { dish, schedule, keyhole, park, last_id }
 }
 
 // Whatever a mount has accepted, it can be restored at the same speeds.

@@ -129,7 +129,10 @@ test "a slow dish that's parked sets off in time, and parks again if the pass is
 }
 
 fn restore(take passes: List<SavedPass>) -> Mount {
-  Mount.restore(Snapshot { speeds: usual_speeds, dish: at(10, 0, 0), last_id: 5, passes }, 1500)
+  Mount.restore(
+    Snapshot { speeds: usual_speeds, park: none, dish: at(10, 0, 0), last_id: 5, passes },
+    1500,
+  )
 }
 
 test "a restored mount has the same bookings, and goes on from the last id" {

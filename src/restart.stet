@@ -1,4 +1,5 @@
 // What a start makes of the mount that was saved, given the clock and the options that it has.
+import ./direction { Direction }
 import ./motion { Second, Speeds, Waypoint, is_within_limits }
 import ./mount { Mount, Snapshot }
 import ./plan { Keyhole }
@@ -22,6 +23,7 @@ pub fn resume(
   take saved: Snapshot,
   speeds: Speeds,
   keyhole: Keyhole,
+  park: Direction?,
   now: Second,
   drops: [Int],
 ) -> Resumed fails Refusal {
@@ -39,6 +41,7 @@ pub fn resume(
       and result.mount.dish.time == now
       and result.mount.schedule.speeds == speeds
       and result.mount.keyhole == keyhole
+      and result.mount.park == park
   }
 
   // Through the gap, the dish moves no faster than it could before.
@@ -62,7 +65,7 @@ pub fn resume(
     }
   }
 
-  snapshot = Snapshot { speeds, dish, last_id, passes: kept }
+  snapshot = Snapshot { speeds, park, dish, last_id, passes: kept }
   restored = Mount.restore(snapshot, keyhole) catch misfit { fail Refusal.too_slow(misfit.id) }
   Resumed { mount: restored, dropped }
 }

@@ -1,5 +1,5 @@
 import ./direction { Azimuth }
-import ./samples { at, saved_pass, usual_speeds }
+import ./samples { at, saved_pass, slow_speeds, straight_up, usual_speeds }
 import ./track { Track }
 
 // Pass 1 turns the azimuth at 400 a second, and getting from there to pass 2 takes 500 a second.
@@ -9,11 +9,11 @@ fn two_passes() -> Snapshot {
     saved_pass(2, [at(120, 9000, 1000)]),
   ]
 
-  Snapshot { speeds: usual_speeds, dish: at(50, 0, 0), last_id: 3, passes }
+  Snapshot { speeds: usual_speeds, park: none, dish: at(50, 0, 0), last_id: 3, passes }
 }
 
 fn resume_at(now: Second, azimuth_speed: Int = 600, drops: [Int] = []) -> Resumed {
-  resume(two_passes(), Speeds { azimuth: azimuth_speed, elevation: 600 }, 1500, now, drops)
+  resume(two_passes(), Speeds { azimuth: azimuth_speed, elevation: 600 }, 1500, none, now, drops)
 }
 
 fn Resumed.ids(self) -> List<Int> { @mount.schedule.bookings.map(booking => booking.id) }
@@ -29,6 +29,23 @@ test "the dish goes at the old speeds until the restart, and then at the new one
   expect resumed.mount.dish == at(112, 5200, 1000)
   resumed.mount.advance(113)
   expect resumed.mount.dish == at(113, 6200, 1000)
+}
+
+test "the dish goes by the old park direction, or the lack of one, until the restart" {
+  east = Direction { azimuth: 12_000, elevation: 0 }
+  cases: List<(Direction?, Direction?, Waypoint, Waypoint)> = [
+    (straight_up, east, at(125, 6000, 4000), at(126, 6600, 3400)),
+    (straight_up, none, at(125, 6000, 4000), at(126, 6000, 4000)),
+    (none, east, at(125, 9000, 1000), at(126, 9600, 400)),
+  ]
+
+  for (before, after, at_start, next) in cases {
+    saved = Snapshot { ..two_passes(), park: before }
+    var resumed = resume(saved, usual_speeds, 1500, after, 125, [])
+    expect resumed.mount.dish == at_start
+    resumed.mount.advance(126)
+    expect resumed.mount.dish == next
+  }
 }
 
 test "speeds that are too slow are refused, with the earliest pass that they'd lose" {
@@ -52,32 +69,45 @@ test "a pass is dropped where the dish has got to, before the speeds are checked
 test "if the clock is behind, every pass is kept, and the dish is where the next one needs it" {
   saved = Snapshot { ..two_passes(), dish: at(108, 3200, 1000) }
   (now, azimuth) = each((0, 0), (100, 0), (107, 2800))
-  resumed = resume(saved, usual_speeds, 1500, now, [])
+  resumed = resume(saved, usual_speeds, 1500, none, now, [])
   expect resumed.ids() == [1, 2] and resumed.mount.dish == at(now, azimuth, 1000)
-  expect resume(saved, usual_speeds, 1500, now, [1]).mount.dish == at(now, 9000, 1000)
-  expect resume(saved, usual_speeds, 1500, now, [1, 2]).mount.dish == at(now, 3200, 1000)
+  expect resume(saved, usual_speeds, 1500, none, now, [1]).mount.dish == at(now, 9000, 1000)
+  expect resume(saved, usual_speeds, 1500, none, now, [1, 2]).mount.dish == at(now, 3200, 1000)
+}
+
+test "if the clock is behind, the dish parks from where the next pass needs it" {
+  var resumed = resume(two_passes(), usual_speeds, 1500, straight_up, 10, [])
+  expect resumed.mount.dish == at(10, 0, 1000) and resumed.mount.activity() == :parking
+  resumed.mount.advance(11)
+  expect resumed.mount.dish == at(11, 0, 1600)
 }
 
 test "a pass that doesn't fit at the speeds that it was saved with is damage" {
   saved = Snapshot { ..two_passes(), speeds: Speeds { azimuth: 499, elevation: 600 } }
-  expect resume(saved, usual_speeds, 1500, 60, [2]) fails :damaged(2)
+  expect resume(saved, usual_speeds, 1500, none, 60, [2]) fails :damaged(2)
 }
 
-type Delay = Int where 1 <= it <= 60
+type Delay = Int where 1 <= it <= 250
 type Height = Int where 0 <= it <= 9000
 type Step = book(List<(Delay, Azimuth, Height)>) | cancel(u8) | wait(Delay)
 
 fn snapshot_of(running: Mount) -> Snapshot {
   Snapshot {
     speeds: running.schedule.speeds,
+    park: running.park,
     dish: running.dish,
     last_id: running.last_id,
     passes: running.schedule.bookings.map(booking => booking.saved()),
   }
 }
 
-test "a restart gives just the mount that there'd have been without it" (steps: List<Step>) {
-  var running = Mount(usual_speeds, 1500, none, 0), saved = snapshot_of(running), now = 0
+test "a restart gives just the mount that there'd have been without it" (
+  steps: List<Step>,
+  park: Direction?,
+  is_slow: Bool,
+) {
+  speeds = if is_slow { slow_speeds } else { usual_speeds }
+  var running = Mount(speeds, 1500, park, 0), saved = snapshot_of(running), now = 0
   for step in steps {
     match step {
       :book(moves) => {
@@ -98,6 +128,6 @@ test "a restart gives just the mount that there'd have been without it" (steps: 
       }
     }
 
-    expect resume(saved, usual_speeds, 1500, now, []).mount == running
+    expect resume(saved, speeds, 1500, park, now, []).mount == running
   }
 }

@@ -5,6 +5,7 @@ import bytes { Anywhere, Bytes }
 import crc
 import file_details
 import io
+import ./direction { Direction }
 import ./motion { Speeds, Waypoint }
 import ./mount { LastId, Mount, Snapshot }
 import ./schedule { Booking, SavedPass }
@@ -17,7 +18,13 @@ const private_mode = 0o600
 
 // The ids are earliest pass first. The dish is as it was at the last change, and where it has gone
 // since follows from the rest.
-data Index is Bytes { speeds: Speeds, dish: Waypoint, last_id: LastId, ids: List<Int> }
+data Index is Bytes {
+  speeds: Speeds,
+  park: Direction?,
+  dish: Waypoint,
+  last_id: LastId,
+  ids: List<Int>,
+}
 
 // `files` has the id of each pass that may have a file, whether or not it's booked.
 pub type Store { folder: io.Folder, lock: io.Lock, files: Set<Int> }
@@ -75,7 +82,13 @@ pub fn Store.load(self) -> Snapshot? {
     passes.push(pass)
   }
 
-  Snapshot { speeds: index.speeds, dish: index.dish, last_id: index.last_id, passes }
+  Snapshot {
+    speeds: index.speeds,
+    park: index.park,
+    dish: index.dish,
+    last_id: index.last_id,
+    passes,
+  }
 }
 
 fn Store.damaged(self, name: Str) -> Damaged { Damaged { file: @folder.name_of(name) } }
@@ -135,7 +148,13 @@ pub fn Store.save_cancel(edit self, before: Mount, canceled: Int) {
 
 fn index_of(current: Mount) -> Index {
   ids = current.schedule.bookings.map(booking => booking.id)
-  Index { speeds: current.schedule.speeds, dish: current.dish, last_id: current.last_id, ids }
+  Index {
+    speeds: current.schedule.speeds,
+    park: current.park,
+    dish: current.dish,
+    last_id: current.last_id,
+    ids,
+  }
 }
 
 // This takes the steps of `io.save` one by one, since it matters which of them fails.

@@ -1,13 +1,13 @@
 import system { FakeDisk }
-import ./samples { at, flyover, usual_speeds }
+import ./samples { at, flyover, straight_up, usual_speeds }
 import ./track { Track }
 
 with Fs, Disk, FileInfo, FileControl = FakeDisk.new()
 
 type Station { store: Store, mount: Mount }
 
-fn Station.new() -> Station {
-  var station = Station { store: Store.open("data"), mount: Mount(usual_speeds, 1500, none, 0) }
+fn Station.new(park: Direction? = none) -> Station {
+  var station = Station { store: Store.open("data"), mount: Mount(usual_speeds, 1500, park, 0) }
   station.store.save_start(station.mount)
   station
 }
@@ -34,7 +34,7 @@ fn load() -> Snapshot? { Store.open("data").load() }
 test "a new folder has nothing saved" { expect load() is none }
 
 test "the mount loads as it was at the last change" {
-  var station = Station()
+  var station = Station(each(none, some(straight_up)))
   station.book(flyover(1000, 8800))
   station.book([at(2000, 0, 0)])
   station.book([at(3000, 0, 0)])
