@@ -10,10 +10,12 @@ import sockets
 import tasks
 import server/mailbox
 import ./clients
+import ./direction { Direction }
 import ./motion { Speed, Speeds }
 import ./mount { Mount, Snapshot }
 import ./owner { Requests }
 import ./plan { Keyhole }
+import ./protocol
 import ./restart { Resumed }
 import ./store { Store }
 
@@ -23,11 +25,30 @@ data Options {
   azimuth_speed: Speed = 600,    // in hundredths of a degree a second
   elevation_speed: Speed = 600,  // in hundredths of a degree a second
   keyhole: Keyhole = 1500,       // points nearer the zenith than this may be left out of a plan
+  park: Park?,                   // where the dish rests between passes
   data: cli.File?,               // the folder that keeps the bookings across a restart
   drop: List<Int>,               // a saved pass to remove for good
 } where drop.is_empty() or data is not none, "--drop needs --data"
 
-Options is cli.Cli { data as "--data DIR", drop as "--drop ID" }
+Options is cli.Cli {
+  park as "--park AZIMUTH,ELEVATION", data as "--data DIR", drop as "--drop ID"
+}
+
+data Park { direction: Direction }
+
+Park is Shown {
+  fn text(self) -> Text { "{@direction.azimuth},{@direction.elevation}" }
+}
+
+Park is FromText {
+  misfit = "must be an azimuth from 0 to 35999, a comma and an elevation from 0 to 9000"
+
+  fn read(text: Str) -> Park? {
+    [azimuth, elevation] = text.split(',').list() else return none
+    direction = try protocol.parse_direction(azimuth, elevation)
+    if direction.is_over_the_top() { none } else { Park { direction } }
+  }
+}
 
 // The exit code is 2 for a bad option, and 1 for any other failure.
 fn main() {
@@ -60,10 +81,11 @@ fn serve(options: Options) {
 
 fn resume(take saved: Snapshot?, options: Options) -> Resumed {
   speeds = Speeds { azimuth: options.azimuth_speed, elevation: options.elevation_speed }
+  park = options.park?.direction
   now = owner.now()
   snapshot = take saved
-    else return Resumed { mount: Mount(speeds, options.keyhole, none, now), dropped: [] }
-  restart.resume(snapshot, speeds, options.keyhole, none, now, options.drop)
+    else return Resumed { mount: Mount(speeds, options.keyhole, park, now), dropped: [] }
+  restart.resume(snapshot, speeds, options.keyhole, park, now, options.drop)
 }
 
 fn log_start(resumed: Resumed, drops: [Int]) {

@@ -1082,3 +1082,135 @@ test "a shutdown lets a save that's under way finish, and exits with 0" with sce
     expect ask("list") == "passes 1\npass 1 a {time} {time} upright 0\n"
   })
 }
+
+fn with_park(park: Str = "0,9000", scenario: fn()) { with_server(["--park", park], scenario) }
+
+fn book_pass_a(time: Int) -> Text {
+  book_for_key("a {time},6000,1200 {time + 10},7000,1200", "1 upright 0")
+}
+
+// Each is a number of seconds after `time`, and what a watcher and `position` both get then.
+fn expect_positions(time: Int, positions: [(Int, Str)]) {
+  for (seconds, position) in positions {
+    second = time + seconds
+    line = "position {second},{position}\n"
+    if now() < second - 1 { wait_until(second - 1) }
+    expect send("watcher", "watch\n").ends_with("watching\n")
+    wait_until(second)
+    expect send("watcher", "position\nunwatch\n") == "{line}{line}not_watching\n"
+  }
+
+  close("watcher")
+}
+
+test "with nothing booked, the dish parks the short way round, and stays" with scenarios {
+  with_park("30000,9000", () => {
+    expect_positions(now(), [
+      (5, "33000,3000 parking"),
+      (14, "30000,8400 parking"),
+      (15, "30000,9000 parked"),
+      (3600, "30000,9000 parked"),
+    ])
+    expect ask("list") == "passes 0\n"
+  })
+}
+
+test "the dish is parked until a minute before a pass, and parks again after it" with scenarios {
+  with_park(() => {
+    time = now() + 3600
+    _ = book_pass_a(time)
+    expect_positions(time, [
+      (-61, "0,9000 parked"),
+      (-60, "0,9000 slewing 1"),
+      (-55, "3000,6000 slewing 1"),
+      (-47, "6000,1200 waiting 1"),
+      (10, "7000,1200 tracking 1"),
+      (11, "6400,1800 parking"),
+      (22, "0,8400 parking"),
+      (23, "0,9000 parked"),
+    ])
+  })
+}
+
+test "the dish doesn't park between passes that are a minute apart" with scenarios {
+  with_park(() => {
+    time = now() + 3600
+    _ = book_for_key("a {time},6000,1200", "1")
+    _ = book_for_key("b {time + 60},6000,1200", "2")
+    for seconds in 1..=59 { expect_positions(time, [(seconds, "6000,1200 waiting 2")]) }
+  })
+}
+
+test "the dish turns back from parking when the next pass is a minute away" with scenarios {
+  with_park(() => {
+    time = now() + 3600
+    _ = book_for_key("a {time},6000,1200", "1")
+    _ = book_for_key("b {time + 65},6000,1200", "2")
+    expect_positions(time, [
+      (4, "3600,3600 parking"),
+      (5, "3000,4200 slewing 2"),
+      (10, "6000,1200 waiting 2"),
+    ])
+  })
+}
+
+test "a dish that's over the top comes back, even to the same part of the sky" with scenarios {
+  with_park("27000,5000", () => {
+    time = now() + 3600
+    _ = book_for_key("iss {format_points(sparse_overhead_pass(time))}", "1 flipped 0")
+    expect_positions(time, [(90, "9000,13000 tracking 1")])
+    for i in 1..=29 {
+      expect_positions(time, [(90 + i, "{9000 + 600 * i},{max(13_000 - 600 * i, 5000)} parking")])
+    }
+
+    expect_positions(time, [(120, "27000,5000 parked")])
+  })
+}
+
+test "a cancel sends the dish to park, and too_soon goes by where it then is" with scenarios {
+  with_park(() => {
+    time = now() + 3600
+    key = book_pass_a(time)
+    wait_until(time + 5)
+    expect ask("cancel 1 {key}") == "canceled 1\n"
+    expect ask("position") == "position {time + 5},6500,1200 parking\n"
+    expect_positions(time, [(6, "5900,1800 parking")])
+
+    wait_until(time + 100)
+    expect ask("book b {time + 114},0,0") == "rejected too_soon\n"
+    _ = book_for_key("b {time + 115},0,0", "2")
+    expect_positions(time, [(101, "0,8400 slewing 2")])
+  })
+}
+
+test "a dish that needs more than a minute sets off in time for its pass" with scenarios {
+  with_server(["--park", "0,9000", "--elevation-speed", "50"], () => {
+    time = now() + 3600
+    _ = book_pass_a(time)
+    expect_positions(time, [
+      (-157, "0,9000 parked"),
+      (-156, "0,9000 slewing 1"),
+      (-1, "6000,1250 slewing 1"),
+      (0, "6000,1200 tracking 1"),
+    ])
+  })
+}
+
+test "a park direction is two numbers that are in range" with scenarios {
+  with_park("35999,0", () => {
+    expect_positions(now(), [(1, "35999,0 parked")])
+    for park in ["36000,0", "0,9001", "9000", "0,0,0", "-1,0", "0,-1", "0.5,0", "0,", ",", ""] {
+      result = scenarios.run_command("--listen 127.0.0.1:9000 --park={park}")
+      expect result.exit_code == 2 and result.stderr.contains("--park")
+    }
+  })
+}
+
+test "without a park direction, the dish waits at a pass's start and stays at its end"
+    with scenarios {
+  with_server(() => {
+    time = now() + 3600
+    _ = book_pass_a(time)
+    expect_positions(time, [(-61, "6000,1200 waiting 1"), (11, "7000,1200 idle")])
+  })
+}

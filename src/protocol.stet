@@ -88,15 +88,18 @@ fn parse_points(words: [Str]) -> List<Waypoint>? {
   var points = List<Waypoint>()
   for word in words {
     [time, azimuth, elevation] = word.split(',').list() else return none
-    direction = Direction {
-      azimuth: try Azimuth.of(try azimuth.parse_digits(10)),
-      elevation: try Elevation.of(try elevation.parse_digits(10)),
-    }
-
+    direction = try parse_direction(azimuth, elevation)
     points.push(Waypoint { time: try Second.of(try time.parse_digits(10)), direction })
   }
 
   points
+}
+
+pub fn parse_direction(azimuth: Str, elevation: Str) -> Direction? {
+  Direction {
+    azimuth: try Azimuth.of(try azimuth.parse_digits(10)),
+    elevation: try Elevation.of(try elevation.parse_digits(10)),
+  }
 }
 
 pub fn format(reply: Reply) -> Text {
