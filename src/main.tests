@@ -1214,3 +1214,71 @@ test "without a park direction, the dish waits at a pass's start and stays at it
     expect_positions(time, [(-61, "6000,1200 waiting 1"), (11, "7000,1200 idle")])
   })
 }
+
+test "the dish goes through a gap by the old park direction, and then by the new" with scenarios {
+  with_server(["--data", "data", "--park", "0,9000"], () => {
+    time = now() + 3600
+    _ = book_pass_a(time)
+    wait_until(time - 100)
+    kill()
+    wait_until(time + 15)
+    if each(true, false) {
+      start_with("--park 12000,0")
+      expect_positions(time, [(16, "4600,3600 parking")])
+    } else {
+      start_with("")
+      expect_positions(time, [(16, "4000,4200 idle"), (100, "4000,4200 idle")])
+    }
+  })
+}
+
+test "a start saves its park direction, or the lack of one, for the next gap" with scenarios {
+  with_server(["--data", "data", "--park", "0,9000"], () => {
+    time = now() + 3600
+    (options, position) = each(("--park 12000,0", "12000,0 idle"), ("", "0,9000 idle"))
+    wait_until(time)
+    restart_with(options)
+    stay_down(time + 1, time + 100)
+    expect_positions(time, [(101, position)])
+  })
+}
+
+test "a start that fails leaves the old park direction in force" with scenarios {
+  with_server(["--data", "data", "--park", "0,9000"], () => {
+    time = now() + 3600
+    _ = book_pass_a(time)
+    kill()
+    expect failed_start("--park 12000,0 --azimuth-speed 99").ends_with("reach pass 1\n")
+    wait_until(time - 100)
+    start_with("")
+    expect_positions(time, [(-99, "600,8400 slewing 1")])
+  })
+}
+
+// What the server left on its disk before it had --park, once it had booked pass A for this time.
+const old_pass_time = 1_799_338_788
+const old_key = "58d85e53867e226e603e227e86a9e5f3"
+
+const old_index =
+  "843d0da645339d93d7820718d8c6828c2f40c800001b14ad3f6b4101828c2f40c819580219580201ed70c1c7"
+
+const old_pass = "86431bdf304943d85d79a099cba2020718d8c6828c2f40c819b0041970171b24bb3f6b828c2f40c8"
+  + "19b00419581b1b2ebb3f6b4161000158203538643835653533383637653232366536303365323237"
+  + "6538366139653566330085ba3c23"
+
+test "a folder from before there was parking still opens" with scenarios {
+  with_data(() => {
+    time = old_pass_time
+    move_clock(Duration.from_seconds(time - 200 - now()))
+    kill()
+    for (name, hex) in [("schedule", old_index[..]), ("pass-1", old_pass[..])] {
+      scenarios.write_file("data/{name}", codec.from_hex(hex) else panic("it's hex"))
+    }
+
+    wait_until(time - 100)
+    start_with("--park 0,9000")
+    expect ask("list") == "passes 1\npass 1 a {time} {time + 10} upright 0\n"
+    expect_positions(time, [(-99, "5400,1800 parking")])
+    expect ask("cancel 1 {old_key}") == "canceled 1\n"
+  })
+}
