@@ -55,8 +55,28 @@ pub fn Speeds.slew(self, from: Waypoint, to: Waypoint, now: Second) -> Waypoint 
 // The same, for a direction that the dish needn't reach by any time.
 pub fn Speeds.head_for(self, from: Waypoint, to: Direction, now: Second) -> Waypoint {
   require from.time <= now
+  claim result.time == now and is_within_limits(self, from, result)
+
+  // Each axis gets nearer at full speed, the short way round, until it's there.
+  claim turn_between(result.direction.azimuth, to.azimuth).abs()
+    == max(turn_between(from.direction.azimuth, to.azimuth).abs() - @azimuth * (now - from.time), 0)
+  claim (to.elevation - result.direction.elevation).abs()
+    == max((to.elevation - from.direction.elevation).abs() - @elevation * (now - from.time), 0)
 
   @slew(from, Waypoint { time: now, direction: to }, now)
+}
+
+// Looking at the dish on its way makes no difference to where it gets.
+pub proof fn heads_on(
+  speeds: Speeds,
+  from: Waypoint,
+  to: Direction,
+  earlier: Second,
+  later: Second,
+) {
+  require from.time <= earlier <= later
+  claim speeds.head_for(speeds.head_for(from, to, earlier), to, later)
+    == speeds.head_for(from, to, later)
 }
 
 // Returns where the dish is at `now` if both axes move evenly from one waypoint to the other.

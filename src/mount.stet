@@ -2,7 +2,7 @@
 import sha256
 import ./direction { Direction }
 import ./motion { Second, Speeds, Waypoint, is_within_limits, shortcut }
-import ./parking
+import ./parking { may_park_until }
 import ./plan { Keyhole, plan_pass, stays_within_limits }
 import ./schedule { Booking, SavedPass, Schedule, collide, first_in_the_way, leaves_time_for }
 import ./track { Track }
@@ -238,6 +238,52 @@ pub fn Mount.cancel(edit self, id: Int, key: Str) -> Bool {
   true
 }
 
+// The dish at a later time has headed for the park direction all along, if it was free to.
+spec fn keeps_to_parking(before: Mount, dish: Waypoint) -> Bool {
+  if before.park is some(park) and before.is_free_until(dish.time) {
+    dish == before.schedule.speeds.head_for(before.dish, park, dish.time)
+  }
+}
+
+// There's a park direction, and until `time` no pass needs the dish.
+spec fn Mount.is_free_until(self, time: Int) -> Bool {
+  park = @park else return false
+  next = @schedule.bookings.first() else return true
+  may_park_until(@schedule.speeds, @dish, park, next.plan.first(), time)
+}
+
+// Proves that with no pass booked, the dish is parked as soon as its speeds allow and from then on,
+// whatever the clock says each time that it's read. Nothing calls this code.
+pub fn parks_and_stays(edit mount: Mount, times: [Second]) {
+  proved require mount.schedule.bookings.is_empty()
+  claim mount.schedule.bookings.is_empty()
+  claim if mount.park is some(park) {
+    if is_within_limits(mount.schedule.speeds, old mount.dish, Waypoint {
+      time: mount.dish.time,
+      direction: park,
+    }) or mount.dish.time >= old mount.dish.time + 18_000 {
+      mount.dish.direction == park and mount.activity() == :parked
+    }
+  }
+
+  spec first = mount
+  for now in times {
+    invariant mount.schedule.bookings.is_empty() and mount.park == first.park
+    invariant mount.schedule.speeds == first.schedule.speeds
+    invariant first.dish.time <= mount.dish.time and keeps_to_parking(first, mount.dish)
+
+    spec before = mount.dish.time
+    mount.advance(now)
+    proof motion.heads_on(
+      first.schedule.speeds,
+      first.dish,
+      first.park else first.dish.direction,
+      before,
+      mount.dish.time,
+    )
+  }
+}
+
 // Brings the mount up to `now`. If the clock was set back, the mount waits for it to catch up.
 pub fn Mount.advance(edit self, now: Second) {
   claim terminates
@@ -249,8 +295,14 @@ pub fn Mount.advance(edit self, now: Second) {
 
   // No pass that's over is left to block a new one.
   claim every booking in @schedule.bookings { booking.plan.last().time >= now }
+  claim if old @dish.time < now { keeps_to_parking(old self, @dish) }
 
   while @dish.time < now {
+    // A dish that's free to park gets to `now` in one go.
+    invariant if (old self).is_free_until(now) {
+      self == old self or (@dish.time == now and keeps_to_parking(old self, @dish))
+    }
+
     decreases (@schedule.bookings.size, now - @dish.time)
 
     @follow_next_pass(now)
@@ -266,6 +318,8 @@ fn Mount.follow_next_pass(edit self, now: Second) {
   claim every booking in old @schedule.bookings {
     booking.plan.last().time < now or @schedule.bookings.has(booking)
   }
+
+  claim if (old self).is_free_until(now) { @dish.time == now and keeps_to_parking(old self, @dish) }
 
   next = @schedule.bookings.first() else {
     @dish = @schedule.speeds.head_for(@dish, @park else @dish.direction, now)
@@ -303,6 +357,8 @@ pub type Activity =
 
 pub fn Mount.activity(self) -> Activity {
   claim (result is :idle) == (@schedule.bookings.is_empty() and @park is none)
+  claim (result is :parking | :parked) == @is_free_until(@dish.time + 1)
+  claim if result is :parking | :parked { (result is :parked) == (@park == @dish.direction) }
   claim every booking in @schedule.bookings {
     (result == :tracking(booking.id))
       == (booking.plan.first().time <= @dish.time <= booking.plan.last().time)
@@ -310,7 +366,8 @@ pub fn Mount.activity(self) -> Activity {
 
   claim if @schedule.bookings.first() is some(next) and @dish.time < next.plan.first().time {
     is_there = @dish.direction == next.plan.first().direction
-    @is_free_to_park() or result == if is_there { :waiting(next.id) } else { :slewing(next.id) }
+    @is_free_until(@dish.time + 1)
+      or result == if is_there { :waiting(next.id) } else { :slewing(next.id) }
   }
 
   if @is_free_to_park() {
