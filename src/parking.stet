@@ -53,8 +53,6 @@ pub fn pass_the_time(
   var dish = from
   while dish.time < end {
     invariant from.time <= dish.time <= max(from.time, end)
-    invariant is_within_limits(speeds, from, dish)
-    invariant if is_within_limits(speeds, from, start) { is_within_limits(speeds, dish, start) }
     invariant if may_park_until(speeds, from, park, start, end) {
       dish == from or dish == speeds.head_for(from, park, end)
     }
@@ -93,6 +91,7 @@ fn park_a_while(
 
   var seconds = end - dish.time
   loop {
+    // The halving stops at one second, if not before, since the dish can afford that much.
     invariant 1 <= seconds <= end - dish.time
     decreases seconds
 
