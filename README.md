@@ -11,8 +11,9 @@ for each pass the server decides whether to flip over the top. It rejects passes
 
 `--azimuth-speed` and `--elevation-speed` set the motors' limits (600 a second by default).
 `--keyhole` is how near the zenith a point has to be before a plan may leave it out (1500 by
-default). `--data` names a folder that keeps the bookings across a restart. Flip decisions and
-rejected bookings are logged to standard error.
+default). `--park` is a direction for the dish to rest in between passes. `--data` names a folder
+that keeps the bookings across a restart. Flip decisions and rejected bookings are logged to
+standard error.
 
 In bash, this books a short pass through the zenith, and watches the dish for 30 seconds. The
 azimuth stays at 9000 while the elevation goes from 8000 to 10000.
@@ -34,6 +35,16 @@ azimuth stays at 9000 while the elevation goes from 8000 to 10000.
   stands still, and passes are `too_soon`, until the mistaken time comes. The passes that it jumped
   over count as done, and are gone for good after any booking, cancel or start under that clock.
 
+### Parking the dish
+
+`--park AZIMUTH,ELEVATION` gives the dish a direction to rest in, such as `--park 0,9000` for
+straight up, where the wind catches it least. The azimuth is 0 to 35999 and the elevation 0 to 9000.
+Anything else is a bad option. "Between passes", below, says how the dish then moves. Tell the
+members before you turn it on, since their programs will see two new states.
+
+With either speed under 300, a slew can take more than a minute, so the dish may be parked for less
+of the time. A parked dish also has further to go, which counts if you restart at slower speeds.
+
 ### Keeping the bookings
 
 With `--data DIR`, the server keeps its bookings in that folder, which it makes if it's missing.
@@ -53,7 +64,9 @@ over or canceled go at the next change or start. A full schedule of the longest 
 
 Every pass that isn't over comes back with its id, name, key, plan, MODE and SKIPPED, and the log
 says how many did. Ids go on from the highest ever given. The dish carries on through the gap at the
-old speeds, so it's where it would have been had the server kept running.
+old speeds, and by the old `--park` or the lack of one, so it's where it would have been had the
+server kept running. A folder from before there was `--park` still opens. But once this server has
+started on it, that older one takes it for damaged, so back it up first if you may go back.
 
 The server goes by the clock that it starts with. If that's behind what was saved, every saved pass
 is kept, and the dish starts where the next one needs it.
@@ -86,7 +99,7 @@ elevation 0 to 9000. In replies, an elevation over 9000 means that the dish is o
 | `cancel ID KEY` | `canceled ID`, `unknown ID` if either is wrong, or `not_saved ID` if it couldn't be saved, and the pass stays |
 | `list` | `passes COUNT`, then `pass ID NAME START END MODE SKIPPED` for each, earliest first |
 | `plan ID` | `plan ID POINT...` with the commanded directions, or `unknown ID` |
-| `position` | `position POINT STATE`: `idle`, `slewing ID`, `waiting ID` or `tracking ID` |
+| `position` | `position POINT STATE`: `idle`, `parking`, `parked`, `slewing ID`, `waiting ID` or `tracking ID` |
 | `watch` | `watching`, then a `position` line every second, between any other replies |
 | `unwatch` | `not_watching` |
 
@@ -104,6 +117,24 @@ SKIPPED is how many points in the keyhole the plan leaves out. Any other line ge
 | `no_points`, `too_many_points`, `too_long` | A pass has 1 to 3,600 points, within 24 hours |
 | `full` | 1,000 passes are booked already |
 | `not_saved` | It would have been accepted, but couldn't be saved |
+
+## Between passes
+
+Without `--park`, the dish slews to the next pass as soon as it's free. If there's none, it stays
+where it is, and is `idle`.
+
+With `--park`, it heads for the park direction whenever no pass is under way, and none starts in 60
+seconds or less. As in any slew, it goes at full speed on both axes, the short way round. It's
+`parking` on the way, and `parked` once its azimuth and elevation are exactly those, so a dish
+that's over the top comes back. It's never `idle`. A minute before the next pass it sets off for
+that pass's start, and is `slewing`, `waiting` and `tracking` as usual.
+
+Parking never makes the dish late for a booked pass. If the motors are so slow that a minute isn't
+enough, it sets off sooner, at the last second that gets it there in time.
+
+Parking isn't a pass. It has no id, isn't listed, and collides with nothing. But `too_soon` goes by
+where the dish is when a booking arrives, so leave time for the slew from the park direction. At the
+default speeds, 30 seconds is always enough.
 
 ## When a pass is flipped
 
@@ -165,6 +196,12 @@ Saving and starting again:
 The dish:
 - When a command's time comes, the dish is there, and it never moves faster than its limits.
 - It's said to be `tracking` a pass just while that pass is under way.
+- With a park direction and no pass booked, it gets there as soon as its speeds allow, and stays.
+- Once it's `parking`, it heads for the park direction at full speed, up to a minute before the next
+  pass, for as long as it could still get to that pass in time.
+- It's said to be `parking` or `parked` just when it has a park direction, and either no pass is
+  booked, or the next is over a minute away and another second of parking can't make it late. Of the
+  two, it's `parked` just when it's exactly there.
 
 The proofs start at a request that has been read, and stop at a reply that has yet to be written as
 text. They take the time and the options as given, and say nothing of how long a reply takes.
@@ -178,7 +215,8 @@ is outside the years 1970 to 9999, or if it has lost track of an open connection
 ## What's only tested
 
 - That a flipped direction is the same part of the sky, against trigonometry.
-- That the dish moves evenly between two commands, and slews at full speed between passes.
+- That the dish moves evenly between two commands, and slews to a pass at full speed.
+- That it starts to park just as a pass ends, and just where it is once it has set off for the next.
 - Reading and writing the protocol, which other names are allowed, and which reason is given for bad
   points.
 - That `list`, `plan` and `position` report what the mount holds.
@@ -188,8 +226,9 @@ is outside the years 1970 to 9999, or if it has lost track of an open connection
 - Slow clients and watchers, and the limits on connections, their quiet time and their lines.
 - That what a client was told holds after kills, power cuts, and full or failing disks, in
   simulation.
-- That the dish is just where it would have been after a restart, and where it starts if the clock
-  is behind.
+- That the dish is just where it would have been after a restart, parking included, and where it
+  starts if the clock is behind.
+- That a folder from before there was `--park` opens.
 - The folder: noticing damage, keeping other accounts and servers out, and clearing old passes away.
 - What a start that fails says, and that it drops nothing.
 - On the built server, by test/run.stet: a full schedule, loading it within ten seconds, half-closed
