@@ -166,11 +166,9 @@ Plans, by the options when the pass was booked:
 
 Bookings:
 - Accepted passes, with the slew between them, never overlap.
-- The mount accepts a valid pass unless it's `full`, `too_soon`, `too_fast` or `collides`. It gives
-  the first of those that's true, and `collides` names the earliest pass in the way. Only the pass's
-  best plan is tried, and that starts upright.
-- A booking with a valid name and points gets the mount's own answer, unless the mount would accept
-  it and saving it fails.
+- A booking with a valid name and points is accepted unless it's `full`, `too_soon`, `too_fast`,
+  `collides` or `not_saved`. It gets the first of those that's true, and `collides` names the
+  earliest pass in the way. Only the pass's best plan is tried, and that starts upright.
 - A word that could be read as a point is never booked as a name.
 - A client that's told `booked` has a pass with its name and key, and with a plan for its points.
 - No two passes share an id, and an id is never used again while the server runs.
@@ -181,30 +179,36 @@ Bookings:
   request, unless it's a `cancel` with a right key. That leaves out whether a save fails.
 
 Saving and starting again:
-- With `--data`, a client is told `booked` or `canceled` only after the call that saves that change
-  has succeeded. `not_saved` comes only from a save that failed, and the bookings stay as they were.
-  That the call puts the right files safely on the disk is only tested.
-- The bytes that are made for a pass, or for the index, read back as just what they were made from.
-- Of the passes that were loaded, just those that are neither over nor dropped come back, each with
-  its id, name, key, commands, MODE and SKIPPED. Ids go on from the last one that was loaded.
+- With `--data`, a client is told `booked` or `canceled` only after saving that change has
+  succeeded. It's told `not_saved` only if saving failed, and then the running server's bookings stay
+  as they were.
+- Turning a pass or the index into bytes, and back, changes nothing.
+- If the server starts, the passes that come back are just those that it read from the folder and
+  that are neither over nor dropped. Each has its id, name, key, commands, MODE and SKIPPED. New ids
+  go on from the highest that the index says was given.
 - Passes that came back never overlap, and the dish can follow them all at the new speeds.
-- A mount can be rebuilt just when each pass has an id of its own that was given out, and can be
-  followed and reached. Otherwise the earliest that can't is named. Whatever a mount has accepted
-  passes that check at the same speeds.
+- The check that a start makes refuses a pass only if it can't be followed or reached, or its id is
+  repeated or was never given. It finds the earliest such pass. A schedule that the server accepted
+  passes this check at the same speeds.
 - Unless the clock is behind, the dish goes no further in the gap than the old speeds allow.
 
 The dish:
-- When a command's time comes, the dish is there, and it never moves faster than its limits.
+- When a command's time comes, the dish is there. While the server runs, it never moves faster than
+  its limits.
 - It's said to be `tracking` a pass just while that pass is under way.
 - With a park direction and no pass booked, it gets there as soon as its speeds allow, and stays.
 - Once it's `parking`, it heads for the park direction at full speed, up to a minute before the next
   pass, for as long as it could still get to that pass in time.
-- It's said to be `parking` or `parked` just when it has a park direction, and either no pass is
-  booked, or the next is over a minute away and another second of parking can't make it late. Of the
-  two, it's `parked` just when it's exactly there.
+- It's `parking` or `parked` just when it has a park direction and is free. It's free if no pass is
+  booked, or if the next is over a minute away and another second of parking can't make it late. A
+  free dish is `parked` just when it's exactly at the park direction.
 
 The proofs start at a request that has been read, and stop at a reply that has yet to be written as
 text. They take the time and the options as given, and say nothing of how long a reply takes.
+
+They also stop short of the disk. So it's only tested that a booking really outlasts a restart: that
+a save writes the right files safely, that one which fails leaves no change behind, and that a start
+reads them all back. It's also only tested that the server starts whenever it should.
 
 ## What's checked at run time
 
