@@ -1,6 +1,7 @@
 // These tests run the real main on a simulated network and clock.
 import codec
 import error
+import io
 import net
 import random
 import tasks
@@ -8,7 +9,7 @@ import server/scenarios {
   checkpoint, close, kill, move_clock, power_loss, send_sigterm, set_disk_fault, wait, write_bytes,
 }
 import ./motion { Waypoint }
-import ./samples { at, flyover }
+import ./samples { at, copy_files, files_in, flyover }
 
 fn with_server(options: [Str] = [], scenario: fn()) {
   var settings: List<Str> = ["--listen", "127.0.0.1:8090"]
@@ -1280,5 +1281,51 @@ test "a folder from before there was parking still opens" with scenarios {
     expect ask("list") == "passes 1\npass 1 a {time} {time + 10} upright 0\n"
     expect_positions(time, [(-99, "5400,1800 parking")])
     expect ask("cancel 1 {old_key}") == "canceled 1\n"
+  })
+}
+
+// `listed` has the line that `list` gives for each pass, and `book_d` would book a fourth.
+type ThreePasses { time: Int, keys: List<Text>, listed: List<Text>, book_d: Text }
+
+fn book_a_b_and_c() -> ThreePasses {
+  time = now() + 3600
+  var keys = List<Text>(), listed = List<Text>()
+  for i, (name, direction) in [("a", "9000,1000"), ("b", "27000,2000"), ("c", "0,3000")] {
+    start = time + 600 * i
+    keys.push(book_for_key("{name} {start},{direction}", "{i + 1}"))
+    listed.push("pass {i + 1} {name} {start} {start} upright 0\n")
+  }
+
+  ThreePasses { time, keys, listed, book_d: "book d {time + 1800},0,1000" }
+}
+
+fn ThreePasses.list_of(self, ids: [Int]) -> Text {
+  "passes {ids.size}\n" + ids.map(id => @listed[id - 1]).join("")
+}
+
+test "nothing is saved while the folder is away, and the server goes on" with scenarios {
+  with_data(() => {
+    passes = book_a_b_and_c()
+    before = files_in("data")
+    io.rename("data", "old")
+    is_copied = each(true, false)
+    if is_copied { copy_files("old", "data") }
+
+    since = checkpoint()
+    expect ask(passes.book_d) == "rejected not_saved\n"
+    expect ask("book e {passes.time},9000,1000") == "rejected collides 1\n"
+    expect ask("cancel 1 {passes.keys[0]}") == "not_saved 1\n"
+    expect since.log_lines().count(line => line.contains("the folder that the server started on"))
+      == 2
+    expect ask("list") == passes.list_of([1, 2, 3])
+    expect_positions(passes.time, [(-3500, "9000,1000 waiting 1"), (-3499, "9000,1000 waiting 1")])
+    expect files_in("old") == before
+    expect if is_copied { files_in("data") == before } else { not io.exists("data") }
+
+    io.remove_tree("data")
+    io.rename("old", "data")
+    expect ask(passes.book_d).starts_with("booked 4 ")
+    restart_with()
+    expect ask("list").starts_with("passes 4\n")
   })
 }

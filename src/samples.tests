@@ -1,4 +1,5 @@
 // Helpers that several modules' tests share.
+import io
 import ./direction { Azimuth, Direction, Elevation }
 import ./motion { Second, Speeds, Waypoint }
 import ./plan { Plan, plan_pass }
@@ -35,4 +36,14 @@ pub fn usual_plan(take points: List<Waypoint>) -> Plan? {
 
 pub fn saved_pass(id: Int, take commands: List<Waypoint>) -> SavedPass {
   SavedPass { id, name: "sat-{id}", key: "key-{id}", commands, is_flipped: false, skipped: 0 }
+}
+
+pub fn files_in(folder: Path) -> List<(Text, List<u8>)> {
+  io.list_names(folder).map(name => (name, io.read("{folder}/{name}")))
+}
+
+// Does what `cp -a from/. to/` would.
+pub fn copy_files(from: Path, to: Path) {
+  io.make_private_folders(to)
+  for name in io.list_names(from) { io.copy_file("{from}/{name}", "{to}/{name}") }
 }
