@@ -1,5 +1,5 @@
 import system { FakeDisk }
-import ./samples { at, flyover, straight_up, usual_speeds }
+import ./samples { at, copy_files, flyover, straight_up, usual_speeds }
 import ./track { Track }
 
 with Fs, Disk, FileInfo, FileControl = FakeDisk.new()
@@ -104,4 +104,64 @@ test "what a crash leaves of an unfinished booking isn't damage" {
   save_two_passes()
   for name in ["pass-3", "schedule.new"] { Fs.files["data/{name}"] = [1, 2] }
   expect load()?.passes.size == 2
+}
+
+// What's at the path `data` while a change is saved.
+type Occupant = own_folder | link_to_own | nothing | a_copy | link_to_copy | empty_folder | a_file
+
+type Change = start | book | cancel
+
+// The store's own folder has been moved to `old`. Returns whether `data` then leads to it.
+fn occupy(occupant: Occupant) -> Bool {
+  match occupant {
+    :own_folder => io.rename("old", "data")
+    :link_to_own => file_details.make_symlink("old", "data")
+    :nothing => {}
+    :a_copy => copy_files("old", "data")
+    :link_to_copy => {
+      copy_files("old", "spare")
+      file_details.make_symlink("spare", "data")
+    }
+    :empty_folder => io.make_private_folders("data")
+    :a_file => io.save("data", "text")
+  }
+
+  occupant is :own_folder | :link_to_own
+}
+
+fn Station.make(edit self, change: Change) {
+  match change {
+    :start => @store.save_start(@mount)
+    :book => @book([at(200 + 100 * @mount.last_id, 0, 0)])
+    :cancel => @cancel(@mount.schedule.bookings[0].id)
+  }
+}
+
+test "a change is saved where a restart will look, or else fails and touches nothing" (
+  steps: List<(Occupant, Change)>,
+) {
+  var station = Station()
+  for (occupant, change) in steps {
+    if station.mount.schedule.bookings.is_empty() { station.make(:book) }
+    station.mount.advance(min(station.mount.dish.time + 1, 99))
+    io.rename("data", "old")
+    if occupy(occupant) {
+      station.make(change)
+
+      // The restart is on a copy, since the folder is locked.
+      copy_files("data", "spare")
+      saved = Store.open("spare").load() else panic("it was saved")
+      expect Mount.restore(saved, 1500) == station.mount
+    } else {
+      changes_before = Fs.changes_tried
+      expect station.make(change) fails io.Error { .. }
+      expect Fs.changes_tried == changes_before
+    }
+
+    io.remove_tree("spare")
+    if occupant is not :own_folder {
+      io.remove_tree("data")
+      io.rename("old", "data")
+    }
+  }
 }
