@@ -30,6 +30,8 @@
 15. No other ordinary account on the machine can learn a key from the folder.
 16. The server never quietly starts with passes missing, and a start that fails drops nothing.
 17. With `--park` and no pass booked, the dish gets to the park direction, and stays there.
+18. With `--data`, I'm told `booked` or `canceled` only for a change that's saved where a restart
+    will look, unless the folder is moved during that very save.
 
 Rules 4, 5, 11 and 12 go by the options when the pass was booked, since a plan is never remade.
 
@@ -65,6 +67,8 @@ Rules 4, 5, 11 and 12 go by the options when the pass was booked, since a plan i
   while the server was down isn't booked, so `--drop` ignores it.
 - After a start with the clock behind what was saved, the dish is where the next pass needs it, or
   where it was saved if there's none. With `--park`, it parks from there.
+- The folder may be reached through a link, even one that's made while the server runs. A relative
+  `--data` goes by the server's working folder, wherever that has been moved.
 - Files in the folder that aren't the server's are left alone.
 - Members are trusted: there's no sign-in, quota or limit on how far ahead they book.
 - If the clock is set back, the dish waits for it to catch up. After it has jumped ahead by mistake,

@@ -60,6 +60,11 @@ The folder has a file `pass-ID` for each pass, and an index called `schedule`, w
 over or canceled go at the next change or start. A full schedule of the longest passes takes about
 60 MB, and loads in under a second. To back the folder up, stop the server and copy all of it.
 
+Stop the server before you touch the folder. While DIR doesn't lead to the folder that the server
+started on, as after a move, every change gets `not_saved`, even if a copy is in its place. Saving
+goes on once that folder is back. But a move during a save may be missed, and so is a change to the
+files inside.
+
 ### Starting again
 
 Every pass that isn't over comes back with its id, name, key, plan, MODE and SKIPPED, and the log

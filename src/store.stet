@@ -27,7 +27,7 @@ data Index is Bytes {
 }
 
 // `files` has the id of each pass that may have a file, whether or not it's booked.
-pub type Store { folder: io.Folder, lock: io.Lock, files: Set<Int> }
+pub type Store { path: Path, folder: io.Folder, lock: io.Lock, files: Set<Int> }
 
 pub data InUse { folder: Text }
 
@@ -56,7 +56,7 @@ pub fn Store.open(path: Path) -> Store {
   folder = io.Folder.open_to_edit(path)
   lock = folder.lock(0s) catch io.Error { reason: :busy, .. } { fail InUse { folder: folder.name } }
   files = Set.of(folder.list_names().filter_map(name => id_in(name)))
-  Store { folder, lock, files }
+  Store { path, folder, lock, files }
 }
 
 fn pass_name(id: Int) -> Text { "{pass_prefix}{id}" }
@@ -107,6 +107,7 @@ fn Store.read(self, name: Str) -> List<u8> {
 // Saves the mount that a start has arrived at. A start that fails mustn't drop a pass, so the old
 // index is put back if the new one can't be synced. It's copied first, while the disk still works.
 pub fn Store.save_start(edit self, started: Mount) {
+  @check_path()
   if not @folder.exists(index_name) { return @commit(index_of(started)) }
   @write(undo_name, @read(index_name))
   @commit(index_of(started)) catch Unsure(unsure) {
@@ -122,6 +123,7 @@ pub fn Store.save_start(edit self, started: Mount) {
 pub fn Store.save_booking(edit self, before: Mount, booking: Booking) {
   require booking.id > before.last_id
 
+  @check_path()
   var index = index_of(before)
   start = booking.plan.first().time
   position = before.schedule.bookings.count(other => other.plan.first().time < start)
@@ -141,9 +143,23 @@ pub fn Store.save_booking(edit self, before: Mount, booking: Booking) {
 
 // Saves the mount as it will be once that pass is canceled.
 pub fn Store.save_cancel(edit self, before: Mount, canceled: Int) {
+  @check_path()
   var index = index_of(before)
   index.ids.retain(id => id != canceled)
   @commit(index)
+}
+
+// An open folder stays open wherever it's moved, but a restart goes by the path. So each save
+// begins with this.
+fn Store.check_path(self) {
+  if io.stat(@path) is some(found) and @folder.stat() is some(own) and found.is_same_file(own) {
+    return
+  }
+
+  fail io.Error {
+    path: "{@folder.name} (no longer the folder that the server started on)",
+    reason: :changed,
+  }
 }
 
 fn index_of(current: Mount) -> Index {
