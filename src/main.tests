@@ -5,6 +5,7 @@ import io
 import net
 import random
 import tasks
+import unix
 import server/scenarios {
   checkpoint, close, kill, move_clock, power_loss, send_sigterm, set_disk_fault, wait, write_bytes,
 }
@@ -1327,5 +1328,84 @@ test "nothing is saved while the folder is away, and the server goes on" with sc
     expect ask(passes.book_d).starts_with("booked 4 ")
     restart_with()
     expect ask("list").starts_with("passes 4\n")
+  })
+}
+
+// Restarts the server as a process that can be sent any signal.
+fn restart_as_process() -> scenarios.HostProcess {
+  kill()
+  server = scenarios.start_command("--listen 127.0.0.1:8090 --data data")
+  expect scenarios.becomes_true(5s, () => server.stdout().contains("listening"))
+  server
+}
+
+fn read_to_end(connection: Str) -> Text {
+  reply = scenarios.write_bytes_until(connection, "", 10s, _ => false)
+  expect reply.is_closed()
+  close(connection)
+  reply.bytes().utf8_lossy()
+}
+
+// Stops the server 100 ms into a save, and starts it again. Returns all that the client was sent.
+fn stop_while_saving(line: Str, signal: unix.SignalKind) -> Text {
+  server = restart_as_process()
+  set_disk_fault(:slow(200ms))
+  send_without_reading("ann", "{line}\n")
+  wait(100ms)
+  server.signal(signal)
+  received = read_to_end("ann")
+  expect server.wait_for_exit(5s) == 0
+  set_disk_fault(:ok)
+  start_with("")
+  received
+}
+
+test "a booking that's being saved at a stop gets its key" with scenarios {
+  with_data(() => {
+    reply = stop_while_saving(book_a_b_and_c().book_d, :term)
+    expect reply.starts_with("booked 4 upright 0 ") and reply.lines().size == 1
+    expect ask("cancel 4 {last_word(reply)}") == "canceled 4\n"
+  })
+}
+
+test "a cancel that's being saved at a stop gets its reply" with scenarios {
+  with_data(() => {
+    passes = book_a_b_and_c()
+    expect stop_while_saving("cancel 1 {passes.keys[0]}", :int) == "canceled 1\n"
+    expect ask("list") == passes.list_of([2, 3])
+  })
+}
+
+// Returns the second word of each line that begins with this one.
+fn ids_after(word: Str, lines: Str) -> List<Int> {
+  lines.lines().filter_map(line => line.strip_prefix("{word} ")?.words().first()?.to_int())
+}
+
+test "a stop keeps just what a busy client was told, and doesn't wait for one that won't read"
+    with scenarios {
+  with_data(() => {
+    time = book_a_b_and_c().time
+    server = restart_as_process()
+    send_without_reading("deaf", "list\n".repeat(2000))
+    wait(1s)
+
+    set_disk_fault(:slow(10ms))
+    busy = net.connect("127.0.0.1", 8090)
+    busy.add(List.filled_by(500, i => "book busy {time + 1800 + 600 * i},0,1000\n").join(""))
+    var received = List<u8>()
+    while received.count(byte => byte == '\n') < 10 {
+      received.extend(busy.next() else panic("the server closed the connection"))
+    }
+
+    since = checkpoint()
+    server.signal(:term)
+    while busy.next() is some(bytes) { received.extend(bytes) }
+    expect server.wait_for_exit(5s) == 0 and checkpoint().at - since.at < 5000
+    told = ids_after("booked", received.utf8_lossy())
+    expect 10 <= told.size < 500
+
+    set_disk_fault(:ok)
+    start_with("")
+    expect ids_after("pass", ask("list")) == [1, 2, 3] + told
   })
 }
