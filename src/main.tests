@@ -1409,3 +1409,53 @@ test "a stop keeps just what a busy client was told, and doesn't wait for one th
     expect ids_after("pass", ask("list")) == [1, 2, 3] + told
   })
 }
+
+type Errand = book | cancel | list
+
+// A booking takes four syncs, and README.md gives a stop's save four seconds.
+type Milliseconds = Int where 0 <= it <= 900
+
+// Client `i` owns pass `i + 1`, and no two bookings collide.
+fn ThreePasses.lines_for(self, i: Int, errands: [Errand]) -> Text {
+  var lines = ""
+  for turn, errand in errands {
+    lines += match errand {
+      :book => "book new {@time + 1800 + 600 * (3 * turn + i)},0,1000\n"
+      :cancel => "cancel {i + 1} {@keys[i]}\n"
+      :list => "list\n"
+    }
+  }
+
+  lines
+}
+
+test "whenever a stop comes, what's kept is just what the clients were told" (
+  errands: [[Errand; 3]; 3],
+  sync_time: Milliseconds,
+  delay: Milliseconds,
+  is_interrupt: Bool,
+) with scenarios {
+  with_data(() => {
+    passes = book_a_b_and_c()
+    server = restart_as_process()
+    sockets = List.filled_by(3, _ => net.connect("127.0.0.1", 8090))
+    wait(100ms)
+    set_disk_fault(:slow(Duration.from_ms(sync_time)), optional: true)
+    for i, socket in sockets { socket.add(passes.lines_for(i, errands[i])) }
+    wait(Duration.from_ms(delay))
+    server.signal(if is_interrupt { :int } else { :term })
+
+    var told = ""
+    for socket in sockets {
+      while socket.next() is some(bytes) { told += bytes.utf8_lossy() }
+    }
+
+    expect server.wait_for_exit(5s) == 0
+    set_disk_fault(:ok)
+    power_loss()
+    start_with("")
+    canceled = ids_after("canceled", told)
+    expect ids_after("pass", ask("list")).sorted()
+      == ([1, 2, 3] + ids_after("booked", told)).filter(id => not canceled.has(id)).sorted()
+  })
+}

@@ -162,6 +162,42 @@ fn check_largest_restart(port: net.Port) {
   _ = exec.stop(server, :term, 10s)
 }
 
+// Client n books a pass behind n long replies, and asks for more after it. They're all so slow that
+// they read only once the server has gone, and still each is told of any pass that was kept.
+fn check_stop_with_slow_readers(port: net.Port) {
+  stopped = start_server(port, "slow")
+  start = Clock.now().seconds() + 3600
+  var first = Client.new(port), clients = List<Client>()
+  first.send(largest_booking(start, i => "{30_000 + i},5000"))
+  _ = first.receive_key("booked 1 ")
+  for n in 1..=12 {
+    client = Client.new(port)
+    client.send("plan 1\n".repeat(n) + "book slow {start + n * 4000},0,0" + "\nplan 1".repeat(12))
+    clients.push(client)
+  }
+
+  // Clients take turns, so after this many the others have got as far as they can.
+  for _ in 0..50 {
+    first.send("position")
+    check_start(first.receive(), "position ")
+  }
+
+  if exec.stop(stopped, :term, 10s) is not :exited(0) { panic("the server didn't stop cleanly") }
+  var told = 0
+  for edit client in clients {
+    while client.socket.next_line(edit client.lines) {
+      if client.lines.line().starts_with("booked ") { told += 1 }
+    }
+  }
+
+  if told == 0 { panic("no slow reader was told of a booking") }
+  server = start_server(port, "slow")
+  var lister = Client.new(port)
+  lister.send("list")
+  if lister.receive() != "passes {1 + told}" { panic("a pass was kept without a reply") }
+  _ = exec.stop(server, :term, 10s)
+}
+
 fn main() {
   port = settings.port("PORT") else panic("PORT isn't set")
   server = start_server(port)
@@ -178,4 +214,5 @@ fn main() {
   }
 
   check_largest_restart(port)
+  if Process.system() is not :windows { check_stop_with_slow_readers(port) }
 }
