@@ -32,6 +32,7 @@
 17. With `--park` and no pass booked, the dish gets to the park direction, and stays there.
 18. With `--data`, I'm told `booked` or `canceled` only for a change that's saved where a restart
     will look, unless the folder is moved during that very save.
+19. An ordinary stop never keeps my change without telling me, if I'm reading.
 
 Rules 4, 5, 11 and 12 go by the options when the pass was booked, since a plan is never remade.
 

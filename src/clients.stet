@@ -131,8 +131,12 @@ fn Client.take_turn(edit self, edit sockets: Conns<Int>) {
   command = protocol.parse(@lines.line()) else return @close(edit sockets, "error bad_command\n")
   match take command {
     :ask(request) => {
-      // The owner only stops answering when the server is shutting down.
-      reply = mailbox.call(Requests, request) catch _ { return @close(edit sockets, "") }
+      // A shutdown waits for the reply, since the owner finishes a change that it has begun. The
+      // call fails if the owner has stopped.
+      reply = as_cleanup(() => mailbox.call(Requests, request)) catch _ {
+        return @close(edit sockets, "")
+      }
+
       @send(edit sockets, protocol.format(reply))
     }
     :watch => {

@@ -15,8 +15,12 @@ import ./track { Track }
 
 pub shared port Requests = mailbox.Mailbox<Request, Reply>
 
+// A caller waits through a shutdown, so it has to be told when no answer is coming.
+unique type OpenMailbox {} cleanup Requests.close()
+
 // Answers requests until the task is canceled, or it can't tell whether a change was saved.
 pub fn run(edit mount: Mount, edit store: Store?) fails Unsure {
+  _open = OpenMailbox {}
   while mailbox.receive(Requests) is some((ticket, request)) {
     mount.advance(now())
 
