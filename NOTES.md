@@ -76,6 +76,8 @@ Rules 4, 5, 11 and 12 go by the options when the pass was booked, since a plan i
   the operator restarts the server.
 - Passes that the clock jumps over are done, even if it was mistaken. They leave the folder at the
   next booking, cancel or start under that clock, and nothing brings them back after that.
+- At a stop, lines that haven't had their turn get no reply, and change nothing. A client that sends
+  more once the server has gone is reset, and loses any replies that are still on their way.
 - Clients take turns, a line each, so one that sends many doesn't hold up the others.
 - The 128 KiB limit on a line counts its newline.
 - A position waits its turn behind a watcher's replies. If it's still held back a second later, the

@@ -56,9 +56,10 @@ log says why. The server goes on tracking and answering, and saves again once it
 tell whether a change was saved, it exits with 1 and doesn't answer.
 
 At a SIGTERM or SIGINT, the server finishes a save that's under way, sends the reply to every change
-that it has kept, and exits with 0. It waits a second at most for clients to read. A stop has five
-seconds in all, which leaves four for the save. After that the signal kills the server, as does a
-second SIGINT, so a stalled disk can still leave a change that's kept but never answered.
+that it has kept, and exits with 0. It waits a second at most for its clients, and leaves the system
+to deliver what they have yet to read. A stop has five seconds in all, which leaves four for the
+save. After that the signal kills the server, as does a second SIGINT, so a stalled disk can still
+leave a change that's kept but never answered.
 
 The folder has a file `pass-ID` for each pass, and an index called `schedule`, which may have a
 `.new` or an `.old` beside it. Only the server's account can read them. The files of passes that are

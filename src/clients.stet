@@ -2,6 +2,7 @@
 // one that sends a great many doesn't hold up the others.
 import conns { Conns }
 import net
+import sockets { Sockets }
 import streams
 import tasks
 import server/mailbox
@@ -17,6 +18,7 @@ const limits = conns.Limits {
 
 type Client {
   id: Int,
+  socket: net.ConnId,
   lines: streams.LineReader = streams.LineReader.new_fail_fast(protocol.max_line_size),
   input: List<u8> = [],
   has_backlog: Bool = false,  // It may have sent lines that haven't been answered.
@@ -58,7 +60,8 @@ fn Clients.handle(edit self, take event: conns.Event<Int>) {
   match take event {
     :accepted(socket, _) => {
       @last_id += 1
-      if @sockets.add(@last_id, socket) { @by_id[@last_id] = Client { id: @last_id } }
+      client = Client { id: @last_id, socket: socket.id() }
+      if @sockets.add(@last_id, socket) { @by_id[@last_id] = client }
     }
     :data(id, bytes) => {
       edit client = @by_id.get(id) else panic("a connection has a client until it closes")
@@ -96,15 +99,31 @@ fn Clients.stream_position(edit self) {
   }
 }
 
-// Gives the replies that are still waiting a moment to go out.
+// Gives the replies that are still waiting a moment to go out. A connection that has any left after
+// that is reset.
 fn Clients.close_all(edit self) {
-  for _, edit client in @by_id { client.close(edit @sockets, "") }
+  for _, edit client in @by_id {
+    client.close(edit @sockets, "")
+    make_room(client.socket)
+  }
+
   tasks.uncanceled(1s, () => {
     while not @sockets.is_empty() and not tasks.is_canceled() {
       @sockets.wait()
       while @sockets.next() is not none {}
     }
   })
+}
+
+// Has the system take all that's waiting for a client, however slowly it reads. The system goes on
+// delivering that after the server has exited. If it refuses, the client has to read in time.
+fn make_room(socket: net.ConnId) {
+  _ = Sockets.set_option(socket, :unsent_limit, :number(1 << 20))
+
+  // Linux may grant little more than 400 KB, so asking could shrink a buffer that has grown.
+  if Sockets.get_option(socket, :send_buffer) is :ok(:number(size)) and size < 400_000 {
+    _ = Sockets.set_option(socket, :send_buffer, :number(1 << 20))
+  }
 }
 
 // Its next line waits for whatever is held, so that no later reply can overtake that.

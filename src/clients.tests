@@ -1,7 +1,10 @@
 // The rest of this module is tested through the whole server, in main.tests.
-test "a client is forgotten once its connection has closed" {
+import server/scenarios
+
+test "a client is forgotten once its connection has closed" with scenarios {
   var clients = Clients {}
-  for id in 1..=2 { clients.by_id[id] = Client { id } }
+  socket = net.listen("127.0.0.1", 8090)
+  for id in 1..=2 { clients.by_id[id] = Client { id, socket: socket.id() } }
   clients.handle(:closed(1, :reset))
   expect clients.by_id.keys() == [2]
 }
