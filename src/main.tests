@@ -1459,3 +1459,80 @@ test "whenever a stop comes, what's kept is just what the clients were told" (
       == ([1, 2, 3] + ids_after("booked", told)).filter(id => not canceled.has(id)).sorted()
   })
 }
+
+fn saved_file(name: Str) -> List<u8> {
+  scenarios.read_file_bytes("data/{name}") else panic("there's no such file")
+}
+
+fn cut_short(name: Str) { scenarios.write_file("data/{name}", saved_file(name)[..20]) }
+
+// Doing this again puts the file right.
+fn change_a_byte(name: Str) {
+  var contents = saved_file(name)
+  contents[contents.size / 2] ^= 1
+  scenarios.write_file("data/{name}", contents)
+}
+
+test "a damaged or missing pass can be dropped, and the dish goes as if it had been canceled"
+    with scenarios {
+  with_data(() => {
+    passes = book_a_b_and_c()
+    send_sigterm()
+    if each(true, false) { cut_short("pass-1") } else { scenarios.remove_file("data/pass-1") }
+    wait(2m)
+    refusal = failed_start("")
+    expect refusal.contains("data/pass-1") and refusal.contains("--drop 1")
+
+    since = checkpoint()
+    start_with("--drop 1")
+    expect since.log_lines() == ["info: booking dropped id=1", "info: passes restored count=2"]
+    expect ask("position").ends_with(",27000,2000 waiting 2\n")
+    expect ask("list") == passes.list_of([2, 3])
+
+    restart_with()
+    expect ask("list") == passes.list_of([2, 3])
+    expect ask("plan 2") == "plan 2 {passes.time + 600},27000,2000\n"
+    expect ask("plan 3") == "plan 3 {passes.time + 1200},0,3000\n"
+    expect ask(passes.book_d).starts_with("booked 4 ")
+    for id in 2..=3 {
+      expect ask("cancel {id} {passes.keys[id - 1]}") == "canceled {id}\n"
+    }
+  })
+}
+
+test "the dish heads for an intact pass until the start that drops it" with scenarios {
+  with_data(() => {
+    _ = book_a_b_and_c()
+    send_sigterm()
+    wait_until(now() + 120)
+    start_with("--drop 1")
+    expect ask("position").ends_with(",9000,1000 slewing 2\n")
+  })
+}
+
+test "every damaged pass has to be dropped, and until then none is" with scenarios {
+  with_data(() => {
+    passes = book_a_b_and_c()
+    send_sigterm()
+    for name in ["pass-1", "pass-3"] { change_a_byte(name) }
+    expect failed_start("--drop 1").contains("data/pass-3")
+    _ = failed_start("")
+    for name in ["pass-1", "pass-3"] { change_a_byte(name) }
+    start_with("")
+    expect ask("list") == passes.list_of([1, 2, 3])
+
+    send_sigterm()
+    for name in ["pass-1", "pass-3"] { change_a_byte(name) }
+    start_with("--drop 1 --drop 3")
+    expect ask("list") == passes.list_of([2])
+  })
+}
+
+test "no drop gets past a damaged index" with scenarios {
+  with_data(() => {
+    _ = book_a_b_and_c()
+    send_sigterm()
+    change_a_byte("schedule")
+    expect failed_start("--drop 1 --drop 2 --drop 3").contains("damaged: data/schedule")
+  })
+}
