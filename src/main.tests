@@ -1,6 +1,7 @@
 // These tests run the real main on a simulated network and clock.
 import codec
 import error
+import file_details
 import io
 import net
 import random
@@ -1534,5 +1535,71 @@ test "no drop gets past a damaged index" with scenarios {
     send_sigterm()
     change_a_byte("schedule")
     expect failed_start("--drop 1 --drop 2 --drop 3").contains("damaged: data/schedule")
+  })
+}
+
+type Harm = cut_short | changed | removed | a_folder | a_link | forbidden | another_pass
+
+fn do_harm(harm: Harm, name: Str, another_pass: [u8]) {
+  path: Path = "data/{name}"
+  if harm is :removed | :a_folder | :a_link { io.remove(path) }
+  match harm {
+    :cut_short => cut_short(name)
+    :changed => change_a_byte(name)
+    :removed => {}
+    :a_folder => io.make_folders("{path}/inside")
+    :a_link => file_details.make_symlink("nowhere", path)
+    :forbidden => file_details.chmod(path, 0)
+    :another_pass => scenarios.write_file("data/{name}", another_pass)
+  }
+}
+
+type Fate { harm: Harm?, is_dropped: Bool }
+type OverCount = Int where 0 <= it <= 3
+
+test "whatever befalls some passes, dropping those brings back all the others" (
+  fates: [Fate; 3],
+  over: OverCount,
+) with scenarios {
+  with_data(() => {
+    passes = book_a_b_and_c()
+    kill()
+    move_clock(Duration.from_seconds(3300 + 600 * over))
+    files = [saved_file("pass-2"), saved_file("pass-3"), saved_file("pass-1")]
+    var drops = ""
+    for i, fate in fates {
+      if fate.harm is some(harm) { do_harm(harm, "pass-{i + 1}", files[i]) }
+      if fate.is_dropped { drops += " --drop {i + 1}" }
+    }
+
+    // The start fails, and says what else to drop.
+    if fates.any(fate => fate.harm is not none and not fate.is_dropped) {
+      names = io.list_names("data")
+      refusal = failed_start(drops)
+      expect names.all(name => io.list_names("data").has(name))
+      for i, fate in fates {
+        is_in_the_way = fate.harm is not none and not fate.is_dropped
+        expect refusal.contains("data/pass-{i + 1}") == is_in_the_way
+        expect refusal.contains("--drop {i + 1}") == is_in_the_way
+        if is_in_the_way { drops += " --drop {i + 1}" }
+      }
+    }
+
+    since = checkpoint()
+    start_with(drops)
+    var kept = List<Int>()
+    for i, fate in fates {
+      is_due = i >= over
+      is_dropped = fate.harm is not none or (fate.is_dropped and is_due)
+      expect since.was_logged("booking dropped id={i + 1}") == is_dropped
+      if is_due and not is_dropped { kept.push(i + 1) }
+    }
+
+    expect ask("list") == passes.list_of(kept)
+    restart_with()
+    expect ask("list") == passes.list_of(kept)
+    for id in kept {
+      expect ask("cancel {id} {passes.keys[id - 1]}") == "canceled {id}\n"
+    }
   })
 }

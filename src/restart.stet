@@ -35,6 +35,9 @@ pub fn resume(
       })
   }
 
+  // A pass that's dropped is never what stops the start.
+  claim if fails :damaged(id) | :too_slow(id) { not drops.has(id) }
+
   // Ids go on from where they were, and the new clock and options apply.
   claim if succeeds {
     result.mount.last_id == (old saved).last_id
