@@ -33,6 +33,7 @@
 18. With `--data`, I'm told `booked` or `canceled` only for a change that's saved where a restart
     will look, unless the folder is moved during that very save.
 19. An ordinary stop never keeps my change without telling me, if I'm reading.
+20. Damage to someone else's pass needn't cost me mine.
 
 Rules 4, 5, 11 and 12 go by the options when the pass was booked, since a plan is never remade.
 
@@ -65,7 +66,10 @@ Rules 4, 5, 11 and 12 go by the options when the pass was booked, since a plan i
 - Every start saves, so a folder that's full or read-only is one that can't be used.
 - New speeds have to suit all of a kept plan, even the part that has already been tracked.
 - The log's count of passes that came back leaves out those that were dropped. A pass that ended
-  while the server was down isn't booked, so `--drop` ignores it.
+  while the server was down isn't booked, so `--drop` ignores it, unless it's damaged.
+- Pass files that read well but don't fit together, as from two backups, are damaged too. The start
+  names the later one, and dropping either will do. Every pass that's dropped at that start then
+  counts as damaged.
 - After a start with the clock behind what was saved, the dish is where the next pass needs it, or
   where it was saved if there's none. With `--park`, it parks from there.
 - The folder may be reached through a link, even one that's made while the server runs. A relative

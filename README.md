@@ -90,9 +90,14 @@ before, the server doesn't start, and names the earliest such pass. Correct the 
 checked. It may be repeated, and needs `--data`. Each drop is logged. An id that isn't booked is
 logged and ignored.
 
+A pass whose file is damaged, missing or unreadable stops the start, even if it's over. The start
+names each such file, and the `--drop` that would give that pass up. Put the file right, or drop the
+pass and tell its member. The others then come back as usual. Since its plan is lost, the dish goes
+through the gap as if it had been canceled at the last save.
+
 The server also doesn't start if the folder can't be read or written, if another server is using it,
-or if what's saved is damaged. A last write that a crash cut short isn't damage. For damage, it
-names the file: put back a backup of the whole folder, or start on a new one and tell the members.
+or if `schedule` is damaged. A last write that a crash cut short isn't damage. For a damaged
+`schedule`, put back a backup of the whole folder, or start on a new one and tell the members.
 Either way, ids that were given since may be given again.
 
 A start that fails says why on standard error, and exits with 1, or with 2 for a bad option. It

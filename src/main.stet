@@ -12,12 +12,12 @@ import server/mailbox
 import ./clients
 import ./direction { Direction }
 import ./motion { Speed, Speeds }
-import ./mount { Mount, Snapshot }
+import ./mount { Mount }
 import ./owner { Requests }
 import ./plan { Keyhole }
 import ./protocol
 import ./restart { Resumed }
-import ./store { Store }
+import ./store { Loaded, Store }
 
 // Shares one simulated mount among tracking clients.
 data Options {
@@ -60,7 +60,7 @@ fn main() {
 
 fn serve(options: Options) {
   var store: Store? = if options.data is some(folder) { Store.open(folder.path()) } else { none }
-  var resumed = resume(store?.load(), options)
+  var resumed = resume(store?.load(options.drop), options)
   listener = net.listen(options.listen.host, options.listen.port)
 
   // This comes after all else that can fail, so that a start that fails changes nothing.
@@ -79,13 +79,15 @@ fn serve(options: Options) {
   }
 }
 
-fn resume(take saved: Snapshot?, options: Options) -> Resumed {
+fn resume(take saved: Loaded?, options: Options) -> Resumed {
   speeds = Speeds { azimuth: options.azimuth_speed, elevation: options.elevation_speed }
   park = options.park?.direction
   now = owner.now()
-  snapshot = take saved
+  Loaded { snapshot, given_up } = take saved
     else return Resumed { mount: Mount(speeds, options.keyhole, park, now), dropped: [] }
-  restart.resume(snapshot, speeds, options.keyhole, park, now, options.drop)
+  var resumed = restart.resume(snapshot, speeds, options.keyhole, park, now, options.drop)
+  resumed.dropped.extend(given_up)
+  resumed
 }
 
 fn log_start(resumed: Resumed, drops: [Int]) {

@@ -4,8 +4,9 @@ import ./motion { Second, Speeds, Waypoint, is_within_limits }
 import ./mount { Mount, Snapshot }
 import ./plan { Keyhole }
 import ./schedule { SavedPass }
+import ./store { pass_name }
 
-// `dropped` has the ids of the passes that would have come back if they hadn't been dropped.
+// `dropped` has the ids of the dropped passes that would have come back, or stopped the start.
 pub data Resumed { mount: Mount, dropped: List<Int> }
 
 pub type Refusal = damaged(id: Int) | too_slow(id: Int)
@@ -13,7 +14,7 @@ pub type Refusal = damaged(id: Int) | too_slow(id: Int)
 Refusal is Shown {
   fn text(self) -> LogLine {
     match self {
-      :damaged(id) => "what's saved for pass {id} is damaged"
+      :damaged(id) => "what's saved is damaged: {pass_name(id)} doesn't fit with the rest (--drop {id} would give that pass up)"
       :too_slow(id) => "at these speeds the mount can't follow or reach pass {id}"
     }
   }
@@ -52,10 +53,20 @@ pub fn resume(
     is_within_limits((old saved).speeds, (old saved).dish, result.mount.dish)
   }
 
-  var dish = carry_on(saved, keyhole, now)
+  // Passes that didn't fit even when they were saved are damaged. There's no telling which is at
+  // fault, so the dish goes through the gap without any that's dropped.
+  var is_damaged = false
+  var dish = carry_on(saved, keyhole, now) catch _ {
+    is_damaged = true
+    rest = saved.passes.filter(pass => not drops.has(pass.id))
+    carry_on(Snapshot { ..saved, passes: rest }, keyhole, now)
+  }
+
   Snapshot { speeds: old_speeds, last_id, passes, .. } = take saved
-  dropped =
-    passes.filter_map(pass => if is_due(pass, now) and drops.has(pass.id) { pass.id } else { none })
+  dropped = passes.filter_map(pass => {
+    if drops.has(pass.id) and (is_due(pass, now) or is_damaged) { pass.id } else { none }
+  })
+
   var kept = passes
   kept.retain(pass => is_due(pass, now) and not drops.has(pass.id))
 

@@ -84,7 +84,16 @@ test "if the clock is behind, the dish parks from where the next pass needs it" 
 
 test "a pass that doesn't fit at the speeds that it was saved with is damage" {
   saved = Snapshot { ..two_passes(), speeds: Speeds { azimuth: 499, elevation: 600 } }
-  expect resume(saved, usual_speeds, 1500, none, 60, [2]) fails :damaged(2)
+  expect resume(saved, usual_speeds, 1500, none, 60, [3]) fails :damaged(2)
+  expect "{Refusal.damaged(2)}".contains("pass-2") and "{Refusal.damaged(2)}".contains("--drop 2")
+}
+
+test "of two saved passes that don't fit together, either can be dropped, even once it's over" {
+  saved = Snapshot { ..two_passes(), speeds: Speeds { azimuth: 499, elevation: 600 } }
+  (dropped, kept, dish) = each((1, 2, at(60, 4990, 1000)), (2, 1, at(60, 0, 1000)))
+  resumed = resume(saved, usual_speeds, 1500, none, 60, [dropped])
+  expect resumed.ids() == [kept] and resumed.dropped == [dropped] and resumed.mount.dish == dish
+  expect resume(saved, usual_speeds, 1500, none, 200, [dropped]).dropped == [dropped]
 }
 
 type Delay = Int where 1 <= it <= 250

@@ -43,6 +43,23 @@ Damaged is Shown {
   }
 }
 
+// The passes that the index names, and that can't be read and weren't dropped.
+pub data LostPasses { passes: List<LostPass> }
+
+pub data LostPass { id: Int, cause: LogLine }
+
+LostPasses is Shown {
+  fn text(self) -> LogLine {
+    var line: LogLine = ""
+    for i, pass in @passes {
+      if i > 0 { line.add("; ") }
+      line.add("{pass.cause} (--drop {pass.id} would give that pass up)")
+    }
+
+    line
+  }
+}
+
 // The new index may or may not outlast a power cut. After any other failure, nothing has changed.
 pub data Unsure { cause: io.Error }
 
@@ -59,35 +76,50 @@ pub fn Store.open(path: Path) -> Store {
   Store { path, folder, lock, files }
 }
 
-fn pass_name(id: Int) -> Text { "{pass_prefix}{id}" }
+pub fn pass_name(id: Int) -> Text { "{pass_prefix}{id}" }
 
 fn id_in(name: Str) -> Int? {
   id = try (try name.strip_prefix(pass_prefix)).parse_digits(10)
   if name == pass_name(id) { id } else { none }
 }
 
+// `given_up` has the ids of the dropped passes that couldn't be read. The snapshot is as if they
+// had been canceled at the last save.
+pub data Loaded { snapshot: Snapshot, given_up: List<Int> }
+
 // Returns none if nothing has ever been saved here.
-pub fn Store.load(self) -> Snapshot? {
+pub fn Store.load(self, drops: [Int]) -> Loaded? {
   if @files.is_empty() and not @folder.exists(index_name) { return none }
   index = decode<Index>(@read(index_name)) else fail @damaged(index_name)
 
   // A booking that was cut short leaves a file with the next id. A later one means an old index.
   if @files.any(id => id > 0 and id - 1 > index.last_id) { fail @damaged(index_name) }
 
-  var passes = List<SavedPass>()
+  var passes = List<SavedPass>(), given_up = List<Int>(), lost = List<LostPass>()
   for id in index.ids {
-    name = pass_name(id)
-    pass = decode<SavedPass>(@read(name)) else fail @damaged(name)
-    if pass.id != id { fail @damaged(name) }
+    pass = @read_pass(id) catch LostPass(unread) {
+      if drops.has(id) { given_up.push(id) } else { lost.push(unread) }
+      continue
+    }
+
     passes.push(pass)
   }
 
-  Snapshot {
-    speeds: index.speeds,
-    park: index.park,
-    dish: index.dish,
-    last_id: index.last_id,
-    passes,
+  if not lost.is_empty() { fail LostPasses { passes: lost } }
+  Index { speeds, park, dish, last_id, .. } = index
+  Loaded { snapshot: Snapshot { speeds, park, dish, last_id, passes }, given_up }
+}
+
+fn Store.read_pass(self, id: Int) -> SavedPass fails LostPass | io.Error {
+  name = pass_name(id)
+  {
+    pass = decode<SavedPass>(@read(name)) else fail @damaged(name)
+    if pass.id != id { fail @damaged(name) }
+    pass
+  } catch e {
+    // A shutdown says nothing about the file.
+    if e is io.Error(error) and error.reason is :canceled { fail error }
+    fail LostPass { id, cause: "{e}" }
   }
 }
 

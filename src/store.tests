@@ -29,7 +29,11 @@ fn save_two_passes() {
   station.book([at(200, 0, 0)])
 }
 
-fn load() -> Snapshot? { Store.open("data").load() }
+fn load() -> Snapshot? { Store.open("data").load([])?.snapshot }
+
+fn expect_damaged(file: Str) {
+  expect load() fails e and "{e}".starts_with("what's saved is damaged: {file} is missing")
+}
 
 test "a new folder has nothing saved" { expect load() is none }
 
@@ -41,7 +45,7 @@ test "the mount loads as it was at the last change" {
   station.mount.advance(5)
   station.cancel(2)
   station.book([at(500, 0, 0)])
-  saved = station.store.load() else panic("it was saved")
+  saved = station.store.load([])?.snapshot else panic("it was saved")
   expect Mount.restore(saved, 1500) == station.mount
 }
 
@@ -78,18 +82,18 @@ test "any byte that's changed, and any file that's cut short or missing, is dama
     changed[position] ^= 1
     for contents in [changed, copy whole[..position]] {
       Fs.files[name] = contents
-      expect load() fails Damaged { file } and file == name
+      expect_damaged(name)
     }
   }
 
   io.remove("data/{name.trim_prefix("data/")}")
-  expect load() fails Damaged { file } and file == name
+  expect_damaged(name)
 }
 
 test "one pass's file in the place of another's is damage" {
   save_two_passes()
   io.save("data/pass-1", io.read("data/pass-2"))
-  expect load() fails Damaged { file: "data/pass-1" }
+  expect_damaged("data/pass-1")
 }
 
 test "an index from before two bookings is damage" {
@@ -150,7 +154,7 @@ test "a change is saved where a restart will look, or else fails and touches not
 
       // The restart is on a copy, since the folder is locked.
       copy_files("data", "spare")
-      saved = Store.open("spare").load() else panic("it was saved")
+      saved = Store.open("spare").load([])?.snapshot else panic("it was saved")
       expect Mount.restore(saved, 1500) == station.mount
     } else {
       changes_before = Fs.changes_tried
