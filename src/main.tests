@@ -1603,3 +1603,32 @@ test "whatever befalls some passes, dropping those brings back all the others" (
     }
   })
 }
+
+fn warnings_at_restart() -> List<Text> {
+  since = checkpoint()
+  start_with("")
+  since.log_lines().filter(line => line.starts_with("warn: "))
+}
+
+test "a start on an index that's one booking old warns of that booking, once" with scenarios {
+  with_data(() => {
+    passes = book_a_b_and_c()
+    old_schedule = saved_file("schedule")
+    expect ask(passes.book_d).starts_with("booked 4 ")
+    send_sigterm()
+    scenarios.write_file("data/schedule", old_schedule)
+    is_whole = each(true, false)
+    if not is_whole { cut_short("pass-4") }
+
+    name = if is_whole { ` name="d"` } else { "" }
+    expect warnings_at_restart()
+      == ["warn: pass not restored, since it isn't in the schedule{name} id=4"]
+    expect ask("list") == passes.list_of([1, 2, 3])
+    expect warnings_at_restart() == []
+
+    key = book_for_key("e {passes.time + 2400},0,1000", "4")
+    expect ask("cancel 4 {key}") == "canceled 4\n"
+    power_loss()
+    expect warnings_at_restart() == []
+  })
+}
