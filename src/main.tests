@@ -1632,3 +1632,46 @@ test "a start on an index that's one booking old warns of that booking, once" wi
     expect warnings_at_restart() == []
   })
 }
+
+type Turn = book | cancel_latest
+type History = List<Turn> where it.size <= 6
+
+test "whichever old index is put back, no pass goes missing without a word" (
+  before: History,
+  after: History,
+) with scenarios {
+  with_data(() => {
+    time = now() + 3600
+    var booked = List<(Int, Text)>(), last_id = 0, old_schedule = List<u8>()
+    for history in [before, after] {
+      old_schedule = saved_file("schedule")
+      for turn in history {
+        if turn is :book {
+          last_id += 1
+          key = book_for_key("sat-{last_id} {time + last_id},0,1000", "{last_id}")
+          booked.push((last_id, key))
+        } else if booked.pop() is some((id, key)) {
+          expect ask("cancel {id} {key}") == "canceled {id}\n"
+        }
+      }
+    }
+
+    kill()
+    scenarios.write_file("data/schedule", old_schedule)
+    server = scenarios.start_command("--listen 127.0.0.1:8090 --data data")
+    if server.wait_for_exit(1s) is some(code) {
+      expect code == 1 and not after.is_empty() and after != [:book]
+      for (id, _) in booked { expect io.exists("data/pass-{id}") }
+      return
+    }
+
+    listed = ids_after("pass", ask("list"))
+    warnings = server.stderr().lines().filter(line => line.starts_with("warn: "))
+    missing = booked.filter(((id, _)) => not listed.has(id))
+    expect warnings.size == missing.size
+    for (id, key) in missing {
+      expect warnings.any(line => line.ends_with(`name="sat-` + "{id}\" id={id}"))
+      expect not server.stderr().contains(key)
+    }
+  })
+}
