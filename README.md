@@ -100,6 +100,11 @@ or if `schedule` is damaged. A last write that a crash cut short isn't damage. F
 `schedule`, put back a backup of the whole folder, or start on a new one and tell the members.
 Either way, ids that were given since may be given again.
 
+A start may warn `pass not restored, since it isn't in the schedule`, with the next id, and the
+pass's name if it can be read. It clears that pass's file away, and the id will be given again. After
+a crash or a failed save, that's a booking that nobody was told was `booked`. But if an older
+`schedule` was put back, a member has lost that pass, so ask them to book it again.
+
 A start that fails says why on standard error, and exits with 1, or with 2 for a bad option. It
 drops nothing, and leaves every booking as it was.
 

@@ -17,7 +17,7 @@ import ./owner { Requests }
 import ./plan { Keyhole }
 import ./protocol
 import ./restart { Resumed }
-import ./store { Loaded, Store }
+import ./store { Loaded, Store, Unlisted }
 
 // Shares one simulated mount among tracking clients.
 data Options {
@@ -65,6 +65,8 @@ fn serve(options: Options) {
 
   // This comes after all else that can fail, so that a start that fails changes nothing.
   if edit store is some(opened) {
+    // The warning comes first, so that no crash can take the file and leave nothing in the log.
+    if opened.unlisted(resumed.mount) is some(pass) { warn_of(pass) }
     as_cleanup(() => opened.save_start(resumed.mount))
     log_start(resumed, options.drop)
   }
@@ -88,6 +90,11 @@ fn resume(take saved: Loaded?, options: Options) -> Resumed {
   var resumed = restart.resume(snapshot, speeds, options.keyhole, park, now, options.drop)
   resumed.dropped.extend(given_up)
   resumed
+}
+
+fn warn_of(pass: Unlisted) {
+  fields: List<(LogLine, LogLine)> = if pass.name is some(name) { [("name", "{name}")] } else { [] }
+  logging.log(:warn, "pass not restored, since it isn't in the schedule", fields, [("id", pass.id)])
 }
 
 fn log_start(resumed: Resumed, drops: [Int]) {

@@ -110,6 +110,17 @@ pub fn Store.load(self, drops: [Int]) -> Loaded? {
   Loaded { snapshot: Snapshot { speeds, park, dish, last_id, passes }, given_up }
 }
 
+// The name is none if the file can't be read.
+pub data Unlisted { id: Int, name: Text? }
+
+// Returns the pass with the next id, if it has a file. The start's save will clear that away.
+pub fn Store.unlisted(self, started: Mount) -> Unlisted? {
+  id = try started.last_id.checked_add(1)
+  if not @files.has(id) { return none }
+  pass = @read_pass(id) catch _ { return Unlisted { id, name: none } }
+  Unlisted { id, name: pass.name }
+}
+
 fn Store.read_pass(self, id: Int) -> SavedPass fails LostPass | io.Error {
   name = pass_name(id)
   {
