@@ -1675,3 +1675,48 @@ test "whichever old index is put back, no pass goes missing without a word" (
     }
   })
 }
+
+test "a backup that's copied over later passes is refused for the latest of them" with scenarios {
+  with_data(() => {
+    passes = book_a_b_and_c()
+    copy_files("data", "backup")
+    expect ask(passes.book_d).starts_with("booked 4 ")
+    _ = book_for_key("e {passes.time + 2400},0,1000", "5")
+    send_sigterm()
+    copy_files("backup", "data")
+    before = files_in("data")
+    expect failed_start("").contains("data/pass-5 is newer than data/schedule")
+    expect files_in("data") == before
+
+    for name in io.list_names("data") { io.remove("data/{name}") }
+    copy_files("backup", "data")
+    start_with("")
+    expect ask("list") == passes.list_of([1, 2, 3])
+  })
+}
+
+test "a file called pass-0 is left alone, and one called pass-2027 is named" with scenarios {
+  with_data(() => {
+    passes = book_a_b_and_c()
+    send_sigterm()
+    scenarios.write_file("data/pass-0", "text")
+    start_with("")
+    expect ask("list") == passes.list_of([1, 2, 3])
+    expect ask(passes.book_d).starts_with("booked 4 ")
+    expect scenarios.read_file("data/pass-0") == "text"
+
+    send_sigterm()
+    scenarios.write_file("data/pass-2027", "text")
+    expect failed_start("").contains("data/pass-2027 is newer than data/schedule")
+  })
+}
+
+test "a folder with nothing but a file called pass-0 is a new one" with scenarios {
+  with_data(() => {
+    send_sigterm()
+    io.remove("data/schedule")
+    scenarios.write_file("data/pass-0", "text")
+    start_with("")
+    expect ask("list") == "passes 0\n" and scenarios.read_file("data/pass-0") == "text"
+  })
+}
