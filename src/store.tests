@@ -169,3 +169,32 @@ test "a change is saved where a restart will look, or else fails and touches not
     }
   }
 }
+
+// These come before the number in a stranger's file name. Only the first is the server's spelling.
+const spellings: List<Text> = ["pass-", "pass-0", "pass--", "pass-+", "pass- ", "Pass-"]
+
+type Spelling = Int where 0 <= it < 6
+type FileNumber = Int where it == 0 or it >= 4
+
+test "strangers' files are never removed, and any that stops a start is named" (
+  strangers: List<(Spelling, FileNumber)>,
+) {
+  save_two_passes()
+  var highest = 0
+  for (spelling, number) in strangers {
+    Fs.files["data/{spellings[spelling]}{number}"] = [1, 2]
+    if spelling == 0 { highest = max(highest, number) }
+  }
+
+  names = io.list_names("data")
+  var store = Store.open("data")
+  if highest > 0 {
+    expect store.load([]) fails e
+      and "{e}".starts_with("data/pass-{highest} is newer than data/schedule")
+  } else {
+    saved = store.load([]) else panic("it was saved")
+    store.save_start(Mount.restore(saved.snapshot, 1500))
+  }
+
+  expect io.list_names("data") == names
+}
