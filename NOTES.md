@@ -74,7 +74,8 @@ Rules 4, 5, 11 and 12 go by the options when the pass was booked, since a plan i
   where it was saved if there's none. With `--park`, it parks from there.
 - The folder may be reached through a link, even one that's made while the server runs. A relative
   `--data` goes by the server's working folder, wherever that has been moved.
-- Files in the folder that aren't the server's are left alone.
+- Files in the folder that aren't the server's are left alone. It takes any name that's `pass-` and
+  a number from 1 up, with no leading zero, for its own.
 - Members are trusted: there's no sign-in, quota or limit on how far ahead they book.
 - If the clock is set back, the dish waits for it to catch up. After it has jumped ahead by mistake,
   the operator restarts the server.

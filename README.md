@@ -100,6 +100,10 @@ or if `schedule` is damaged. A last write that a crash cut short isn't damage. F
 `schedule`, put back a backup of the whole folder, or start on a new one and tell the members.
 Either way, ids that were given since may be given again.
 
+Empty the folder before you put a backup in. A `pass-ID` that's past the next id stops the start,
+which names the highest such file and says that it's newer than `schedule`. That's either left from
+after the backup, or isn't the server's and should be moved out.
+
 A start may warn `pass not restored, since it isn't in the schedule`, with the next id, and the
 pass's name if it can be read. It clears that pass's file away, and the id will be given again. After
 a crash or a failed save, that's a booking that nobody was told was `booked`. But if an older

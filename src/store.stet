@@ -43,6 +43,14 @@ Damaged is Shown {
   }
 }
 
+pub data NewerThanIndex { file: Text, index: Text }
+
+NewerThanIndex is Shown {
+  fn text(self) -> LogLine {
+    "the file {@file} is newer than {@index} (a backup has to be put into an empty folder)"
+  }
+}
+
 // The passes that the index names, and that can't be read and weren't dropped.
 pub data LostPasses { passes: List<LostPass> }
 
@@ -78,9 +86,10 @@ pub fn Store.open(path: Path) -> Store {
 
 pub fn pass_name(id: Int) -> Text { "{pass_prefix}{id}" }
 
+// Returns none for a name that the server would never give a pass's file.
 fn id_in(name: Str) -> Int? {
   id = try (try name.strip_prefix(pass_prefix)).parse_digits(10)
-  if name == pass_name(id) { id } else { none }
+  if id > 0 and name == pass_name(id) { id } else { none }
 }
 
 // `given_up` has the ids of the dropped passes that couldn't be read. The snapshot is as if they
@@ -93,7 +102,12 @@ pub fn Store.load(self, drops: [Int]) -> Loaded? {
   index = decode<Index>(@read(index_name)) else fail @damaged(index_name)
 
   // A booking that was cut short leaves a file with the next id. A later one means an old index.
-  if @files.any(id => id > 0 and id - 1 > index.last_id) { fail @damaged(index_name) }
+  if @files.keys().max() is some(highest) and highest > 0 and highest - 1 > index.last_id {
+    fail NewerThanIndex {
+      file: @folder.name_of(pass_name(highest)),
+      index: @folder.name_of(index_name),
+    }
+  }
 
   var passes = List<SavedPass>(), given_up = List<Int>(), lost = List<LostPass>()
   for id in index.ids {

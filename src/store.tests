@@ -96,12 +96,12 @@ test "one pass's file in the place of another's is damage" {
   expect_damaged("data/pass-1")
 }
 
-test "an index from before two bookings is damage" {
+test "an index from before two bookings is refused" {
   _ = Station()
   first_index = io.read("data/schedule")
   save_two_passes()
   io.save("data/schedule", first_index)
-  expect load() fails Damaged { file: "data/schedule" }
+  expect load() fails NewerThanIndex { file: "data/pass-2", index: "data/schedule" }
 }
 
 test "what a crash leaves of an unfinished booking isn't damage" {
@@ -190,7 +190,7 @@ test "strangers' files are never removed, and any that stops a start is named" (
   var store = Store.open("data")
   if highest > 0 {
     expect store.load([]) fails e
-      and "{e}".starts_with("data/pass-{highest} is newer than data/schedule")
+      and "{e}".starts_with("the file data/pass-{highest} is newer than data/schedule")
   } else {
     saved = store.load([]) else panic("it was saved")
     store.save_start(Mount.restore(saved.snapshot, 1500))
