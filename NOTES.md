@@ -1,10 +1,7 @@
 # Notes
 
 ## Open questions
-- Is it right that a slow dish leaves off parking early? The ticket has it set off a minute before a
-  pass. With an axis slower than 300 a second, that can be too late, and rule 4 comes first. So in
-  any second when a step toward the park direction would make it late, it heads for the pass
-  instead. The alternative is to refuse `--park` at such speeds.
+None.
 
 ## Rules that must always hold
 1. Flipping a direction points at the same part of the sky, and flipping twice gives it back.
@@ -51,18 +48,23 @@ Rules 4, 5, 11 and 12 go by the options when the pass was booked, since a plan i
 - Both axes turn 6 degrees a second unless the operator says otherwise, and reach that speed at once.
 - The azimuth has no end stop, so it turns the short way round, and 35900 to 100 is a change of 200.
 - Between two commands both axes move evenly, so the dish is off the satellite while it crosses
-  points that were left out. For a low orbit that's up to about 6 degrees at the default speeds, and
-  12 at half of them.
+  points that were left out. For a 400 km orbit that's up to about 8 degrees at the default options,
+  10 at slower speeds, and 16 at speeds of 300 with `--keyhole 2500`. The plan that leaves out the
+  fewest points wins, even if another would miss by less.
 - Two passes can't share a second, even if they point the same way. The first one booked keeps it.
 - Unless it was saved, the dish starts at azimuth 0 and elevation 0, even with `--park`. Without
   `--park`, it slews to the next pass as soon as it's free, and stays where it is if there's none.
+- A slow dish leaves off parking early. With an axis slower than 300 a second, a minute may not be
+  enough, so in any second when a step toward the park direction would make it late, it heads for
+  the pass instead.
 - A slow dish that has set off early goes back to `parking` if its azimuth comes round to where the
   park direction is on its way, for as long as that can't make it late.
 - A booking outlasts its connection. Canceling a pass that's under way frees the dish at once.
 - A pass whose key is lost stays until it's over or dropped. A client that's cut off before it reads
   `booked` has no key, and its retry `collides` with its own pass.
 - A booking that gets `not_saved` takes no id.
-- Other replies and positions wait while a change is being saved.
+- Other replies and positions wait while a change is being saved. So on a slow disk, a watcher that
+  keeps up can still miss positions when several clients make changes at once.
 - Every start saves, so a folder that's full or read-only is one that can't be used.
 - New speeds have to suit all of a kept plan, even the part that has already been tracked.
 - The log's count of passes that came back leaves out those that were dropped. A pass that ended
@@ -79,8 +81,9 @@ Rules 4, 5, 11 and 12 go by the options when the pass was booked, since a plan i
 - Members are trusted: there's no sign-in, quota or limit on how far ahead they book.
 - If the clock is set back, the dish waits for it to catch up. After it has jumped ahead by mistake,
   the operator restarts the server.
-- Passes that the clock jumps over are done, even if it was mistaken. They leave the folder at the
-  next booking, cancel or start under that clock, and nothing brings them back after that.
+- Passes that the clock jumps over are done, even if it was mistaken, and the jump isn't logged. They
+  leave the folder at the next booking or cancel, even once the clock is right, or at a start under
+  the mistaken clock. Until then, a restart under the right clock brings them back.
 - At a stop, lines that haven't had their turn get no reply, and change nothing. A client that sends
   more once the server has gone is reset, and loses any replies that are still on their way.
 - Clients take turns, a line each, so one that sends many doesn't hold up the others.
@@ -89,4 +92,5 @@ Rules 4, 5, 11 and 12 go by the options when the pass was booked, since a plan i
   next one takes its place. So a watcher that falls behind misses positions, but never replies.
 - A last line without its newline is ignored, since it may be a booking that was cut short.
 - Up to 256 clients are served at once, and more wait. A connection is closed after an hour with no
-  traffic, or a minute in which it takes none of what's waiting for it.
+  traffic, or a minute in which it takes none of what's waiting for it. The system reports that in
+  steps of 128 KB or more, so a client that reads long replies at 1 KB a second is cut off too.

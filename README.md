@@ -28,12 +28,16 @@ azimuth stays at 9000 while the elevation goes from 8000 to 10000.
 
 - Keep the port on the club's own network. Members are trusted: there's no sign-in, quota or limit on
   how far ahead they book, so anyone who can reach the port can fill the schedule or take every
-  connection.
+  connection. With `--data`, a restart doesn't clear such passes, and each needs a `--drop`.
+- Slower motors need a wider keyhole. With both speeds at 300, a 400 km pass that peaks at about 70
+  to 80 degrees is `too_fast`, and at 400, one that peaks at about 75 to 80. With `--keyhole 2500`
+  they're booked, though the dish is further off the satellite while it crosses the keyhole.
 - Without `--data`, nothing is written, so members have to book again after a restart.
 - There's no operator's key. A pass whose key is lost stays until it's over, or you drop it.
 - If the clock has jumped ahead by mistake, put it right and restart the server. Otherwise the dish
   stands still, and passes are `too_soon`, until the mistaken time comes. The passes that it jumped
-  over count as done, and are gone for good after any booking, cancel or start under that clock.
+  over count as done. With `--data`, that restart brings them back, unless anyone has booked or
+  canceled since the jump, or the server was started under the mistaken clock.
 
 ### Parking the dish
 
@@ -170,6 +174,9 @@ slew between passes is never a spin.
 Of the plans that the mount can follow, the one that leaves out the fewest points wins. After that
 comes the one with the fewest spins, and then the one that turns over least, between upright and
 flipped. So a spin is never a reason for `too_fast`, or for leaving out a point.
+
+How far the dish is off the satellite isn't weighed, so leaving out one point fewer can nearly double
+the miss, as from 4.3 degrees to 7.7.
 
 The server knows only the points, and sparse ones can leave the dish well off the satellite, flipped
 or not. With 30 seconds between them, a high pass of a low satellite can be missed by about 13
