@@ -49,8 +49,7 @@ Rules 4, 5, 11 and 12 go by the options when the pass was booked, since a plan i
 - The azimuth has no end stop, so it turns the short way round, and 35900 to 100 is a change of 200.
 - Between two commands both axes move evenly, so the dish is off the satellite while it crosses
   points that were left out. For a 400 km orbit that's up to about 8 degrees at the default options,
-  10 at slower speeds, and 16 at speeds of 300 with `--keyhole 2500`. The plan that leaves out the
-  fewest points wins, even if another would miss by less.
+  10 at speeds of 300 or 400, and 16 at 300 with `--keyhole 2500`.
 - Two passes can't share a second, even if they point the same way. The first one booked keeps it.
 - Unless it was saved, the dish starts at azimuth 0 and elevation 0, even with `--park`. Without
   `--park`, it slews to the next pass as soon as it's free, and stays where it is if there's none.

@@ -221,7 +221,7 @@ Saving and starting again:
 - Passes that came back never overlap, and the dish can follow them all at the new speeds.
 - The check that a start makes refuses a pass only if it can't be followed or reached, or its id is
   repeated or was never given. It finds the earliest such pass. A schedule that the server accepted
-  passes this check at the same speeds.
+  passes this check at the same speeds. It never refuses a pass that's dropped.
 - Unless the clock is behind, the dish goes no further in the gap than the old speeds allow.
 
 The dish:
@@ -265,9 +265,13 @@ is outside the years 1970 to 9999, or if it has lost track of an open connection
 - That the dish is just where it would have been after a restart, parking included, and where it
   starts if the clock is behind.
 - That a folder from before there was `--park` opens.
-- The folder: noticing damage, keeping other accounts and servers out, and clearing old passes away.
+- That a stop sends the reply to every change that it keeps.
+- The folder: noticing damage or a move, keeping other accounts and servers out, clearing old passes
+  away, and leaving strangers' files alone.
+- That dropping the damaged passes brings back the others, and that an old `schedule` is warned of or
+  refused.
 - What a start that fails says, and that it drops nothing.
 - On the built server, by test/run.stet: a full schedule, loading it within ten seconds, half-closed
-  connections, and that clients take turns.
+  connections, that clients take turns, and that slow readers get their replies after a stop.
 
 NOTES.md has the smaller rules.
