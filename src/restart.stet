@@ -4,7 +4,7 @@ import ./motion { Second, Speeds, Waypoint, is_within_limits }
 import ./mount { Mount, Snapshot }
 import ./plan { Keyhole }
 import ./schedule { SavedPass }
-import ./store { pass_name }
+import ./store { drop_advice, pass_name }
 
 // `dropped` has the ids of the dropped passes that would have come back, or stopped the start.
 pub data Resumed { mount: Mount, dropped: List<Int> }
@@ -14,7 +14,8 @@ pub type Refusal = damaged(id: Int) | too_slow(id: Int)
 Refusal is Shown {
   fn text(self) -> LogLine {
     match self {
-      :damaged(id) => "what's saved is damaged: {pass_name(id)} doesn't fit with the rest (--drop {id} would give that pass up)"
+      :damaged(id) =>
+        "what's saved is damaged: {pass_name(id)} doesn't fit with the rest ({drop_advice(id)})"
       :too_slow(id) => "at these speeds the mount can't follow or reach pass {id}"
     }
   }

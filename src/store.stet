@@ -61,12 +61,14 @@ LostPasses is Shown {
     var line: LogLine = ""
     for i, pass in @passes {
       if i > 0 { line.add("; ") }
-      line.add("{pass.cause} (--drop {pass.id} would give that pass up)")
+      line.add("{pass.cause} ({drop_advice(pass.id)})")
     }
 
     line
   }
 }
+
+pub fn drop_advice(id: Int) -> LogLine { "--drop {id} would give that pass up" }
 
 // The new index may or may not outlast a power cut. After any other failure, nothing has changed.
 pub data Unsure { cause: io.Error }
