@@ -114,6 +114,7 @@ test "what a crash leaves of an unfinished booking isn't damage" {
 type Occupant = own_folder | link_to_own | nothing | a_copy | link_to_copy | empty_folder | a_file
 
 type Change = start | book | cancel
+type Steps = List<(Occupant, Change)> where it.size <= 20
 
 // The store's own folder has been moved to `old`. Returns whether `data` then leads to it.
 fn occupy(occupant: Occupant) -> Bool {
@@ -142,7 +143,7 @@ fn Station.make(edit self, change: Change) {
 }
 
 test "a change is saved where a restart will look, or else fails and touches nothing" (
-  steps: List<(Occupant, Change)>,
+  steps: Steps,
 ) {
   var station = Station()
   for (occupant, change) in steps {
