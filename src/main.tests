@@ -13,16 +13,57 @@ import server/scenarios {
 import ./motion { Waypoint }
 import ./samples { at, copy_files, files_in, flyover }
 
-fn with_server(options: [Str] = [], scenario: fn()) {
-  var settings: List<Str> = ["--listen", "127.0.0.1:8090"]
-  settings.extend(options)
-  scenarios.run(main, settings: settings, scenario)
+const server_port = 8090
+
+fn command_line(options: Str, folder: Str? = "data", port: Int = server_port) -> Text {
+  data_option = if folder is some(name) { "--data {name}" } else { "" }
+  "--listen 127.0.0.1:{port} {data_option} {options}"
+}
+
+// Runs a scene, whose server has these options and no folder.
+fn with_server(options: Str = "", scene: fn()) {
+  line = command_line(options, folder: none)
+  scenarios.run(main, settings: line.words().list(), scene)
+}
+
+// Runs a scene, whose server has these options and the new folder `data`.
+fn with_data(options: Str = "", scene: fn()) { with_server("--data data {options}", scene) }
+
+// Starts the server again on `data`, and returns once it listens. End the last one first, by
+// `kill`, `power_loss` or `send_sigterm`.
+fn start_server(options: Str = "") {
+  scenarios.start(command_line(options).words().map(word => Text(word)))
+}
+
+// The same, for a test that has to signal the process, or doesn't know whether it will start.
+fn start_process(options: Str = "") -> scenarios.HostProcess {
+  server = scenarios.start_command(command_line(options))
+  expect scenarios.becomes_true(5s, () => {
+    server.stdout().contains("listening") or server.exit_code() is not none
+  })
+
+  server
+}
+
+// Runs a server that has to exit with that code before it listens, and returns why it did.
+fn failed_start(
+  options: Str = "",
+  folder: Str? = "data",
+  port: Int = server_port,
+  exit_code: Int = 1,
+) -> Text {
+  result = scenarios.run_command(command_line(options, folder, port))
+  expect result.exit_code == exit_code and result.stdout == ""
+  result.stderr
 }
 
 // Sends text on the named connection, which stays open, and returns what arrives within a second.
 fn send(connection: Str, text: Str) -> Text {
   write_bytes(connection, text, 1s).bytes().utf8_lossy()
 }
+
+// Opens a bare socket, for a test that has to choose when it reads or half closes.
+fn connect() -> net.Conn { net.connect("127.0.0.1", server_port) }
 
 fn now() -> Int { checkpoint().at / 1000 }
 
@@ -144,7 +185,7 @@ fn there_and_back(start: Int) -> List<Waypoint> {
 }
 
 test "turning over twice beats spinning" with scenarios {
-  with_server(["--elevation-speed", "100"], () => {
+  with_server("--elevation-speed 100", () => {
     time = now() + 3600
     points = there_and_back(time)
     expect_plan(1, "flipped", points, [points[0], at(time + 30, 31_000, 10_000), points[2]])
@@ -152,7 +193,7 @@ test "turning over twice beats spinning" with scenarios {
 }
 
 test "spinning beats leaving a point out" with scenarios {
-  with_server(["--elevation-speed", "99"], () => {
+  with_server("--elevation-speed 99", () => {
     points = there_and_back(now() + 3600)
     expect_plan(1, "upright", points, points)
   })
@@ -263,7 +304,7 @@ test "by default each axis turns 600 a second, and the keyhole is the sky above 
 }
 
 test "the options set the mount's limits" with scenarios {
-  with_server(["--azimuth-speed", "1000", "--elevation-speed", "200", "--keyhole", "0"], () => {
+  with_server("--azimuth-speed 1000 --elevation-speed 200 --keyhole 0", () => {
     time = now() + 60
     expect book("ann", flyover(time, 8800)) == "rejected too_fast\n"
     expect book("ann", [at(time, 0, 0), at(time + 1, 0, 201)]) == "rejected too_fast\n"
@@ -513,7 +554,7 @@ test "no position follows not_watching, even one that was held back" with scenar
     _ = book_longest_pass(now() + 600)
 
     // With some of these, there's room left for `not_watching` but not for another position.
-    socket = net.connect("127.0.0.1", 8090)
+    socket = connect()
     socket.add("watch\nplan 1\nplan 1\n" + "plan 2\n".repeat(each(350..354)))
     wait(20s)
     socket.add("unwatch\n")
@@ -529,7 +570,7 @@ test "no position follows not_watching, even one that was held back" with scenar
 test "the server stops reading from a client that sends without reading" with scenarios {
   with_server(() => {
     _ = book_longest_pass(now() + 600)
-    socket = net.connect("127.0.0.1", 8090)
+    socket = connect()
     expect tasks.limit_waits(5s, () => socket.add("plan 1\n".repeat(100_000))) fails error.Error {
       cause: :timed_out,
       ..,
@@ -696,8 +737,6 @@ test "a shutdown closes idle connections, and doesn't wait for them" with scenar
   })
 }
 
-fn with_data(scenario: fn()) { with_server(["--data", "data"], scenario) }
-
 // Sends one line on a new connection, since an old one doesn't outlast a restart.
 fn ask(line: Str) -> Text {
   reply = send("once", "{line}\n")
@@ -712,15 +751,6 @@ fn book_for_key(words: Str, start: Str) -> Text {
   last_word(reply)
 }
 
-fn start_with(options: Str) {
-  scenarios.start("--listen 127.0.0.1:8090 --data data {options}".words().map(word => Text(word)))
-}
-
-fn restart_with(options: Str = "") {
-  kill()
-  start_with(options)
-}
-
 test "bookings, cancels, keys and ids outlast a power cut" with scenarios {
   with_data(() => {
     time = now() + 3600
@@ -729,7 +759,7 @@ test "bookings, cancels, keys and ids outlast a power cut" with scenarios {
     expect ask("cancel 2 {second_key}") == "canceled 2\n"
     power_loss()
     since = checkpoint()
-    start_with("")
+    start_server()
     expect since.log_lines() == ["info: passes restored count=1"]
     expect ask("list") == "passes 1\npass 1 iss {time} {time + 90} flipped 0\n"
     expect ask("plan 1")
@@ -740,7 +770,11 @@ test "bookings, cancels, keys and ids outlast a power cut" with scenarios {
     third_key = book_for_key("next {time + 120},27000,5000", "3")
     expect ask("cancel 1 {first_key}") == "canceled 1\n"
     expect ask("cancel 3 {third_key}") == "canceled 3\n"
-    for _ in 0..2 { restart_with() }
+    for _ in 0..2 {
+      kill()
+      start_server()
+    }
+
     expect ask("list") == "passes 0\n"
     _ = book_for_key("a {time},0,1000", "4")
   })
@@ -750,7 +784,7 @@ fn stay_down(from: Int, until: Int) {
   wait_until(from)
   kill()
   wait_until(until)
-  start_with("")
+  start_server()
 }
 
 test "the dish carries on while the server is down" with scenarios {
@@ -784,7 +818,8 @@ test "new options leave a kept plan alone, and apply to new bookings" with scena
   with_data(() => {
     time = now() + 3600
     _ = book_for_key("z {time},0,8000 {time + 1},9000,8900 {time + 2},0,8000", "1 upright 1")
-    restart_with("--keyhole 0 --azimuth-speed 9000 --elevation-speed 900")
+    kill()
+    start_server("--keyhole 0 --azimuth-speed 9000 --elevation-speed 900")
     expect ask("list") == "passes 1\npass 1 z {time} {time + 2} upright 1\n"
     expect ask("plan 1") == "plan 1 {time},0,8000 {time + 2},0,8000\n"
     _ = book_for_key(
@@ -795,13 +830,13 @@ test "new options leave a kept plan alone, and apply to new bookings" with scena
 }
 
 test "the dish goes through each gap at the speeds of the run before it" with scenarios {
-  with_server(["--data", "data", "--azimuth-speed", "100"], () => {
+  with_data("--azimuth-speed 100", () => {
     time = now() + 2
     wait_until(time)
     _ = book_for_key("a {time + 3600},17000,0", "1")
     kill()
     wait_until(time + 10)
-    start_with("--azimuth-speed 200")
+    start_server("--azimuth-speed 200")
     stay_down(time + 12, time + 20)
     wait_until(time + 21)
     expect ask("position") == "position {time + 21},3600,0 slewing 1\n"
@@ -814,7 +849,8 @@ test "a restart cures a clock that had jumped ahead, and keeps what was booked" 
     move_clock(24h)
     _ = book_for_key("late {time + 86_400},0,1000", "1")
     move_clock(-24h)
-    restart_with()
+    kill()
+    start_server()
     wait_until(time - 3000)
     expect ask("position") == "position {time - 3000},0,1000 waiting 1\n"
     expect ask("list") == "passes 1\npass 1 late {time + 86_400} {time + 86_400} upright 0\n"
@@ -857,7 +893,8 @@ test "a change that can't be saved isn't made, and the server goes on" with scen
 
     set_disk_fault(:ok)
     _ = book_for_key("b {time + 600},0,1000", "2")
-    restart_with()
+    kill()
+    start_server()
     expect ask("list") == "passes 2\n{first}pass 2 b {time + 600} {time + 600} upright 0\n"
   })
 }
@@ -878,13 +915,6 @@ test "a server that can't tell whether a change was saved exits without answerin
   })
 }
 
-// Runs a server that has to exit with 1 before it listens, and returns why it did.
-fn failed_start(options: Str, port: Int = 8090) -> Text {
-  result = scenarios.run_command("--listen 127.0.0.1:{port} --data data {options}")
-  expect result.exit_code == 1 and result.stdout == ""
-  result.stderr
-}
-
 test "speeds that would lose a pass stop the start, unless that pass is dropped" with scenarios {
   with_data(() => {
     time = now() + 3600
@@ -892,17 +922,19 @@ test "speeds that would lose a pass stop the start, unless that pass is dropped"
     _ = book_for_key("b {time + 20},9000,1000", "2")
     first = "pass 1 a {time} {time + 10} upright 0\n"
     both = "passes 2\n{first}pass 2 b {time + 20} {time + 20} upright 0\n"
-    restart_with("--azimuth-speed 500")
+    kill()
+    start_server("--azimuth-speed 500")
     expect ask("list") == both
 
     kill()
     expect failed_start("--azimuth-speed 499").ends_with("can't follow or reach pass 2\n")
     expect failed_start("--azimuth-speed 399 --drop 2").ends_with("can't follow or reach pass 1\n")
-    start_with("")
+    start_server()
     expect ask("list") == both
 
     since = checkpoint()
-    restart_with("--azimuth-speed 499 --drop 2 --drop 7")
+    kill()
+    start_server("--azimuth-speed 499 --drop 2 --drop 7")
     expect since.log_lines() == [
       "info: booking dropped id=2",
       "warn: drop ignored, since it isn't booked id=7",
@@ -911,7 +943,7 @@ test "speeds that would lose a pass stop the start, unless that pass is dropped"
 
     expect ask("list") == "passes 1\n{first}"
     power_loss()
-    start_with("")
+    start_server()
     expect ask("list") == "passes 1\n{first}"
     _ = book_for_key("c {time + 600},0,1000", "3")
   })
@@ -923,7 +955,7 @@ test "a pass that's dropped while it's under way leaves the dish where it is" wi
     _ = book_for_key("a {time + 10},0,1000 {time + 30},2000,3000", "1")
     kill()
     wait_until(time + 15)
-    start_with("--drop 1")
+    start_server("--drop 1")
     stay_down(time + 20, time + 40)
     expect ask("position") == "position {time + 40},500,1500 idle\n"
   })
@@ -931,8 +963,8 @@ test "a pass that's dropped while it's under way leaves the dish where it is" wi
 
 test "dropping a pass without a folder is a bad option" with scenarios {
   with_server(() => {
-    result = scenarios.run_command("--listen 127.0.0.1:9000 --drop 1")
-    expect result.exit_code == 2 and result.stderr.contains("--drop needs --data")
+    refusal = failed_start("--drop 1", folder: none, port: 9000, exit_code: 2)
+    expect refusal.contains("--drop needs --data")
   })
 }
 
@@ -952,7 +984,7 @@ test "a start drops nothing if its folder or its port is taken, or a pass is dam
     holder = net.listen("127.0.0.1", 9000)
     expect failed_start("--drop 1", port: 9000).contains("9000")
     _ = take holder
-    start_with("")
+    start_server()
     expect ask("list") == passes
 
     send_sigterm()
@@ -962,7 +994,7 @@ test "a start drops nothing if its folder or its port is taken, or a pass is dam
     scenarios.write_file("data/pass-1", changed)
     expect failed_start(each("", "--drop 2")).contains("damaged: data/pass-1")
     scenarios.write_file("data/pass-1", whole)
-    start_with("")
+    start_server()
     expect ask("list") == passes
   })
 }
@@ -970,8 +1002,7 @@ test "a start drops nothing if its folder or its port is taken, or a pass is dam
 test "the server doesn't start if its folder is a file" with scenarios {
   with_server(() => {
     scenarios.write_file("taken", "text")
-    result = scenarios.run_command("--listen 127.0.0.1:9000 --data taken")
-    expect result.exit_code == 1 and result.stderr.contains("taken")
+    expect failed_start(folder: "taken", port: 9000).contains("taken")
   })
 }
 
@@ -982,12 +1013,12 @@ test "a start drops nothing if the disk fails, whichever sync is the first to" w
     var good_syncs = 0
     loop {
       set_disk_fault(:error_after(good_syncs), optional: true)
-      server = scenarios.start_command("--listen 127.0.0.1:8090 --data data --drop 1")
+      server = start_process("--drop 1")
       code = server.wait_for_exit(5s) else break
       expect code == 1 and not server.stderr().contains("dropped")
 
       set_disk_fault(:ok)
-      start_with("")
+      start_server()
       expect ask("list") == passes
       kill()
       good_syncs += 1
@@ -1026,7 +1057,7 @@ test "whatever fails, clients that act at once were told the truth" with scenari
     // What's listed now has to last too, even if it rests on a sync that failed.
     passes = ask("list")
     power_loss()
-    start_with("")
+    start_server()
     expect ask("list") == passes and is_listed(passes, "kept", time)
 
     if replies[2] != "" {
@@ -1060,12 +1091,12 @@ test "whatever fails during a start, no other pass is lost" with scenarios {
     passes = book_three_passes()
     others = passes.lines()[2..].map(line => "{line}\n").join("")
     kill()
-    simulate(except: [:clock_jump], () => start_with("--drop 1 --azimuth-speed 500"))
+    simulate(except: [:clock_jump], () => start_server("--drop 1 --azimuth-speed 500"))
 
     // The port opens before the start is saved, so it takes an answer to show that that's done.
     expect try_to_ask("ann", "list") == "passes 2\n{others}"
     power_loss()
-    start_with("")
+    start_server()
     expect ask("list") == "passes 2\n{others}"
   })
 }
@@ -1081,12 +1112,10 @@ test "a shutdown lets a save that's under way finish, and exits with 0" with sce
     expect since.exit_codes() == [0]
     set_disk_fault(:ok)
     power_loss()
-    start_with("")
+    start_server()
     expect ask("list") == "passes 1\npass 1 a {time} {time} upright 0\n"
   })
 }
-
-fn with_park(park: Str = "0,9000", scenario: fn()) { with_server(["--park", park], scenario) }
 
 fn book_pass_a(time: Int) -> Text {
   book_for_key("a {time},6000,1200 {time + 10},7000,1200", "1 upright 0")
@@ -1107,7 +1136,7 @@ fn expect_positions(time: Int, positions: [(Int, Str)]) {
 }
 
 test "with nothing booked, the dish parks the short way round, and stays" with scenarios {
-  with_park("30000,9000", () => {
+  with_server("--park 30000,9000", () => {
     expect_positions(now(), [
       (5, "33000,3000 parking"),
       (14, "30000,8400 parking"),
@@ -1119,7 +1148,7 @@ test "with nothing booked, the dish parks the short way round, and stays" with s
 }
 
 test "the dish is parked until a minute before a pass, and parks again after it" with scenarios {
-  with_park(() => {
+  with_server("--park 0,9000", () => {
     time = now() + 3600
     _ = book_pass_a(time)
     expect_positions(time, [
@@ -1136,7 +1165,7 @@ test "the dish is parked until a minute before a pass, and parks again after it"
 }
 
 test "the dish doesn't park between passes that are a minute apart" with scenarios {
-  with_park(() => {
+  with_server("--park 0,9000", () => {
     time = now() + 3600
     _ = book_for_key("a {time},6000,1200", "1")
     _ = book_for_key("b {time + 60},6000,1200", "2")
@@ -1145,7 +1174,7 @@ test "the dish doesn't park between passes that are a minute apart" with scenari
 }
 
 test "the dish turns back from parking when the next pass is a minute away" with scenarios {
-  with_park(() => {
+  with_server("--park 0,9000", () => {
     time = now() + 3600
     _ = book_for_key("a {time},6000,1200", "1")
     _ = book_for_key("b {time + 65},6000,1200", "2")
@@ -1158,7 +1187,7 @@ test "the dish turns back from parking when the next pass is a minute away" with
 }
 
 test "a dish that's over the top comes back, even to the same part of the sky" with scenarios {
-  with_park("27000,5000", () => {
+  with_server("--park 27000,5000", () => {
     time = now() + 3600
     _ = book_for_key("iss {format_points(sparse_overhead_pass(time))}", "1 flipped 0")
     expect_positions(time, [(90, "9000,13000 tracking 1")])
@@ -1171,7 +1200,7 @@ test "a dish that's over the top comes back, even to the same part of the sky" w
 }
 
 test "a cancel sends the dish to park, and too_soon goes by where it then is" with scenarios {
-  with_park(() => {
+  with_server("--park 0,9000", () => {
     time = now() + 3600
     key = book_pass_a(time)
     wait_until(time + 5)
@@ -1187,7 +1216,7 @@ test "a cancel sends the dish to park, and too_soon goes by where it then is" wi
 }
 
 test "a dish that needs more than a minute sets off in time for its pass" with scenarios {
-  with_server(["--park", "0,9000", "--elevation-speed", "50"], () => {
+  with_server("--park 0,9000 --elevation-speed 50", () => {
     time = now() + 3600
     _ = book_pass_a(time)
     expect_positions(time, [
@@ -1200,11 +1229,11 @@ test "a dish that needs more than a minute sets off in time for its pass" with s
 }
 
 test "a park direction is two numbers that are in range" with scenarios {
-  with_park("35999,0", () => {
+  with_server("--park 35999,0", () => {
     expect_positions(now(), [(1, "35999,0 parked")])
     for park in ["36000,0", "0,9001", "9000", "0,0,0", "-1,0", "0,-1", "0.5,0", "0,", ",", ""] {
-      result = scenarios.run_command("--listen 127.0.0.1:9000 --park={park}")
-      expect result.exit_code == 2 and result.stderr.contains("--park")
+      refusal = failed_start("--park={park}", folder: none, port: 9000, exit_code: 2)
+      expect refusal.contains("--park")
     }
   })
 }
@@ -1219,41 +1248,42 @@ test "without a park direction, the dish waits at a pass's start and stays at it
 }
 
 test "the dish goes through a gap by the old park direction, and then by the new" with scenarios {
-  with_server(["--data", "data", "--park", "0,9000"], () => {
+  with_data("--park 0,9000", () => {
     time = now() + 3600
     _ = book_pass_a(time)
     wait_until(time - 100)
     kill()
     wait_until(time + 15)
     if each(true, false) {
-      start_with("--park 12000,0")
+      start_server("--park 12000,0")
       expect_positions(time, [(16, "4600,3600 parking")])
     } else {
-      start_with("")
+      start_server()
       expect_positions(time, [(16, "4000,4200 idle"), (100, "4000,4200 idle")])
     }
   })
 }
 
 test "a start saves its park direction, or the lack of one, for the next gap" with scenarios {
-  with_server(["--data", "data", "--park", "0,9000"], () => {
+  with_data("--park 0,9000", () => {
     time = now() + 3600
     (options, position) = each(("--park 12000,0", "12000,0 idle"), ("", "0,9000 idle"))
     wait_until(time)
-    restart_with(options)
+    kill()
+    start_server(options)
     stay_down(time + 1, time + 100)
     expect_positions(time, [(101, position)])
   })
 }
 
 test "a start that fails leaves the old park direction in force" with scenarios {
-  with_server(["--data", "data", "--park", "0,9000"], () => {
+  with_data("--park 0,9000", () => {
     time = now() + 3600
     _ = book_pass_a(time)
     kill()
     expect failed_start("--park 12000,0 --azimuth-speed 99").ends_with("reach pass 1\n")
     wait_until(time - 100)
-    start_with("")
+    start_server()
     expect_positions(time, [(-99, "600,8400 slewing 1")])
   })
 }
@@ -1279,7 +1309,7 @@ test "a folder from before there was parking still opens" with scenarios {
     }
 
     wait_until(time - 100)
-    start_with("--park 0,9000")
+    start_server("--park 0,9000")
     expect ask("list") == "passes 1\npass 1 a {time} {time + 10} upright 0\n"
     expect_positions(time, [(-99, "5400,1800 parking")])
     expect ask("cancel 1 {old_key}") == "canceled 1\n"
@@ -1327,17 +1357,10 @@ test "nothing is saved while the folder is away, and the server goes on" with sc
     io.remove_tree("data")
     io.rename("old", "data")
     expect ask(passes.book_d).starts_with("booked 4 ")
-    restart_with()
+    kill()
+    start_server()
     expect ask("list").starts_with("passes 4\n")
   })
-}
-
-// Restarts the server as a process that can be sent any signal.
-fn restart_as_process() -> scenarios.HostProcess {
-  kill()
-  server = scenarios.start_command("--listen 127.0.0.1:8090 --data data")
-  expect scenarios.becomes_true(5s, () => server.stdout().contains("listening"))
-  server
 }
 
 fn read_to_end(connection: Str) -> Text {
@@ -1349,7 +1372,8 @@ fn read_to_end(connection: Str) -> Text {
 
 // Stops the server 100 ms into a save, and starts it again. Returns all that the client was sent.
 fn stop_while_saving(line: Str, signal: unix.SignalKind) -> Text {
-  server = restart_as_process()
+  kill()
+  server = start_process()
   set_disk_fault(:slow(200ms))
   send_without_reading("ann", "{line}\n")
   wait(100ms)
@@ -1357,7 +1381,7 @@ fn stop_while_saving(line: Str, signal: unix.SignalKind) -> Text {
   received = read_to_end("ann")
   expect server.wait_for_exit(5s) == 0
   set_disk_fault(:ok)
-  start_with("")
+  start_server()
   received
 }
 
@@ -1386,12 +1410,13 @@ test "a stop keeps just what a busy client was told, and doesn't wait for one th
     with scenarios {
   with_data(() => {
     time = book_a_b_and_c().time
-    server = restart_as_process()
+    kill()
+    server = start_process()
     send_without_reading("deaf", "list\n".repeat(2000))
     wait(1s)
 
     set_disk_fault(:slow(10ms))
-    busy = net.connect("127.0.0.1", 8090)
+    busy = connect()
     busy.add(List.filled_by(500, i => "book busy {time + 1800 + 600 * i},0,1000\n").join(""))
     var received = List<u8>()
     while received.count(byte => byte == '\n') < 10 {
@@ -1406,7 +1431,7 @@ test "a stop keeps just what a busy client was told, and doesn't wait for one th
     expect 10 <= told.size < 500
 
     set_disk_fault(:ok)
-    start_with("")
+    start_server()
     expect ids_after("pass", ask("list")) == [1, 2, 3] + told
   })
 }
@@ -1438,8 +1463,9 @@ test "whenever a stop comes, what's kept is just what the clients were told" (
 ) with scenarios {
   with_data(() => {
     passes = book_a_b_and_c()
-    server = restart_as_process()
-    sockets = List.filled_by(3, _ => net.connect("127.0.0.1", 8090))
+    kill()
+    server = start_process()
+    sockets = List.filled_by(3, _ => connect())
     wait(100ms)
     set_disk_fault(:slow(Duration.from_ms(sync_time)), optional: true)
     for i, socket in sockets { socket.add(passes.lines_for(i, errands[i])) }
@@ -1454,7 +1480,7 @@ test "whenever a stop comes, what's kept is just what the clients were told" (
     expect server.wait_for_exit(5s) == 0
     set_disk_fault(:ok)
     power_loss()
-    start_with("")
+    start_server()
     canceled = ids_after("canceled", told)
     expect ids_after("pass", ask("list")).sorted()
       == ([1, 2, 3] + ids_after("booked", told)).filter(id => not canceled.has(id)).sorted()
@@ -1481,16 +1507,17 @@ test "a damaged or missing pass can be dropped, and the dish goes as if it had b
     send_sigterm()
     if each(true, false) { cut_short("pass-1") } else { scenarios.remove_file("data/pass-1") }
     wait(2m)
-    refusal = failed_start("")
+    refusal = failed_start()
     expect refusal.contains("data/pass-1") and refusal.contains("--drop 1")
 
     since = checkpoint()
-    start_with("--drop 1")
+    start_server("--drop 1")
     expect since.log_lines() == ["info: booking dropped id=1", "info: passes restored count=2"]
     expect ask("position").ends_with(",27000,2000 waiting 2\n")
     expect ask("list") == passes.list_of([2, 3])
 
-    restart_with()
+    kill()
+    start_server()
     expect ask("list") == passes.list_of([2, 3])
     expect ask("plan 2") == "plan 2 {passes.time + 600},27000,2000\n"
     expect ask("plan 3") == "plan 3 {passes.time + 1200},0,3000\n"
@@ -1506,7 +1533,7 @@ test "the dish heads for an intact pass until the start that drops it" with scen
     _ = book_a_b_and_c()
     send_sigterm()
     wait_until(now() + 120)
-    start_with("--drop 1")
+    start_server("--drop 1")
     expect ask("position").ends_with(",9000,1000 slewing 2\n")
   })
 }
@@ -1517,14 +1544,14 @@ test "every damaged pass has to be dropped, and until then none is" with scenari
     send_sigterm()
     for name in ["pass-1", "pass-3"] { change_a_byte(name) }
     expect failed_start("--drop 1").contains("data/pass-3")
-    _ = failed_start("")
+    _ = failed_start()
     for name in ["pass-1", "pass-3"] { change_a_byte(name) }
-    start_with("")
+    start_server()
     expect ask("list") == passes.list_of([1, 2, 3])
 
     send_sigterm()
     for name in ["pass-1", "pass-3"] { change_a_byte(name) }
-    start_with("--drop 1 --drop 3")
+    start_server("--drop 1 --drop 3")
     expect ask("list") == passes.list_of([2])
   })
 }
@@ -1586,7 +1613,7 @@ test "whatever befalls some passes, dropping those brings back all the others" (
     }
 
     since = checkpoint()
-    start_with(drops)
+    start_server(drops)
     var kept = List<Int>()
     for i, fate in fates {
       is_due = i >= over
@@ -1596,7 +1623,8 @@ test "whatever befalls some passes, dropping those brings back all the others" (
     }
 
     expect ask("list") == passes.list_of(kept)
-    restart_with()
+    kill()
+    start_server()
     expect ask("list") == passes.list_of(kept)
     for id in kept {
       expect ask("cancel {id} {passes.keys[id - 1]}") == "canceled {id}\n"
@@ -1604,11 +1632,7 @@ test "whatever befalls some passes, dropping those brings back all the others" (
   })
 }
 
-fn warnings_at_restart() -> List<Text> {
-  since = checkpoint()
-  start_with("")
-  since.log_lines().filter(line => line.starts_with("warn: "))
-}
+fn warnings_in(log: [Text]) -> List<Text> { log.filter(line => line.starts_with("warn: ")) }
 
 test "a start on an index that's one booking old warns of that booking, once" with scenarios {
   with_data(() => {
@@ -1621,15 +1645,21 @@ test "a start on an index that's one booking old warns of that booking, once" wi
     if not is_whole { cut_short("pass-4") }
 
     name = if is_whole { ` name="d"` } else { "" }
-    expect warnings_at_restart()
-      == ["warn: pass not restored, since it isn't in the schedule{name} id=4"]
+    since = checkpoint()
+    start_server()
+    warning = "warn: pass not restored, since it isn't in the schedule{name} id=4"
+    expect warnings_in(since.log_lines()) == [warning]
     expect ask("list") == passes.list_of([1, 2, 3])
-    expect warnings_at_restart() == []
+
+    // Neither of the next two starts adds a warning.
+    send_sigterm()
+    start_server()
 
     key = book_for_key("e {passes.time + 2400},0,1000", "4")
     expect ask("cancel 4 {key}") == "canceled 4\n"
     power_loss()
-    expect warnings_at_restart() == []
+    start_server()
+    expect warnings_in(since.log_lines()) == [warning]
   })
 }
 
@@ -1658,7 +1688,7 @@ test "whichever old index is put back, no pass goes missing without a word" (
 
     kill()
     scenarios.write_file("data/schedule", old_schedule)
-    server = scenarios.start_command("--listen 127.0.0.1:8090 --data data")
+    server = start_process()
     if server.wait_for_exit(1s) is some(code) {
       expect code == 1 and not after.is_empty() and after != [:book]
       for (id, _) in booked { expect io.exists("data/pass-{id}") }
@@ -1685,12 +1715,12 @@ test "a backup that's copied over later passes is refused for the latest of them
     send_sigterm()
     copy_files("backup", "data")
     before = files_in("data")
-    expect failed_start("").contains("data/pass-5 is newer than data/schedule")
+    expect failed_start().contains("data/pass-5 is newer than data/schedule")
     expect files_in("data") == before
 
     for name in io.list_names("data") { io.remove("data/{name}") }
     copy_files("backup", "data")
-    start_with("")
+    start_server()
     expect ask("list") == passes.list_of([1, 2, 3])
   })
 }
@@ -1700,14 +1730,14 @@ test "a file called pass-0 is left alone, and one called pass-2027 is named" wit
     passes = book_a_b_and_c()
     send_sigterm()
     scenarios.write_file("data/pass-0", "text")
-    start_with("")
+    start_server()
     expect ask("list") == passes.list_of([1, 2, 3])
     expect ask(passes.book_d).starts_with("booked 4 ")
     expect scenarios.read_file("data/pass-0") == "text"
 
     send_sigterm()
     scenarios.write_file("data/pass-2027", "text")
-    expect failed_start("").contains("data/pass-2027 is newer than data/schedule")
+    expect failed_start().contains("data/pass-2027 is newer than data/schedule")
   })
 }
 
@@ -1716,7 +1746,7 @@ test "a folder with nothing but a file called pass-0 is a new one" with scenario
     send_sigterm()
     io.remove("data/schedule")
     scenarios.write_file("data/pass-0", "text")
-    start_with("")
+    start_server()
     expect ask("list") == "passes 0\n" and scenarios.read_file("data/pass-0") == "text"
   })
 }
