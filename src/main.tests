@@ -73,8 +73,24 @@ fn format_points(points: [Waypoint]) -> Text {
     .join(" ")
 }
 
-fn book(connection: Str, points: [Waypoint]) -> Text {
-  send(connection, "book ISS {format_points(points)}\n")
+// Returns the command that books these points under the name ISS.
+fn book_line(points: [Waypoint]) -> Text { "book ISS {format_points(points)}\n" }
+
+// Sends one line on a new connection, since an old one doesn't outlast a restart. The reply is
+// empty if the server goes away first.
+fn ask(line: Str, connection: Str = "once", timeout: Duration = 1s) -> Text {
+  reply = write_bytes(connection, "{line}\n", timeout).bytes().utf8_lossy()
+  close(connection)
+  reply
+}
+
+// Books a name and its points, and returns the key. The pass has to get this id, and any MODE and
+// SKIPPED that are given.
+fn book(id: Int, pass: Str, mode_and_skipped: Str? = none) -> Text {
+  reply = ask("book {pass}")
+  expect reply.starts_with("booked {id} ")
+  if mode_and_skipped is some(words) { expect reply.starts_with("booked {id} {words} ") }
+  last_word(reply)
 }
 
 // Waits until just after the start of that second.
@@ -93,7 +109,7 @@ test "an overhead pass is flipped, logged, and tracked after its client has left
   with_server(() => {
     start = now() + 60
     since = checkpoint()
-    expect book("ann", flyover(start, 8800)).starts_with("booked 1 flipped 8 ")
+    expect send("ann", book_line(flyover(start, 8800))).starts_with("booked 1 flipped 8 ")
     expect since.log_lines() == [
       `info: flip decided name="ISS" mode="flipped" id=1 skipped=8 `
         + "start={start} end={start + 240} points=241 peak=8800",
@@ -111,7 +127,7 @@ test "a pass that flips and comes back is called flipped, even at the zenith" wi
     time = now() + 60
     since = checkpoint()
     points = [at(time, 0, 8800), at(time + 1, 18_000, each(8800, 9000)), at(time + 2, 0, 8800)]
-    expect book("ann", points).starts_with("booked 1 flipped 0 ")
+    expect send("ann", book_line(points)).starts_with("booked 1 flipped 0 ")
     expect send("bob", "list\n") == "passes 1\npass 1 ISS {time} {time + 2} flipped 0\n"
     expect since.was_logged(`mode="flipped"`)
   })
@@ -131,7 +147,7 @@ test "an overhead pass goes over the top, even if the azimuth has time to spin" 
   with_server(() => {
     time = now() + 3600
     since = checkpoint()
-    expect book("ann", sparse_overhead_pass(time)).starts_with("booked 1 flipped 0 ")
+    expect send("ann", book_line(sparse_overhead_pass(time))).starts_with("booked 1 flipped 0 ")
     expect since.was_logged(`mode="flipped" id=1 skipped=0`)
     expect send("ann", "plan 1\n")
       == "plan 1 {time},9000,5000 {time + 30},9000,7500 "
@@ -146,15 +162,15 @@ test "after a flip that saved a spin, the next pass waits for the azimuth to com
     with scenarios {
   with_server(() => {
     time = now() + 3600
-    _ = book("ann", sparse_overhead_pass(time))
-    expect book("bob", [at(time + 119, 27_000, 5000)]) == "rejected collides 1\n"
-    expect book("bob", [at(time + 120, 27_000, 5000)]).starts_with("booked 2 upright 0 ")
+    _ = send("ann", book_line(sparse_overhead_pass(time)))
+    expect send("bob", book_line([at(time + 119, 27_000, 5000)])) == "rejected collides 1\n"
+    expect send("bob", book_line([at(time + 120, 27_000, 5000)])).starts_with("booked 2 upright 0 ")
   })
 }
 
 // Books a pass, which has to get this id and mode and leave no point out, and checks its plan.
 fn expect_plan(id: Int, mode: Str, points: [Waypoint], commands: [Waypoint]) {
-  expect book("ann", points).starts_with("booked {id} {mode} 0 ")
+  expect send("ann", book_line(points)).starts_with("booked {id} {mode} 0 ")
   expect send("ann", "plan {id}\n") == "plan {id} {format_points(commands)}\n"
 }
 
@@ -203,16 +219,16 @@ test "a low pass stays upright, and one that collides with it is rejected and lo
     with scenarios {
   with_server(() => {
     start = now() + 60
-    expect book("ann", flyover(start, 4000)).starts_with("booked 1 upright 0 ")
+    expect send("ann", book_line(flyover(start, 4000))).starts_with("booked 1 upright 0 ")
     since = checkpoint()
-    expect book("bob", flyover(start + 250, 3000)) == "rejected collides 1\n"
+    expect send("bob", book_line(flyover(start + 250, 3000))) == "rejected collides 1\n"
     expect since.log_lines() == [
       `warn: booking rejected name="ISS" reason="collides 1" `
         + "start={start + 250} end={start + 490} points=241 peak=3000",
     ]
 
-    expect book("bob", flyover(start + 270, 3000)).starts_with("booked 2 upright 0 ")
-    expect book("cy", flyover(start + 400, 3000)) == "rejected collides 2\n"
+    expect send("bob", book_line(flyover(start + 270, 3000))).starts_with("booked 2 upright 0 ")
+    expect send("cy", book_line(flyover(start + 400, 3000))) == "rejected collides 2\n"
   })
 }
 
@@ -293,22 +309,22 @@ test "by default each axis turns 600 a second, and the keyhole is the sky above 
       [at(time, 0, 0), at(time + 1, 0, 0), at(time + 2, 0, 601)],
       [at(time, 0, 7500), at(time + 1, 9000, 7500), at(time + 2, 0, 7500)],
     ] {
-      expect book("ann", points) == "rejected too_fast\n"
+      expect send("ann", book_line(points)) == "rejected too_fast\n"
     }
 
     swerve = [at(time, 0, 7500), at(time + 1, 9000, 7501), at(time + 2, 0, 7500)]
-    expect book("ann", swerve).starts_with("booked 1 upright 1 ")
+    expect send("ann", book_line(swerve)).starts_with("booked 1 upright 1 ")
     flat_out = [at(time + 60, 0, 0), at(time + 61, 600, 600)]
-    expect book("ann", flat_out).starts_with("booked 2 upright 0 ")
+    expect send("ann", book_line(flat_out)).starts_with("booked 2 upright 0 ")
   })
 }
 
 test "the options set the mount's limits" with scenarios {
   with_server("--azimuth-speed 1000 --elevation-speed 200 --keyhole 0", () => {
     time = now() + 60
-    expect book("ann", flyover(time, 8800)) == "rejected too_fast\n"
-    expect book("ann", [at(time, 0, 0), at(time + 1, 0, 201)]) == "rejected too_fast\n"
-    expect book("ann", [at(time, 0, 0), at(time + 1, 1000, 200)]).starts_with("booked 1 ")
+    expect send("ann", book_line(flyover(time, 8800))) == "rejected too_fast\n"
+    expect send("ann", book_line([at(time, 0, 0), at(time + 1, 0, 201)])) == "rejected too_fast\n"
+    _ = book(1, "ISS {time},0,0 {time + 1},1000,200")
   })
 }
 
@@ -316,7 +332,7 @@ test "of clients that book the same time at once, just one gets it" with scenari
   with_server(() => {
     time = now() + 600
     replies = simulate(only: [], () => {
-      tasks.map_index(4, i => book("client-{i}", [at(time + i, 0, 0), at(time + 10, 0, 0)]))
+      tasks.map_index(4, i => send("client-{i}", "book ISS {time + i},0,0 {time + 10},0,0\n"))
     })
 
     expect replies.count(reply => reply.starts_with("booked 1 ")) == 1
@@ -328,8 +344,8 @@ test "anyone can see the passes in order, and their plans, until they're over" w
   with_server(() => {
     time = now() + 60
     expect send("bob", "list\n") == "passes 0\n"
-    _ = book("ann", [at(time + 100, 9000, 8800), at(time + 101, 27_000, 8800)])
-    _ = book("ann", [at(time, 0, 0), at(time + 5, 100, 100)])
+    _ = send("ann", book_line([at(time + 100, 9000, 8800), at(time + 101, 27_000, 8800)]))
+    _ = send("ann", book_line([at(time, 0, 0), at(time + 5, 100, 100)]))
     later = "pass 1 ISS {time + 100} {time + 101} flipped 0\n"
     expect send("bob", "list\n") == "passes 2\npass 2 ISS {time} {time + 5} upright 0\n{later}"
     expect send("bob", "plan 1\n") == "plan 1 {time + 100},9000,8800 {time + 101},9000,9200\n"
@@ -343,12 +359,12 @@ test "only a booking's own key cancels it, and the key isn't logged" with scenar
   with_server(() => {
     points = [at(now() + 60, 0, 0)]
     since = checkpoint()
-    key = last_word(book("ann", points))
-    other_key = last_word(book("bob", [at(now() + 600, 0, 0)]))
+    key = last_word(send("ann", book_line(points)))
+    other_key = last_word(send("bob", book_line([at(now() + 600, 0, 0)])))
     expect send("bob", "cancel 1 {other_key}\n") == "unknown 1\n"
-    expect book("bob", points) == "rejected collides 1\n"
+    expect send("bob", book_line(points)) == "rejected collides 1\n"
     expect send("ann again", "cancel 1 {key}\ncancel 1 {key}\n") == "canceled 1\nunknown 1\n"
-    expect book("bob", points).starts_with("booked 3 ")
+    expect send("bob", book_line(points)).starts_with("booked 3 ")
     expect not since.was_logged(key)
     expect since.log_lines().count(line => line == "info: booking canceled id=1") == 1
   })
@@ -357,7 +373,7 @@ test "only a booking's own key cancels it, and the key isn't logged" with scenar
 test "a key is 32 hex digits, and each of them varies" with scenarios {
   with_server(() => {
     time = now() + 600
-    keys = List.filled_by(20, i => last_word(book("ann", [at(time + i, 0, 0)])))
+    keys = List.filled_by(20, i => last_word(send("ann", book_line([at(time + i, 0, 0)]))))
     expect keys.all(key => codec.from_hex(key)?.size == 16)
     expect Set.of(keys).size == 20
     for digit in 0..32 { expect Set.of(keys.map(key => key[digit])).size > 5 }
@@ -366,7 +382,7 @@ test "a key is 32 hex digits, and each of them varies" with scenarios {
 
 test "part of a key doesn't cancel a pass, and nor does more than the key" with scenarios {
   with_server(() => {
-    key = last_word(book("ann", [at(now() + 60, 0, 0)]))
+    key = last_word(send("ann", book_line([at(now() + 60, 0, 0)])))
     for guess in [key.first_bytes(31), key.last_bytes(31), "{key}0", "{key.first_bytes(31)}x"] {
       expect send("bob", "cancel 1 {guess}\n") == "unknown 1\n"
     }
@@ -380,12 +396,12 @@ test "part of a key doesn't cancel a pass, and nor does more than the key" with 
 fn watch_anns_pass(time: Int) -> (Text, Text) {
   wait_until(time - 10)
   since = checkpoint()
-  key = last_word(book("ann", [at(time, 0, 0), at(time + 5, 1000, 1000)]))
+  key = last_word(send("ann", book_line([at(time, 0, 0), at(time + 5, 1000, 1000)])))
   var seen = send("bob", "watch\n")
   for moment in [time - 5, time + 2, time + 8] {
     wait_until(moment)
     seen += send("bob", "list\nplan 1\nposition\ncancel 1 {"0".repeat(32)}\ncancel 1 f\n")
-    seen += book("bob", [at(time + 4, 0, 0)])
+    seen += send("bob", book_line([at(time + 4, 0, 0)]))
   }
 
   for client in ["ann", "bob"] { close(client) }
@@ -428,7 +444,7 @@ test "nothing after a bad line is obeyed while its sender stays connected" with 
 // Books pass 1, and returns the reply to `plan 1`, which is about as much as a socket holds.
 fn book_longest_pass(start: Int) -> Text {
   points = List.filled_by(3600, i => at(start + i, i, 0))
-  _ = book("ann", points)
+  _ = send("ann", book_line(points))
   "plan 1 {format_points(points)}\n"
 }
 
@@ -610,7 +626,7 @@ test "a shutdown still sends the reply that a slow client was waiting for" with 
 test "watchers see each second of a trip over the top, until they unwatch" with scenarios {
   with_server(() => {
     time = now() + 60
-    _ = book("ann", [at(time, 100, 8000), at(time + 4, 18_100, 8000)])
+    _ = send("ann", book_line([at(time, 100, 8000), at(time + 4, 18_100, 8000)]))
     wait_until(time - 2)
     for watcher in ["ann", "bob"] { expect send(watcher, "watch\n") == "watching\n" }
 
@@ -647,9 +663,9 @@ test "positions keep coming if the clock is set back, and the dish waits for it"
 test "if the clock jumps ahead, the passes that it jumps over are done" with scenarios {
   with_server(() => {
     time = now() + 60
-    _ = book("ann", [at(time, 1000, 0), at(time + 10, 2000, 0)])
-    _ = book("ann", [at(time + 20, 2000, 0), at(time + 30, 3000, 500)])
-    _ = book("ann", [at(time + 100, 12_000, 500)])
+    _ = send("ann", book_line([at(time, 1000, 0), at(time + 10, 2000, 0)]))
+    _ = send("ann", book_line([at(time + 20, 2000, 0), at(time + 30, 3000, 500)]))
+    _ = send("ann", book_line([at(time + 100, 12_000, 500)]))
     wait_until(time - 10)
     move_clock(42s)
     expect send("bob", "position\nlist\n")
@@ -737,25 +753,11 @@ test "a shutdown closes idle connections, and doesn't wait for them" with scenar
   })
 }
 
-// Sends one line on a new connection, since an old one doesn't outlast a restart.
-fn ask(line: Str) -> Text {
-  reply = send("once", "{line}\n")
-  close("once")
-  reply
-}
-
-// Books a pass, which has to get a reply that starts so, and returns its key.
-fn book_for_key(words: Str, start: Str) -> Text {
-  reply = ask("book {words}")
-  expect reply.starts_with("booked {start} ")
-  last_word(reply)
-}
-
 test "bookings, cancels, keys and ids outlast a power cut" with scenarios {
   with_data(() => {
     time = now() + 3600
-    first_key = book_for_key("iss {format_points(sparse_overhead_pass(time))}", "1 flipped 0")
-    second_key = book_for_key("b {time + 600},0,1000", "2")
+    first_key = book(1, "iss {format_points(sparse_overhead_pass(time))}", "flipped 0")
+    second_key = book(2, "b {time + 600},0,1000")
     expect ask("cancel 2 {second_key}") == "canceled 2\n"
     power_loss()
     since = checkpoint()
@@ -767,7 +769,7 @@ test "bookings, cancels, keys and ids outlast a power cut" with scenarios {
         + "{time + 60},9000,10500 {time + 90},9000,13000\n"
 
     expect ask("book next {time + 119},27000,5000") == "rejected collides 1\n"
-    third_key = book_for_key("next {time + 120},27000,5000", "3")
+    third_key = book(3, "next {time + 120},27000,5000")
     expect ask("cancel 1 {first_key}") == "canceled 1\n"
     expect ask("cancel 3 {third_key}") == "canceled 3\n"
     for _ in 0..2 {
@@ -776,7 +778,7 @@ test "bookings, cancels, keys and ids outlast a power cut" with scenarios {
     }
 
     expect ask("list") == "passes 0\n"
-    _ = book_for_key("a {time},0,1000", "4")
+    _ = book(4, "a {time},0,1000")
   })
 }
 
@@ -790,7 +792,7 @@ fn stay_down(from: Int, until: Int) {
 test "the dish carries on while the server is down" with scenarios {
   with_data(() => {
     time = now()
-    _ = book_for_key("a {time + 10},0,1000 {time + 30},2000,3000", "1")
+    _ = book(1, "a {time + 10},0,1000 {time + 30},2000,3000")
     stay_down(time + 15, time + 19)
     wait_until(time + 20)
     expect ask("position") == "position {time + 20},1000,2000 tracking 1\n"
@@ -805,7 +807,7 @@ test "the dish carries on while the server is down" with scenarios {
 test "the dish stays where a cancel left it, across a restart" with scenarios {
   with_data(() => {
     time = now()
-    key = book_for_key("a {time + 10},0,1000 {time + 30},2000,3000", "1")
+    key = book(1, "a {time + 10},0,1000 {time + 30},2000,3000")
     wait_until(time + 15)
     expect ask("cancel 1 {key}") == "canceled 1\n"
     expect ask("position") == "position {time + 15},500,1500 idle\n"
@@ -817,15 +819,12 @@ test "the dish stays where a cancel left it, across a restart" with scenarios {
 test "new options leave a kept plan alone, and apply to new bookings" with scenarios {
   with_data(() => {
     time = now() + 3600
-    _ = book_for_key("z {time},0,8000 {time + 1},9000,8900 {time + 2},0,8000", "1 upright 1")
+    _ = book(1, "z {time},0,8000 {time + 1},9000,8900 {time + 2},0,8000", "upright 1")
     kill()
     start_server("--keyhole 0 --azimuth-speed 9000 --elevation-speed 900")
     expect ask("list") == "passes 1\npass 1 z {time} {time + 2} upright 1\n"
     expect ask("plan 1") == "plan 1 {time},0,8000 {time + 2},0,8000\n"
-    _ = book_for_key(
-      "z {time + 600},0,8000 {time + 601},9000,8900 {time + 602},0,8000",
-      "2 upright 0",
-    )
+    _ = book(2, "z {time + 600},0,8000 {time + 601},9000,8900 {time + 602},0,8000", "upright 0")
   })
 }
 
@@ -833,7 +832,7 @@ test "the dish goes through each gap at the speeds of the run before it" with sc
   with_data("--azimuth-speed 100", () => {
     time = now() + 2
     wait_until(time)
-    _ = book_for_key("a {time + 3600},17000,0", "1")
+    _ = book(1, "a {time + 3600},17000,0")
     kill()
     wait_until(time + 10)
     start_server("--azimuth-speed 200")
@@ -847,33 +846,33 @@ test "a restart cures a clock that had jumped ahead, and keeps what was booked" 
   with_data(() => {
     time = now() + 3600
     move_clock(24h)
-    _ = book_for_key("late {time + 86_400},0,1000", "1")
+    _ = book(1, "late {time + 86_400},0,1000")
     move_clock(-24h)
     kill()
     start_server()
     wait_until(time - 3000)
     expect ask("position") == "position {time - 3000},0,1000 waiting 1\n"
     expect ask("list") == "passes 1\npass 1 late {time + 86_400} {time + 86_400} upright 0\n"
-    _ = book_for_key("a {time},0,1000", "2 upright 0")
+    _ = book(2, "a {time},0,1000", "upright 0")
   })
 }
 
 test "without a folder, nothing is written and a restart forgets the bookings" with scenarios {
   with_server(() => {
     time = now() + 3600
-    key = book_for_key("a {time},0,1000", "1")
+    key = book(1, "a {time},0,1000")
     expect scenarios.count_writes_containing(key) == 0
     kill()
     scenarios.start([])
     expect ask("list") == "passes 0\n"
-    _ = book_for_key("a {time},0,1000", "1")
+    _ = book(1, "a {time},0,1000")
   })
 }
 
 test "a change that can't be saved isn't made, and the server goes on" with scenarios {
   with_data(() => {
     time = now() + 3600
-    key = book_for_key("a {time},0,1000", "1")
+    key = book(1, "a {time},0,1000")
     first = "pass 1 a {time} {time} upright 0\n"
     since = checkpoint()
     set_disk_fault(each(:full, :error))
@@ -892,7 +891,7 @@ test "a change that can't be saved isn't made, and the server goes on" with scen
       == "position {time - 2999},0,1000 waiting 1\nposition {time - 2998},0,1000 waiting 1\n"
 
     set_disk_fault(:ok)
-    _ = book_for_key("b {time + 600},0,1000", "2")
+    _ = book(2, "b {time + 600},0,1000")
     kill()
     start_server()
     expect ask("list") == "passes 2\n{first}pass 2 b {time + 600} {time + 600} upright 0\n"
@@ -902,7 +901,7 @@ test "a change that can't be saved isn't made, and the server goes on" with scen
 test "a server that can't tell whether a change was saved exits without answering" with scenarios {
   with_data(() => {
     time = now() + 3600
-    key = book_for_key("a {time},0,1000", "1")
+    key = book(1, "a {time},0,1000")
 
     // Only the change's last sync fails.
     (line, good_syncs) = each(("book b {time + 600},0,1000\n", 3), ("cancel 1 {key}\n", 1))
@@ -918,8 +917,8 @@ test "a server that can't tell whether a change was saved exits without answerin
 test "speeds that would lose a pass stop the start, unless that pass is dropped" with scenarios {
   with_data(() => {
     time = now() + 3600
-    _ = book_for_key("a {time},0,1000 {time + 10},4000,1000", "1")
-    _ = book_for_key("b {time + 20},9000,1000", "2")
+    _ = book(1, "a {time},0,1000 {time + 10},4000,1000")
+    _ = book(2, "b {time + 20},9000,1000")
     first = "pass 1 a {time} {time + 10} upright 0\n"
     both = "passes 2\n{first}pass 2 b {time + 20} {time + 20} upright 0\n"
     kill()
@@ -945,14 +944,14 @@ test "speeds that would lose a pass stop the start, unless that pass is dropped"
     power_loss()
     start_server()
     expect ask("list") == "passes 1\n{first}"
-    _ = book_for_key("c {time + 600},0,1000", "3")
+    _ = book(3, "c {time + 600},0,1000")
   })
 }
 
 test "a pass that's dropped while it's under way leaves the dish where it is" with scenarios {
   with_data(() => {
     time = now()
-    _ = book_for_key("a {time + 10},0,1000 {time + 30},2000,3000", "1")
+    _ = book(1, "a {time + 10},0,1000 {time + 30},2000,3000")
     kill()
     wait_until(time + 15)
     start_server("--drop 1")
@@ -968,15 +967,10 @@ test "dropping a pass without a folder is a bad option" with scenarios {
   })
 }
 
-fn book_three_passes() -> Text {
-  for id in 1..=3 { _ = book_for_key("a {now() + id * 3600},0,1000", "{id}") }
-  ask("list")
-}
-
 test "a start drops nothing if its folder or its port is taken, or a pass is damaged"
     with scenarios {
   with_data(() => {
-    passes = book_three_passes()
+    passes = book_a_b_and_c().list_of([1, 2, 3])
     expect failed_start("--drop 1", port: 9000).contains("another server is using")
     expect ask("list") == passes
 
@@ -988,12 +982,9 @@ test "a start drops nothing if its folder or its port is taken, or a pass is dam
     expect ask("list") == passes
 
     send_sigterm()
-    whole = scenarios.read_file_bytes("data/pass-1") else panic("pass 1 was saved")
-    var changed = copy whole
-    changed[changed.size / 2] ^= 1
-    scenarios.write_file("data/pass-1", changed)
+    change_a_byte("pass-1")
     expect failed_start(each("", "--drop 2")).contains("damaged: data/pass-1")
-    scenarios.write_file("data/pass-1", whole)
+    change_a_byte("pass-1")
     start_server()
     expect ask("list") == passes
   })
@@ -1008,7 +999,7 @@ test "the server doesn't start if its folder is a file" with scenarios {
 
 test "a start drops nothing if the disk fails, whichever sync is the first to" with scenarios {
   with_data(() => {
-    passes = book_three_passes()
+    passes = book_a_b_and_c().list_of([1, 2, 3])
     kill()
     var good_syncs = 0
     loop {
@@ -1028,13 +1019,6 @@ test "a start drops nothing if the disk fails, whichever sync is the first to" w
   })
 }
 
-// Waits for the reply, even from a slow disk. It's empty if the server goes away first.
-fn try_to_ask(connection: Str, line: Str) -> Text {
-  reply = write_bytes(connection, "{line}\n", 20s).bytes().utf8_lossy()
-  close(connection)
-  reply
-}
-
 // The pass with this name is a single point, at this time.
 fn is_listed(passes: Str, name: Str, time: Int) -> Bool {
   passes.contains(" {name} {time} {time} upright 0\n")
@@ -1043,15 +1027,15 @@ fn is_listed(passes: Str, name: Str, time: Int) -> Bool {
 test "whatever fails, clients that act at once were told the truth" with scenarios {
   with_data(() => {
     time = now() + 86_400
-    kept_key = book_for_key("kept {time},0,1000", "1")
-    gone_key = book_for_key("gone {time + 100},0,1000", "2")
+    kept_key = book(1, "kept {time},0,1000")
+    gone_key = book(2, "gone {time + 100},0,1000")
     lines: List<Text> = [
       "book ann {time + 200},0,1000",
       "book bob {time + 300},0,1000",
       "cancel 2 {gone_key}",
     ]
     replies = simulate(except: [:clock_jump], () => {
-      tasks.map_index(3, i => try_to_ask("client-{i}", lines[i]))
+      tasks.map_index(3, i => ask(lines[i], connection: "client-{i}", timeout: 20s))
     })
 
     // What's listed now has to last too, even if it rests on a sync that failed.
@@ -1067,7 +1051,7 @@ test "whatever fails, clients that act at once were told the truth" with scenari
 
     // No id has been left free for a later pass.
     ids = passes.lines()[1..].filter_map(line => line.words().get(1)?.to_int())
-    _ = book_for_key("last {time + 400},0,1000", "{max(ids.max() else 0, 2) + 1}")
+    _ = book(max(ids.max() else 0, 2) + 1, "last {time + 400},0,1000")
 
     for i, name in ["ann", "bob"] {
       start = time + 200 + 100 * i
@@ -1088,16 +1072,15 @@ test "whatever fails, clients that act at once were told the truth" with scenari
 
 test "whatever fails during a start, no other pass is lost" with scenarios {
   with_data(() => {
-    passes = book_three_passes()
-    others = passes.lines()[2..].map(line => "{line}\n").join("")
+    others = book_a_b_and_c().list_of([2, 3])
     kill()
     simulate(except: [:clock_jump], () => start_server("--drop 1 --azimuth-speed 500"))
 
     // The port opens before the start is saved, so it takes an answer to show that that's done.
-    expect try_to_ask("ann", "list") == "passes 2\n{others}"
+    expect ask("list", connection: "ann", timeout: 20s) == others
     power_loss()
     start_server()
-    expect ask("list") == "passes 2\n{others}"
+    expect ask("list") == others
   })
 }
 
@@ -1118,7 +1101,7 @@ test "a shutdown lets a save that's under way finish, and exits with 0" with sce
 }
 
 fn book_pass_a(time: Int) -> Text {
-  book_for_key("a {time},6000,1200 {time + 10},7000,1200", "1 upright 0")
+  book(1, "a {time},6000,1200 {time + 10},7000,1200", "upright 0")
 }
 
 // Each is a number of seconds after `time`, and what a watcher and `position` both get then.
@@ -1167,8 +1150,8 @@ test "the dish is parked until a minute before a pass, and parks again after it"
 test "the dish doesn't park between passes that are a minute apart" with scenarios {
   with_server("--park 0,9000", () => {
     time = now() + 3600
-    _ = book_for_key("a {time},6000,1200", "1")
-    _ = book_for_key("b {time + 60},6000,1200", "2")
+    _ = book(1, "a {time},6000,1200")
+    _ = book(2, "b {time + 60},6000,1200")
     for seconds in 1..=59 { expect_positions(time, [(seconds, "6000,1200 waiting 2")]) }
   })
 }
@@ -1176,8 +1159,8 @@ test "the dish doesn't park between passes that are a minute apart" with scenari
 test "the dish turns back from parking when the next pass is a minute away" with scenarios {
   with_server("--park 0,9000", () => {
     time = now() + 3600
-    _ = book_for_key("a {time},6000,1200", "1")
-    _ = book_for_key("b {time + 65},6000,1200", "2")
+    _ = book(1, "a {time},6000,1200")
+    _ = book(2, "b {time + 65},6000,1200")
     expect_positions(time, [
       (4, "3600,3600 parking"),
       (5, "3000,4200 slewing 2"),
@@ -1189,7 +1172,7 @@ test "the dish turns back from parking when the next pass is a minute away" with
 test "a dish that's over the top comes back, even to the same part of the sky" with scenarios {
   with_server("--park 27000,5000", () => {
     time = now() + 3600
-    _ = book_for_key("iss {format_points(sparse_overhead_pass(time))}", "1 flipped 0")
+    _ = book(1, "iss {format_points(sparse_overhead_pass(time))}", "flipped 0")
     expect_positions(time, [(90, "9000,13000 tracking 1")])
     for i in 1..=29 {
       expect_positions(time, [(90 + i, "{9000 + 600 * i},{max(13_000 - 600 * i, 5000)} parking")])
@@ -1210,7 +1193,7 @@ test "a cancel sends the dish to park, and too_soon goes by where it then is" wi
 
     wait_until(time + 100)
     expect ask("book b {time + 114},0,0") == "rejected too_soon\n"
-    _ = book_for_key("b {time + 115},0,0", "2")
+    _ = book(2, "b {time + 115},0,0")
     expect_positions(time, [(101, "0,8400 slewing 2")])
   })
 }
@@ -1324,7 +1307,7 @@ fn book_a_b_and_c() -> ThreePasses {
   var keys = List<Text>(), listed = List<Text>()
   for i, (name, direction) in [("a", "9000,1000"), ("b", "27000,2000"), ("c", "0,3000")] {
     start = time + 600 * i
-    keys.push(book_for_key("{name} {start},{direction}", "{i + 1}"))
+    keys.push(book(i + 1, "{name} {start},{direction}"))
     listed.push("pass {i + 1} {name} {start} {start} upright 0\n")
   }
 
@@ -1655,7 +1638,7 @@ test "a start on an index that's one booking old warns of that booking, once" wi
     send_sigterm()
     start_server()
 
-    key = book_for_key("e {passes.time + 2400},0,1000", "4")
+    key = book(4, "e {passes.time + 2400},0,1000")
     expect ask("cancel 4 {key}") == "canceled 4\n"
     power_loss()
     start_server()
@@ -1678,7 +1661,7 @@ test "whichever old index is put back, no pass goes missing without a word" (
       for turn in history {
         if turn is :book {
           last_id += 1
-          key = book_for_key("sat-{last_id} {time + last_id},0,1000", "{last_id}")
+          key = book(last_id, "sat-{last_id} {time + last_id},0,1000")
           booked.push((last_id, key))
         } else if booked.pop() is some((id, key)) {
           expect ask("cancel {id} {key}") == "canceled {id}\n"
@@ -1711,7 +1694,7 @@ test "a backup that's copied over later passes is refused for the latest of them
     passes = book_a_b_and_c()
     copy_files("data", "backup")
     expect ask(passes.book_d).starts_with("booked 4 ")
-    _ = book_for_key("e {passes.time + 2400},0,1000", "5")
+    _ = book(5, "e {passes.time + 2400},0,1000")
     send_sigterm()
     copy_files("backup", "data")
     before = files_in("data")
