@@ -21,7 +21,7 @@ fn command_line(options: Str, folder: Str? = "data", port: Int = server_port) ->
 }
 
 // Runs a scene, whose server has these options and no folder.
-fn with_server(options: Str = "", scene: fn()) {
+pub fn with_server(options: Str = "", scene: fn()) {
   line = command_line(options, folder: none)
   scenarios.run(main, settings: line.words().list(), scene)
 }
@@ -58,23 +58,23 @@ fn failed_start(
 }
 
 // Sends text on the named connection, which stays open, and returns what arrives within a second.
-fn send(connection: Str, text: Str) -> Text {
+pub fn send(connection: Str, text: Str) -> Text {
   write_bytes(connection, text, 1s).bytes().utf8_lossy()
 }
 
 // Opens a bare socket, for a test that has to choose when it reads or half closes.
 fn connect() -> net.Conn { net.connect("127.0.0.1", server_port) }
 
-fn now() -> Int { checkpoint().at / 1000 }
+pub fn now() -> Int { checkpoint().at / 1000 }
 
-fn format_points(points: [Waypoint]) -> Text {
+pub fn format_points(points: [Waypoint]) -> Text {
   points
     .map(point => "{point.time},{point.direction.azimuth},{point.direction.elevation}")
     .join(" ")
 }
 
 // Returns the command that books these points under the name ISS.
-fn book_line(points: [Waypoint]) -> Text { "book ISS {format_points(points)}\n" }
+pub fn book_line(points: [Waypoint]) -> Text { "book ISS {format_points(points)}\n" }
 
 // Sends one line on a new connection, since an old one doesn't outlast a restart. The reply is
 // empty if the server goes away first.
@@ -94,7 +94,7 @@ fn book(id: Int, pass: Str, mode_and_skipped: Str? = none) -> Text {
 }
 
 // Waits until just after the start of that second.
-fn wait_until(time: Int) { wait_until_ms(time * 1000 + 50) }
+pub fn wait_until(time: Int) { wait_until_ms(time * 1000 + 50) }
 
 fn wait_until_ms(ms: Int) { wait(Duration.from_ms(ms - checkpoint().at)) }
 
@@ -105,199 +105,14 @@ test "the dish starts out looking north" with scenarios {
   })
 }
 
-test "an overhead pass is flipped, logged, and tracked after its client has left" with scenarios {
-  with_server(() => {
-    start = now() + 60
-    since = checkpoint()
-    expect send("ann", book_line(flyover(start, 8800))).starts_with("booked 1 flipped 8 ")
-    expect since.log_lines() == [
-      `info: flip decided name="ISS" mode="flipped" id=1 skipped=8 `
-        + "start={start} end={start + 240} points=241 peak=8800",
-    ]
-
-    expect send("bob", "list\n") == "passes 1\npass 1 ISS {start} {start + 240} flipped 8\n"
-    close("ann")
-    wait_until(start + 130)
-    expect send("bob", "position\n") == "position {start + 130},25916,10052 tracking 1\n"
-  })
-}
-
-test "a pass that flips and comes back is called flipped, even at the zenith" with scenarios {
-  with_server(() => {
-    time = now() + 60
-    since = checkpoint()
-    points = [at(time, 0, 8800), at(time + 1, 18_000, each(8800, 9000)), at(time + 2, 0, 8800)]
-    expect send("ann", book_line(points)).starts_with("booked 1 flipped 0 ")
-    expect send("bob", "list\n") == "passes 1\npass 1 ISS {time} {time + 2} flipped 0\n"
-    expect since.was_logged(`mode="flipped"`)
-  })
-}
-
 // A low satellite that goes from east to west through the zenith, with a point every 30 seconds.
-fn sparse_overhead_pass(start: Int) -> List<Waypoint> {
+pub fn sparse_overhead_pass(start: Int) -> List<Waypoint> {
   [
     at(start, 9000, 5000),
     at(start + 30, 9000, 7500),
     at(start + 60, 27_000, 7500),
     at(start + 90, 27_000, 5000),
   ]
-}
-
-test "an overhead pass goes over the top, even if the azimuth has time to spin" with scenarios {
-  with_server(() => {
-    time = now() + 3600
-    since = checkpoint()
-    expect send("ann", book_line(sparse_overhead_pass(time))).starts_with("booked 1 flipped 0 ")
-    expect since.was_logged(`mode="flipped" id=1 skipped=0`)
-    expect send("ann", "plan 1\n")
-      == "plan 1 {time},9000,5000 {time + 30},9000,7500 "
-        + "{time + 60},9000,10500 {time + 90},9000,13000\n"
-
-    wait_until(time + 45)
-    expect send("bob", "position\n") == "position {time + 45},9000,9000 tracking 1\n"
-  })
-}
-
-test "after a flip that saved a spin, the next pass waits for the azimuth to come back"
-    with scenarios {
-  with_server(() => {
-    time = now() + 3600
-    _ = send("ann", book_line(sparse_overhead_pass(time)))
-    expect send("bob", book_line([at(time + 119, 27_000, 5000)])) == "rejected collides 1\n"
-    expect send("bob", book_line([at(time + 120, 27_000, 5000)])).starts_with("booked 2 upright 0 ")
-  })
-}
-
-// Books a pass, which has to get this id and mode and leave no point out, and checks its plan.
-fn expect_plan(id: Int, mode: Str, points: [Waypoint], commands: [Waypoint]) {
-  expect send("ann", book_line(points)).starts_with("booked {id} {mode} 0 ")
-  expect send("ann", "plan {id}\n") == "plan {id} {format_points(commands)}\n"
-}
-
-test "a spin is a turn of more than 12000, even across north" with scenarios {
-  with_server(() => {
-    time = now() + 3600
-    within = [at(time, 30_000, 7500), at(time + 30, 6000, 7500)]
-    expect_plan(1, "upright", within, within)
-
-    beyond = [at(time + 600, 30_000, 7500), at(time + 630, 6001, 7500)]
-    expect_plan(2, "flipped", beyond, [beyond[0], at(time + 630, 24_001, 10_500)])
-  })
-}
-
-test "a spin has a point at elevation 4500 or more" with scenarios {
-  with_server(() => {
-    time = now() + 3600
-    low = [at(time, 0, 4499), at(time + 60, 18_000, 4499)]
-    expect_plan(1, "upright", low, low)
-
-    high = [at(time + 600, 0, 4499), at(time + 660, 18_000, 4500)]
-    expect_plan(2, "flipped", high, [high[0], at(time + 660, 0, 13_500)])
-  })
-}
-
-fn there_and_back(start: Int) -> List<Waypoint> {
-  [at(start, 0, 7000), at(start + 30, 13_000, 8000), at(start + 60, 0, 7000)]
-}
-
-test "turning over twice beats spinning" with scenarios {
-  with_server("--elevation-speed 100", () => {
-    time = now() + 3600
-    points = there_and_back(time)
-    expect_plan(1, "flipped", points, [points[0], at(time + 30, 31_000, 10_000), points[2]])
-  })
-}
-
-test "spinning beats leaving a point out" with scenarios {
-  with_server("--elevation-speed 99", () => {
-    points = there_and_back(now() + 3600)
-    expect_plan(1, "upright", points, points)
-  })
-}
-
-test "a low pass stays upright, and one that collides with it is rejected and logged"
-    with scenarios {
-  with_server(() => {
-    start = now() + 60
-    expect send("ann", book_line(flyover(start, 4000))).starts_with("booked 1 upright 0 ")
-    since = checkpoint()
-    expect send("bob", book_line(flyover(start + 250, 3000))) == "rejected collides 1\n"
-    expect since.log_lines() == [
-      `warn: booking rejected name="ISS" reason="collides 1" `
-        + "start={start + 250} end={start + 490} points=241 peak=3000",
-    ]
-
-    expect send("bob", book_line(flyover(start + 270, 3000))).starts_with("booked 2 upright 0 ")
-    expect send("cy", book_line(flyover(start + 400, 3000))) == "rejected collides 2\n"
-  })
-}
-
-test "a bad booking is rejected and logged, and the connection stays open" with scenarios {
-  with_server(() => {
-    time = now() + 60
-    since = checkpoint()
-    for (rest, reason) in [
-      ("é {time},0,0", "bad_name"),
-      ("a", "no_points"),
-      ("a {time},36000,0", "bad_point"),
-      ("a {time},0,9001", "bad_point"),
-      ("a {time},0,0 {time},0,0", "out_of_order"),
-      ("a {time},0,0 {time + 86_401},0,0", "too_long"),
-      ("a {format_points(List.filled_by(3601, i => at(time + i, 0, 0)))}", "too_many_points"),
-      ("a {time - 61},0,0", "too_soon"),
-      ("a {time},0,0 {time + 1},601,0", "too_fast"),
-    ] {
-      expect send("ann", "book {rest}\n") == "rejected {reason}\n"
-    }
-
-    expect since.log_lines().count(line => line.contains("booking rejected")) == 9
-  })
-}
-
-test "a booking whose name was left out is rejected and logged" with scenarios {
-  with_server(() => {
-    time = now() + 3600
-    first = "{time},9000,1000"
-    second = "{time + 10},9000,1100"
-    since = checkpoint()
-    expect send("ann", "book {first} {second}\n") == "rejected bad_name\n"
-    expect send("ann", "book {first}\n") == "rejected bad_name\n"
-    rejection = `warn: booking rejected name="` + first + `" reason="bad_name"`
-    expect since.log_lines()
-      == ["{rejection} start={time + 10} end={time + 10} points=1 peak=1100", rejection]
-    expect send("ann", "list\n") == "passes 0\n"
-
-    expect send("ann", "book 25544 {first}\n").starts_with("booked 1 upright 0 ")
-    expect send("ann", "book 7,8 {time + 10},9000,1000\n").starts_with("booked 2 upright 0 ")
-  })
-}
-
-test "a booking or a key that isn't UTF-8 is refused like any other bad one" with scenarios {
-  with_server(() => {
-    time = now() + 60
-    latin1_e: List<u8> = [0xe9]
-    since = checkpoint()
-    for (before, after, reply) in [
-      ("book M", "t {time},0,0\n", "rejected bad_name\n"),
-      ("book caf", " {time},0,0\n", "rejected bad_name\n"),
-      ("book a {time},0,0", "\n", "rejected bad_point\n"),
-      ("cancel 1 ", "\n", "unknown 1\n"),
-    ] {
-      answer = write_bytes("ann", concat([before, latin1_e, after]), 1s)
-      expect answer.bytes().utf8_lossy() == reply and not answer.is_closed()
-    }
-
-    expect since.log_lines().count(line => line.contains("booking rejected")) == 3
-  })
-}
-
-test "a bad name can't put control characters in the log" with scenarios {
-  with_server(() => {
-    since = checkpoint()
-    expect send("ann", "book a\u{1b}[2J\"\u{7f}\n") == "rejected bad_name\n"
-    [line] = since.log_lines() else panic("one line is logged")
-    expect line.bytes.all(byte => byte is ' '..='~') and line.ends_with(`reason="bad_name"`)
-  })
 }
 
 test "by default each axis turns 600 a second, and the keyhole is the sky above 7500"
@@ -325,33 +140,6 @@ test "the options set the mount's limits" with scenarios {
     expect send("ann", book_line(flyover(time, 8800))) == "rejected too_fast\n"
     expect send("ann", book_line([at(time, 0, 0), at(time + 1, 0, 201)])) == "rejected too_fast\n"
     _ = book(1, "ISS {time},0,0 {time + 1},1000,200")
-  })
-}
-
-test "of clients that book the same time at once, just one gets it" with scenarios {
-  with_server(() => {
-    time = now() + 600
-    replies = simulate(only: [], () => {
-      tasks.map_index(4, i => send("client-{i}", "book ISS {time + i},0,0 {time + 10},0,0\n"))
-    })
-
-    expect replies.count(reply => reply.starts_with("booked 1 ")) == 1
-    expect replies.count(reply => reply == "rejected collides 1\n") == 3
-  })
-}
-
-test "anyone can see the passes in order, and their plans, until they're over" with scenarios {
-  with_server(() => {
-    time = now() + 60
-    expect send("bob", "list\n") == "passes 0\n"
-    _ = send("ann", book_line([at(time + 100, 9000, 8800), at(time + 101, 27_000, 8800)]))
-    _ = send("ann", book_line([at(time, 0, 0), at(time + 5, 100, 100)]))
-    later = "pass 1 ISS {time + 100} {time + 101} flipped 0\n"
-    expect send("bob", "list\n") == "passes 2\npass 2 ISS {time} {time + 5} upright 0\n{later}"
-    expect send("bob", "plan 1\n") == "plan 1 {time + 100},9000,8800 {time + 101},9000,9200\n"
-
-    wait_until(time + 6)
-    expect send("bob", "list\nplan 2\n") == "passes 1\n{later}unknown 2\n"
   })
 }
 
