@@ -11,7 +11,7 @@ import server/scenarios {
   checkpoint, close, kill, move_clock, power_loss, send_sigterm, set_disk_fault, wait, write_bytes,
 }
 import ./motion { Waypoint }
-import ./samples { at, copy_files, files_in, flyover }
+import ./samples { at, copy_files, files_in }
 
 const server_port = 8090
 
@@ -46,7 +46,7 @@ fn start_process(options: Str = "") -> scenarios.HostProcess {
 }
 
 // Runs a server that has to exit with that code before it listens, and returns why it did.
-fn failed_start(
+pub fn failed_start(
   options: Str = "",
   folder: Str? = "data",
   port: Int = server_port,
@@ -86,7 +86,7 @@ fn ask(line: Str, connection: Str = "once", timeout: Duration = 1s) -> Text {
 
 // Books a name and its points, and returns the key. The pass has to get this id, and any MODE and
 // SKIPPED that are given.
-fn book(id: Int, pass: Str, mode_and_skipped: Str? = none) -> Text {
+pub fn book(id: Int, pass: Str, mode_and_skipped: Str? = none) -> Text {
   reply = ask("book {pass}")
   expect reply.starts_with("booked {id} ")
   if mode_and_skipped is some(words) { expect reply.starts_with("booked {id} {words} ") }
@@ -115,102 +115,7 @@ pub fn sparse_overhead_pass(start: Int) -> List<Waypoint> {
   ]
 }
 
-test "by default each axis turns 600 a second, and the keyhole is the sky above 7500"
-    with scenarios {
-  with_server(() => {
-    time = now() + 60
-    for points in [
-      [at(time, 0, 0), at(time + 1, 0, 0), at(time + 2, 601, 0)],
-      [at(time, 0, 0), at(time + 1, 0, 0), at(time + 2, 0, 601)],
-      [at(time, 0, 7500), at(time + 1, 9000, 7500), at(time + 2, 0, 7500)],
-    ] {
-      expect send("ann", book_line(points)) == "rejected too_fast\n"
-    }
-
-    swerve = [at(time, 0, 7500), at(time + 1, 9000, 7501), at(time + 2, 0, 7500)]
-    expect send("ann", book_line(swerve)).starts_with("booked 1 upright 1 ")
-    flat_out = [at(time + 60, 0, 0), at(time + 61, 600, 600)]
-    expect send("ann", book_line(flat_out)).starts_with("booked 2 upright 0 ")
-  })
-}
-
-test "the options set the mount's limits" with scenarios {
-  with_server("--azimuth-speed 1000 --elevation-speed 200 --keyhole 0", () => {
-    time = now() + 60
-    expect send("ann", book_line(flyover(time, 8800))) == "rejected too_fast\n"
-    expect send("ann", book_line([at(time, 0, 0), at(time + 1, 0, 201)])) == "rejected too_fast\n"
-    _ = book(1, "ISS {time},0,0 {time + 1},1000,200")
-  })
-}
-
-test "only a booking's own key cancels it, and the key isn't logged" with scenarios {
-  with_server(() => {
-    points = [at(now() + 60, 0, 0)]
-    since = checkpoint()
-    key = last_word(send("ann", book_line(points)))
-    other_key = last_word(send("bob", book_line([at(now() + 600, 0, 0)])))
-    expect send("bob", "cancel 1 {other_key}\n") == "unknown 1\n"
-    expect send("bob", book_line(points)) == "rejected collides 1\n"
-    expect send("ann again", "cancel 1 {key}\ncancel 1 {key}\n") == "canceled 1\nunknown 1\n"
-    expect send("bob", book_line(points)).starts_with("booked 3 ")
-    expect not since.was_logged(key)
-    expect since.log_lines().count(line => line == "info: booking canceled id=1") == 1
-  })
-}
-
-test "a key is 32 hex digits, and each of them varies" with scenarios {
-  with_server(() => {
-    time = now() + 600
-    keys = List.filled_by(20, i => last_word(send("ann", book_line([at(time + i, 0, 0)]))))
-    expect keys.all(key => codec.from_hex(key)?.size == 16)
-    expect Set.of(keys).size == 20
-    for digit in 0..32 { expect Set.of(keys.map(key => key[digit])).size > 5 }
-  })
-}
-
-test "part of a key doesn't cancel a pass, and nor does more than the key" with scenarios {
-  with_server(() => {
-    key = last_word(send("ann", book_line([at(now() + 60, 0, 0)])))
-    for guess in [key.first_bytes(31), key.last_bytes(31), "{key}0", "{key.first_bytes(31)}x"] {
-      expect send("bob", "cancel 1 {guess}\n") == "unknown 1\n"
-    }
-
-    expect send("ann", "cancel 1 {key}\n") == "canceled 1\n"
-  })
-}
-
-// Ann books a pass, and Bob sends each kind of command before, during and after it. Returns her
-// key, and all that he was sent and that was logged.
-fn watch_anns_pass(time: Int) -> (Text, Text) {
-  wait_until(time - 10)
-  since = checkpoint()
-  key = last_word(send("ann", book_line([at(time, 0, 0), at(time + 5, 1000, 1000)])))
-  var seen = send("bob", "watch\n")
-  for moment in [time - 5, time + 2, time + 8] {
-    wait_until(moment)
-    seen += send("bob", "list\nplan 1\nposition\ncancel 1 {"0".repeat(32)}\ncancel 1 f\n")
-    seen += send("bob", book_line([at(time + 4, 0, 0)]))
-  }
-
-  for client in ["ann", "bob"] { close(client) }
-  (key, seen + since.log_lines().join("\n"))
-}
-
-test "nothing that another client sees, or that's logged, depends on a key" with scenarios {
-  with_server(() => {
-    time = now() + 60
-    (key, seen) = watch_anns_pass(time)
-    expect seen.contains("tracking 1") and seen.contains("rejected collides 1")
-
-    // The same minute again, on a new server that draws another key.
-    move_clock(-60s)
-    scenarios.start([])
-    (other_key, seen_again) = watch_anns_pass(time)
-    expect other_key != key and seen_again == seen
-  })
-}
-
-fn last_word(line: Str) -> Text { line.words().last() else panic("the line is blank") }
+pub fn last_word(line: Str) -> Text { line.words().last() else panic("the line is blank") }
 
 test "nothing after a bad line is obeyed" with scenarios {
   with_server(() => {
@@ -748,13 +653,6 @@ test "a pass that's dropped while it's under way leaves the dish where it is" wi
   })
 }
 
-test "dropping a pass without a folder is a bad option" with scenarios {
-  with_server(() => {
-    refusal = failed_start("--drop 1", folder: none, port: 9000, exit_code: 2)
-    expect refusal.contains("--drop needs --data")
-  })
-}
-
 test "a start drops nothing if its folder or its port is taken, or a pass is damaged"
     with scenarios {
   with_data(() => {
@@ -775,13 +673,6 @@ test "a start drops nothing if its folder or its port is taken, or a pass is dam
     change_a_byte("pass-1")
     start_server()
     expect ask("list") == passes
-  })
-}
-
-test "the server doesn't start if its folder is a file" with scenarios {
-  with_server(() => {
-    scenarios.write_file("taken", "text")
-    expect failed_start(folder: "taken", port: 9000).contains("taken")
   })
 }
 
@@ -893,7 +784,7 @@ fn book_pass_a(time: Int) -> Text {
 }
 
 // Each is a number of seconds after `time`, and what a watcher and `position` both get then.
-fn expect_positions(time: Int, positions: [(Int, Str)]) {
+pub fn expect_positions(time: Int, positions: [(Int, Str)]) {
   for (seconds, position) in positions {
     second = time + seconds
     line = "position {second},{position}\n"
@@ -996,16 +887,6 @@ test "a dish that needs more than a minute sets off in time for its pass" with s
       (-1, "6000,1250 slewing 1"),
       (0, "6000,1200 tracking 1"),
     ])
-  })
-}
-
-test "a park direction is two numbers that are in range" with scenarios {
-  with_server("--park 35999,0", () => {
-    expect_positions(now(), [(1, "35999,0 parked")])
-    for park in ["36000,0", "0,9001", "9000", "0,0,0", "-1,0", "0,-1", "0.5,0", "0,", ",", ""] {
-      refusal = failed_start("--park={park}", folder: none, port: 9000, exit_code: 2)
-      expect refusal.contains("--park")
-    }
   })
 }
 
