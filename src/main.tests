@@ -1,10 +1,8 @@
 // These tests run the real main on a simulated network and clock.
 import codec
-import error
 import file_details
 import io
 import net
-import random
 import tasks
 import unix
 import server/scenarios {
@@ -63,7 +61,7 @@ pub fn send(connection: Str, text: Str) -> Text {
 }
 
 // Opens a bare socket, for a test that has to choose when it reads or half closes.
-fn connect() -> net.Conn { net.connect("127.0.0.1", server_port) }
+pub fn connect() -> net.Conn { net.connect("127.0.0.1", server_port) }
 
 pub fn now() -> Int { checkpoint().at / 1000 }
 
@@ -96,7 +94,7 @@ pub fn book(id: Int, pass: Str, mode_and_skipped: Str? = none) -> Text {
 // Waits until just after the start of that second.
 pub fn wait_until(time: Int) { wait_until_ms(time * 1000 + 50) }
 
-fn wait_until_ms(ms: Int) { wait(Duration.from_ms(ms - checkpoint().at)) }
+pub fn wait_until_ms(ms: Int) { wait(Duration.from_ms(ms - checkpoint().at)) }
 
 test "the dish starts out looking north" with scenarios {
   with_server(() => {
@@ -117,184 +115,16 @@ pub fn sparse_overhead_pass(start: Int) -> List<Waypoint> {
 
 pub fn last_word(line: Str) -> Text { line.words().last() else panic("the line is blank") }
 
-test "nothing after a bad line is obeyed" with scenarios {
-  with_server(() => {
-    _ = send("page", "POST / HTTP/1.1\r\n\r\nbook ISS {now() + 60},0,0\n")
-    close("page")
-    wait(3s)
-    expect send("ann", "list\n") == "passes 0\n"
-  })
-}
-
-test "nothing after a bad line is obeyed while its sender stays connected" with scenarios {
-  with_server(() => {
-    send_without_reading("page", "POST / HTTP/1.1\r\nbook ISS {now() + 60},0,0\n")
-    wait(3s)
-    expect send("ann", "list\n") == "passes 0\n"
-  })
-}
-
 // Books pass 1, and returns the reply to `plan 1`, which is about as much as a socket holds.
-fn book_longest_pass(start: Int) -> Text {
+pub fn book_longest_pass(start: Int) -> Text {
   points = List.filled_by(3600, i => at(start + i, i, 0))
   _ = send("ann", book_line(points))
   "plan 1 {format_points(points)}\n"
 }
 
 // With any longer timeout, this would read until the server had nothing left to send.
-fn send_without_reading(connection: Str, text: Str) {
+pub fn send_without_reading(connection: Str, text: Str) {
   expect write_bytes(connection, text, 0s).bytes().is_empty()
-}
-
-test "a client that's slow to read loses no replies, and holds nobody up" with scenarios {
-  with_server(() => {
-    plan = book_longest_pass(now() + 60)
-    send_without_reading("slow", "plan 1\n".repeat(8))
-    expect send("bob", "position\n").starts_with("position ")
-
-    wait(10s)
-    expect send("slow", "") == plan.repeat(8)
-  })
-}
-
-fn waiting_positions(first: Int, last: Int) -> Text {
-  List.filled_by(last + 1 - first, i => "position {first + i},0,0 waiting 1\n").join("")
-}
-
-test "a watcher gets the position that comes due while long replies are on their way"
-    with scenarios {
-  with_server(() => {
-    plan = book_longest_pass(now() + 600)
-    time = now() + 2
-    wait_until(time)
-    expect send("bob", "watch\n") == "watching\n"
-
-    // The replies take a tenth of a second to cross, in which a new second begins.
-    wait_until_ms(time * 1000 + 950)
-    send_without_reading("bob", "plan 1\n".repeat(3))
-    wait_until(time + 1)
-    expect send("bob", "") == plan.repeat(3) + waiting_positions(time + 1, time + 1)
-  })
-}
-
-test "a watcher that reads within a second gets every position, whatever else it asks"
-    with scenarios {
-  var rng = random.new(each(1..=3))
-  with_server(() => {
-    start = now() + 600
-    exchanges: List<(Text, Text)> = [
-      ("plan 1\n", book_longest_pass(start)),
-      ("plan 2\n", "unknown 2\n"),
-      ("list\n", "passes 1\npass 1 ISS {start} {start + 3599} upright 0\n"),
-      ("watch\n", "watching\n"),
-    ]
-
-    time = now() + 2
-    wait_until(time)
-    var received = send("bob", "watch\n"), replies = "watching\n"
-    for _ in 0..40 {
-      var lines = ""
-      for _ in 0..rng.below(12) {
-        (line, reply) = exchanges[rng.below(exchanges.size)]
-        lines += line
-        replies += reply
-      }
-
-      received += write_bytes("bob", lines, 0s).bytes().utf8_lossy()
-      wait(Duration.from_ms(rng.below(800)))
-      received += send("bob", "")
-    }
-
-    end = now() + 1
-    wait_until(end)
-    all_lines = (received + send("bob", "")).lines().map(line => "{line}\n")
-    expect all_lines.filter(line => not line.starts_with("position ")).join("") == replies
-    expect all_lines.filter(line => line.starts_with("position ")).join("")
-      == waiting_positions(time + 1, end)
-  })
-}
-
-test "a watcher that falls behind misses positions, but no replies, and then catches up"
-    with scenarios {
-  with_server(() => {
-    plan = book_longest_pass(now() + 600)
-    time = now() + 2
-    wait_until(time)
-    expect send("bob", "watch\n") == "watching\n"
-    send_without_reading("slow", "watch\n" + "plan 1\nplan 2\n".repeat(8))
-
-    wait_until(time + 10)
-
-    // The third plan was held back, and the latest position behind it.
-    pair = "{plan}unknown 2\n"
-    latest = waiting_positions(time + 10, time + 10)
-    expect send("slow", "") == "watching\n{pair.repeat(2)}{plan}{latest}unknown 2\n{pair.repeat(5)}"
-    expect send("bob", "") == waiting_positions(time + 1, time + 10)
-
-    wait_until(time + 12)
-    expect send("slow", "") == waiting_positions(time + 11, time + 12)
-  })
-}
-
-test "a watcher whose buffer fills with positions misses some, and stays connected" with scenarios {
-  with_server(() => {
-    start = now() + 600
-    plan = book_longest_pass(start)
-    time = now() + 2
-    wait_until(time)
-
-    // These replies leave room for just a few positions.
-    send_without_reading("slow", "watch\nplan 1\nplan 1\n" + "plan 2\n".repeat(350))
-    replies = "watching\n" + plan.repeat(2) + "unknown 2\n".repeat(350)
-    wait_until(time + 20)
-    positions = copy send("slow", "").strip_prefix(replies) else panic("a reply is missing")
-    count = positions.count("\n") - 1
-    expect 0 < count < 19
-    expect positions
-      == waiting_positions(time + 1, time + count) + waiting_positions(time + 20, time + 20)
-
-    wait_until(time + 22)
-    expect send("slow", "") == waiting_positions(time + 21, time + 22)
-  })
-}
-
-test "no position follows not_watching, even one that was held back" with scenarios {
-  with_server(() => {
-    _ = book_longest_pass(now() + 600)
-
-    // With some of these, there's room left for `not_watching` but not for another position.
-    socket = connect()
-    socket.add("watch\nplan 1\nplan 1\n" + "plan 2\n".repeat(each(350..354)))
-    wait(20s)
-    socket.add("unwatch\n")
-    Net.shutdown(socket)
-    wait(2s)
-
-    var received = List<u8>()
-    while socket.next() is some(bytes) { received.extend(bytes) }
-    expect received.ends_with(" waiting 1\nnot_watching\n")
-  })
-}
-
-test "the server stops reading from a client that sends without reading" with scenarios {
-  with_server(() => {
-    _ = book_longest_pass(now() + 600)
-    socket = connect()
-    expect tasks.limit_waits(5s, () => socket.add("plan 1\n".repeat(100_000))) fails error.Error {
-      cause: :timed_out,
-      ..,
-    }
-  })
-}
-
-test "a slow client gets all its replies before the error for a bad line" with scenarios {
-  with_server(() => {
-    plan = book_longest_pass(now() + 600)
-    count = each(1..=4)
-    send_without_reading("slow", "plan 1\n".repeat(count) + "oops\nlist\n")
-    wait(1s)
-    expect send("slow", "") == plan.repeat(count) + "error bad_command\n"
-  })
 }
 
 test "a shutdown still sends the reply that a slow client was waiting for" with scenarios {
@@ -313,32 +143,6 @@ test "a shutdown still sends the reply that a slow client was waiting for" with 
     )
 
     expect received == plan.repeat(3)
-  })
-}
-
-test "watchers see each second of a trip over the top, until they unwatch" with scenarios {
-  with_server(() => {
-    time = now() + 60
-    _ = send("ann", book_line([at(time, 100, 8000), at(time + 4, 18_100, 8000)]))
-    wait_until(time - 2)
-    for watcher in ["ann", "bob"] { expect send(watcher, "watch\n") == "watching\n" }
-
-    wait_until(time + 5)
-    expected: List<Text> = [
-      "position {time - 1},100,8000 waiting 1",
-      "position {time},100,8000 tracking 1",
-      "position {time + 1},100,8500 tracking 1",
-      "position {time + 2},100,9000 tracking 1",
-      "position {time + 3},100,9500 tracking 1",
-      "position {time + 4},100,10000 tracking 1",
-      "position {time + 5},100,10000 idle",
-    ]
-    for watcher in ["ann", "bob"] { expect send(watcher, "") == expected.join("\n") + "\n" }
-
-    expect send("ann", "unwatch\n") == "not_watching\n"
-    close("bob")
-    wait(5s)
-    expect send("ann", "") == ""
   })
 }
 
@@ -367,73 +171,8 @@ test "if the clock jumps ahead, the passes that it jumps over are done" with sce
   })
 }
 
-test "a command may arrive in pieces, or with others" with scenarios {
-  with_server(() => {
-    expect send("ann", "posi") == ""
-    expect send("ann", "tion\nposition\nposition\n").count("position ") == 3
-  })
-}
-
-test "a line that isn't a command closes the connection" with scenarios {
-  with_server(() => {
-    reply = write_bytes("ann", each("POST / HTTP/1.1\r\n", "position 1\n", "\n") + "position\n", 1s)
-    expect reply.bytes() == "error bad_command\n"
-    expect reply.is_closed()
-  })
-}
-
-test "a line that's too long closes the connection" with scenarios {
-  with_server(() => {
-    reply = write_bytes("ann", "x".repeat(131_100), 1s)
-    expect reply.bytes() == "error line_too_long\n"
-    expect reply.is_closed()
-  })
-}
-
-test "a line may be up to 128 KiB long, with its newline" with scenarios {
-  with_server(() => {
-    expect send("ann", "list".pad_end(131_071) + "\n") == "passes 0\n"
-    expect send("ann", "list".pad_end(131_072) + "\n") == "error line_too_long\n"
-  })
-}
-
 // This only listens, so it doesn't count as traffic.
-fn is_closed(connection: Str) -> Bool { write_bytes(connection, "", 1s).is_closed() }
-
-test "a connection is closed after an hour with no traffic, and no sooner" with scenarios {
-  with_server(() => {
-    for client in ["quiet", "busy"] { expect send(client, "list\n") == "passes 0\n" }
-    expect send("watcher", "watch\n") == "watching\n"
-    wait(1h - 5s)
-    expect not is_closed("quiet")
-    expect send("busy", "list\n") == "passes 0\n"
-
-    wait(5s)
-    expect is_closed("quiet")
-    expect not is_closed("busy") and not is_closed("watcher")
-  })
-}
-
-test "a connection is closed after a minute in which it takes none of its replies" with scenarios {
-  with_server(() => {
-    plan = book_longest_pass(now() + 600)
-    (pause, is_kept) = each((57s, true), (63s, false))
-    send_without_reading("slow", "plan 1\n".repeat(8))
-    wait(pause)
-    rest = write_bytes("slow", "", 1s)
-    expect rest.is_closed() == not is_kept
-    expect (rest.bytes().utf8_lossy() == plan.repeat(8)) == is_kept
-  })
-}
-
-test "256 clients are served at once, and the next waits for one to leave" with scenarios {
-  with_server(() => {
-    for i in 0..256 { expect send("client {i}", "list\n") == "passes 0\n" }
-    expect send("late", "list\n") == ""
-    close("client 0")
-    expect send("late", "") == "passes 0\n"
-  })
-}
+pub fn is_closed(connection: Str) -> Bool { write_bytes(connection, "", 1s).is_closed() }
 
 test "a shutdown closes idle connections, and doesn't wait for them" with scenarios {
   with_server(() => {
