@@ -25,11 +25,11 @@ pub fn with_server(options: Str = "", scene: fn()) {
 }
 
 // Runs a scene, whose server has these options and the new folder `data`.
-fn with_data(options: Str = "", scene: fn()) { with_server("--data data {options}", scene) }
+pub fn with_data(options: Str = "", scene: fn()) { with_server("--data data {options}", scene) }
 
 // Starts the server again on `data`, and returns once it listens. End the last one first, by
 // `kill`, `power_loss` or `send_sigterm`.
-fn start_server(options: Str = "") {
+pub fn start_server(options: Str = "") {
   scenarios.start(command_line(options).words().map(word => Text(word)))
 }
 
@@ -76,7 +76,7 @@ pub fn book_line(points: [Waypoint]) -> Text { "book ISS {format_points(points)}
 
 // Sends one line on a new connection, since an old one doesn't outlast a restart. The reply is
 // empty if the server goes away first.
-fn ask(line: Str, connection: Str = "once", timeout: Duration = 1s) -> Text {
+pub fn ask(line: Str, connection: Str = "once", timeout: Duration = 1s) -> Text {
   reply = write_bytes(connection, "{line}\n", timeout).bytes().utf8_lossy()
   close(connection)
   reply
@@ -95,13 +95,6 @@ pub fn book(id: Int, pass: Str, mode_and_skipped: Str? = none) -> Text {
 pub fn wait_until(time: Int) { wait_until_ms(time * 1000 + 50) }
 
 pub fn wait_until_ms(ms: Int) { wait(Duration.from_ms(ms - checkpoint().at)) }
-
-test "the dish starts out looking north" with scenarios {
-  with_server(() => {
-    time = now()
-    expect send("ann", "position\r\n") == "position {time},0,0 idle\n"
-  })
-}
 
 // A low satellite that goes from east to west through the zenith, with a point every 30 seconds.
 pub fn sparse_overhead_pass(start: Int) -> List<Waypoint> {
@@ -143,31 +136,6 @@ test "a shutdown still sends the reply that a slow client was waiting for" with 
     )
 
     expect received == plan.repeat(3)
-  })
-}
-
-test "positions keep coming if the clock is set back, and the dish waits for it" with scenarios {
-  with_server(() => {
-    time = now() + 2
-    wait_until(time)
-    expect send("ann", "watch\n") == "watching\n"
-    move_clock(-1h)
-    wait(3s)
-    expect send("ann", "") == "position {time},0,0 idle\n".repeat(3)
-  })
-}
-
-test "if the clock jumps ahead, the passes that it jumps over are done" with scenarios {
-  with_server(() => {
-    time = now() + 60
-    _ = send("ann", book_line([at(time, 1000, 0), at(time + 10, 2000, 0)]))
-    _ = send("ann", book_line([at(time + 20, 2000, 0), at(time + 30, 3000, 500)]))
-    _ = send("ann", book_line([at(time + 100, 12_000, 500)]))
-    wait_until(time - 10)
-    move_clock(42s)
-    expect send("bob", "position\nlist\n")
-      == "position {time + 32},4200,500 slewing 3\n"
-        + "passes 1\npass 3 ISS {time + 100} {time + 100} upright 0\n"
   })
 }
 
@@ -214,7 +182,7 @@ test "bookings, cancels, keys and ids outlast a power cut" with scenarios {
   })
 }
 
-fn stay_down(from: Int, until: Int) {
+pub fn stay_down(from: Int, until: Int) {
   wait_until(from)
   kill()
   wait_until(until)
@@ -271,21 +239,6 @@ test "the dish goes through each gap at the speeds of the run before it" with sc
     stay_down(time + 12, time + 20)
     wait_until(time + 21)
     expect ask("position") == "position {time + 21},3600,0 slewing 1\n"
-  })
-}
-
-test "a restart cures a clock that had jumped ahead, and keeps what was booked" with scenarios {
-  with_data(() => {
-    time = now() + 3600
-    move_clock(24h)
-    _ = book(1, "late {time + 86_400},0,1000")
-    move_clock(-24h)
-    kill()
-    start_server()
-    wait_until(time - 3000)
-    expect ask("position") == "position {time - 3000},0,1000 waiting 1\n"
-    expect ask("list") == "passes 1\npass 1 late {time + 86_400} {time + 86_400} upright 0\n"
-    _ = book(2, "a {time},0,1000", "upright 0")
   })
 }
 
@@ -518,10 +471,6 @@ test "a shutdown lets a save that's under way finish, and exits with 0" with sce
   })
 }
 
-fn book_pass_a(time: Int) -> Text {
-  book(1, "a {time},6000,1200 {time + 10},7000,1200", "upright 0")
-}
-
 // Each is a number of seconds after `time`, and what a watcher and `position` both get then.
 pub fn expect_positions(time: Int, positions: [(Int, Str)]) {
   for (seconds, position) in positions {
@@ -534,149 +483,6 @@ pub fn expect_positions(time: Int, positions: [(Int, Str)]) {
   }
 
   close("watcher")
-}
-
-test "with nothing booked, the dish parks the short way round, and stays" with scenarios {
-  with_server("--park 30000,9000", () => {
-    expect_positions(now(), [
-      (5, "33000,3000 parking"),
-      (14, "30000,8400 parking"),
-      (15, "30000,9000 parked"),
-      (3600, "30000,9000 parked"),
-    ])
-    expect ask("list") == "passes 0\n"
-  })
-}
-
-test "the dish is parked until a minute before a pass, and parks again after it" with scenarios {
-  with_server("--park 0,9000", () => {
-    time = now() + 3600
-    _ = book_pass_a(time)
-    expect_positions(time, [
-      (-61, "0,9000 parked"),
-      (-60, "0,9000 slewing 1"),
-      (-55, "3000,6000 slewing 1"),
-      (-47, "6000,1200 waiting 1"),
-      (10, "7000,1200 tracking 1"),
-      (11, "6400,1800 parking"),
-      (22, "0,8400 parking"),
-      (23, "0,9000 parked"),
-    ])
-  })
-}
-
-test "the dish doesn't park between passes that are a minute apart" with scenarios {
-  with_server("--park 0,9000", () => {
-    time = now() + 3600
-    _ = book(1, "a {time},6000,1200")
-    _ = book(2, "b {time + 60},6000,1200")
-    for seconds in 1..=59 { expect_positions(time, [(seconds, "6000,1200 waiting 2")]) }
-  })
-}
-
-test "the dish turns back from parking when the next pass is a minute away" with scenarios {
-  with_server("--park 0,9000", () => {
-    time = now() + 3600
-    _ = book(1, "a {time},6000,1200")
-    _ = book(2, "b {time + 65},6000,1200")
-    expect_positions(time, [
-      (4, "3600,3600 parking"),
-      (5, "3000,4200 slewing 2"),
-      (10, "6000,1200 waiting 2"),
-    ])
-  })
-}
-
-test "a dish that's over the top comes back, even to the same part of the sky" with scenarios {
-  with_server("--park 27000,5000", () => {
-    time = now() + 3600
-    _ = book(1, "iss {format_points(sparse_overhead_pass(time))}", "flipped 0")
-    expect_positions(time, [(90, "9000,13000 tracking 1")])
-    for i in 1..=29 {
-      expect_positions(time, [(90 + i, "{9000 + 600 * i},{max(13_000 - 600 * i, 5000)} parking")])
-    }
-
-    expect_positions(time, [(120, "27000,5000 parked")])
-  })
-}
-
-test "a cancel sends the dish to park, and too_soon goes by where it then is" with scenarios {
-  with_server("--park 0,9000", () => {
-    time = now() + 3600
-    key = book_pass_a(time)
-    wait_until(time + 5)
-    expect ask("cancel 1 {key}") == "canceled 1\n"
-    expect ask("position") == "position {time + 5},6500,1200 parking\n"
-    expect_positions(time, [(6, "5900,1800 parking")])
-
-    wait_until(time + 100)
-    expect ask("book b {time + 114},0,0") == "rejected too_soon\n"
-    _ = book(2, "b {time + 115},0,0")
-    expect_positions(time, [(101, "0,8400 slewing 2")])
-  })
-}
-
-test "a dish that needs more than a minute sets off in time for its pass" with scenarios {
-  with_server("--park 0,9000 --elevation-speed 50", () => {
-    time = now() + 3600
-    _ = book_pass_a(time)
-    expect_positions(time, [
-      (-157, "0,9000 parked"),
-      (-156, "0,9000 slewing 1"),
-      (-1, "6000,1250 slewing 1"),
-      (0, "6000,1200 tracking 1"),
-    ])
-  })
-}
-
-test "without a park direction, the dish waits at a pass's start and stays at its end"
-    with scenarios {
-  with_server(() => {
-    time = now() + 3600
-    _ = book_pass_a(time)
-    expect_positions(time, [(-61, "6000,1200 waiting 1"), (11, "7000,1200 idle")])
-  })
-}
-
-test "the dish goes through a gap by the old park direction, and then by the new" with scenarios {
-  with_data("--park 0,9000", () => {
-    time = now() + 3600
-    _ = book_pass_a(time)
-    wait_until(time - 100)
-    kill()
-    wait_until(time + 15)
-    if each(true, false) {
-      start_server("--park 12000,0")
-      expect_positions(time, [(16, "4600,3600 parking")])
-    } else {
-      start_server()
-      expect_positions(time, [(16, "4000,4200 idle"), (100, "4000,4200 idle")])
-    }
-  })
-}
-
-test "a start saves its park direction, or the lack of one, for the next gap" with scenarios {
-  with_data("--park 0,9000", () => {
-    time = now() + 3600
-    (options, position) = each(("--park 12000,0", "12000,0 idle"), ("", "0,9000 idle"))
-    wait_until(time)
-    kill()
-    start_server(options)
-    stay_down(time + 1, time + 100)
-    expect_positions(time, [(101, position)])
-  })
-}
-
-test "a start that fails leaves the old park direction in force" with scenarios {
-  with_data("--park 0,9000", () => {
-    time = now() + 3600
-    _ = book_pass_a(time)
-    kill()
-    expect failed_start("--park 12000,0 --azimuth-speed 99").ends_with("reach pass 1\n")
-    wait_until(time - 100)
-    start_server()
-    expect_positions(time, [(-99, "600,8400 slewing 1")])
-  })
 }
 
 // What the server left on its disk before it had --park, once it had booked pass A for this time.
