@@ -1,5 +1,4 @@
 // These tests run the real main on a simulated network and clock.
-import codec
 import file_details
 import io
 import net
@@ -34,7 +33,7 @@ pub fn start_server(options: Str = "") {
 }
 
 // The same, for a test that has to signal the process, or doesn't know whether it will start.
-fn start_process(options: Str = "") -> scenarios.HostProcess {
+pub fn start_process(options: Str = "") -> scenarios.HostProcess {
   server = scenarios.start_command(command_line(options))
   expect scenarios.becomes_true(5s, () => {
     server.stdout().contains("listening") or server.exit_code() is not none
@@ -153,306 +152,11 @@ test "a shutdown closes idle connections, and doesn't wait for them" with scenar
   })
 }
 
-test "bookings, cancels, keys and ids outlast a power cut" with scenarios {
-  with_data(() => {
-    time = now() + 3600
-    first_key = book(1, "iss {format_points(sparse_overhead_pass(time))}", "flipped 0")
-    second_key = book(2, "b {time + 600},0,1000")
-    expect ask("cancel 2 {second_key}") == "canceled 2\n"
-    power_loss()
-    since = checkpoint()
-    start_server()
-    expect since.log_lines() == ["info: passes restored count=1"]
-    expect ask("list") == "passes 1\npass 1 iss {time} {time + 90} flipped 0\n"
-    expect ask("plan 1")
-      == "plan 1 {time},9000,5000 {time + 30},9000,7500 "
-        + "{time + 60},9000,10500 {time + 90},9000,13000\n"
-
-    expect ask("book next {time + 119},27000,5000") == "rejected collides 1\n"
-    third_key = book(3, "next {time + 120},27000,5000")
-    expect ask("cancel 1 {first_key}") == "canceled 1\n"
-    expect ask("cancel 3 {third_key}") == "canceled 3\n"
-    for _ in 0..2 {
-      kill()
-      start_server()
-    }
-
-    expect ask("list") == "passes 0\n"
-    _ = book(4, "a {time},0,1000")
-  })
-}
-
 pub fn stay_down(from: Int, until: Int) {
   wait_until(from)
   kill()
   wait_until(until)
   start_server()
-}
-
-test "the dish carries on while the server is down" with scenarios {
-  with_data(() => {
-    time = now()
-    _ = book(1, "a {time + 10},0,1000 {time + 30},2000,3000")
-    stay_down(time + 15, time + 19)
-    wait_until(time + 20)
-    expect ask("position") == "position {time + 20},1000,2000 tracking 1\n"
-    stay_down(time + 25, time + 39)
-    wait_until(time + 40)
-    expect ask("list") == "passes 0\n"
-    expect ask("position") == "position {time + 40},2000,3000 idle\n"
-    expect scenarios.read_file_bytes("data/pass-1") is none
-  })
-}
-
-test "the dish stays where a cancel left it, across a restart" with scenarios {
-  with_data(() => {
-    time = now()
-    key = book(1, "a {time + 10},0,1000 {time + 30},2000,3000")
-    wait_until(time + 15)
-    expect ask("cancel 1 {key}") == "canceled 1\n"
-    expect ask("position") == "position {time + 15},500,1500 idle\n"
-    stay_down(time + 39, time + 40)
-    expect ask("position") == "position {time + 40},500,1500 idle\n"
-  })
-}
-
-test "new options leave a kept plan alone, and apply to new bookings" with scenarios {
-  with_data(() => {
-    time = now() + 3600
-    _ = book(1, "z {time},0,8000 {time + 1},9000,8900 {time + 2},0,8000", "upright 1")
-    kill()
-    start_server("--keyhole 0 --azimuth-speed 9000 --elevation-speed 900")
-    expect ask("list") == "passes 1\npass 1 z {time} {time + 2} upright 1\n"
-    expect ask("plan 1") == "plan 1 {time},0,8000 {time + 2},0,8000\n"
-    _ = book(2, "z {time + 600},0,8000 {time + 601},9000,8900 {time + 602},0,8000", "upright 0")
-  })
-}
-
-test "the dish goes through each gap at the speeds of the run before it" with scenarios {
-  with_data("--azimuth-speed 100", () => {
-    time = now() + 2
-    wait_until(time)
-    _ = book(1, "a {time + 3600},17000,0")
-    kill()
-    wait_until(time + 10)
-    start_server("--azimuth-speed 200")
-    stay_down(time + 12, time + 20)
-    wait_until(time + 21)
-    expect ask("position") == "position {time + 21},3600,0 slewing 1\n"
-  })
-}
-
-test "without a folder, nothing is written and a restart forgets the bookings" with scenarios {
-  with_server(() => {
-    time = now() + 3600
-    key = book(1, "a {time},0,1000")
-    expect scenarios.count_writes_containing(key) == 0
-    kill()
-    scenarios.start([])
-    expect ask("list") == "passes 0\n"
-    _ = book(1, "a {time},0,1000")
-  })
-}
-
-test "a change that can't be saved isn't made, and the server goes on" with scenarios {
-  with_data(() => {
-    time = now() + 3600
-    key = book(1, "a {time},0,1000")
-    first = "pass 1 a {time} {time} upright 0\n"
-    since = checkpoint()
-    set_disk_fault(each(:full, :error))
-    expect ask("book b {time + 600},0,1000") == "rejected not_saved\n"
-    expect ask("book b {time},0,1000") == "rejected collides 1\n"
-    expect ask("cancel 1 {key}") == "not_saved 1\n"
-    expect ask("cancel 1 {"0".repeat(32)}") == "unknown 1\n"
-    expect ask("list") == "passes 1\n{first}"
-    expect since.was_logged(`booking rejected name="b" reason="not_saved"`)
-    expect since.was_logged("cancel rejected reason=not_saved") and not since.was_logged(key)
-
-    wait_until(time - 3000)
-    expect send("watcher", "watch\n") == "watching\n"
-    wait(2s)
-    expect send("watcher", "")
-      == "position {time - 2999},0,1000 waiting 1\nposition {time - 2998},0,1000 waiting 1\n"
-
-    set_disk_fault(:ok)
-    _ = book(2, "b {time + 600},0,1000")
-    kill()
-    start_server()
-    expect ask("list") == "passes 2\n{first}pass 2 b {time + 600} {time + 600} upright 0\n"
-  })
-}
-
-test "a server that can't tell whether a change was saved exits without answering" with scenarios {
-  with_data(() => {
-    time = now() + 3600
-    key = book(1, "a {time},0,1000")
-
-    // Only the change's last sync fails.
-    (line, good_syncs) = each(("book b {time + 600},0,1000\n", 3), ("cancel 1 {key}\n", 1))
-    since = checkpoint()
-    set_disk_fault(:error_after(good_syncs))
-    reply = write_bytes("ann", line + "list\n", 1s)
-    expect reply.bytes().is_empty() and reply.is_closed()
-    wait(2s)
-    expect since.exit_codes() == [1] and since.was_logged("can't tell whether a change was saved")
-  })
-}
-
-test "speeds that would lose a pass stop the start, unless that pass is dropped" with scenarios {
-  with_data(() => {
-    time = now() + 3600
-    _ = book(1, "a {time},0,1000 {time + 10},4000,1000")
-    _ = book(2, "b {time + 20},9000,1000")
-    first = "pass 1 a {time} {time + 10} upright 0\n"
-    both = "passes 2\n{first}pass 2 b {time + 20} {time + 20} upright 0\n"
-    kill()
-    start_server("--azimuth-speed 500")
-    expect ask("list") == both
-
-    kill()
-    expect failed_start("--azimuth-speed 499").ends_with("can't follow or reach pass 2\n")
-    expect failed_start("--azimuth-speed 399 --drop 2").ends_with("can't follow or reach pass 1\n")
-    start_server()
-    expect ask("list") == both
-
-    since = checkpoint()
-    kill()
-    start_server("--azimuth-speed 499 --drop 2 --drop 7")
-    expect since.log_lines() == [
-      "info: booking dropped id=2",
-      "warn: drop ignored, since it isn't booked id=7",
-      "info: passes restored count=1",
-    ]
-
-    expect ask("list") == "passes 1\n{first}"
-    power_loss()
-    start_server()
-    expect ask("list") == "passes 1\n{first}"
-    _ = book(3, "c {time + 600},0,1000")
-  })
-}
-
-test "a pass that's dropped while it's under way leaves the dish where it is" with scenarios {
-  with_data(() => {
-    time = now()
-    _ = book(1, "a {time + 10},0,1000 {time + 30},2000,3000")
-    kill()
-    wait_until(time + 15)
-    start_server("--drop 1")
-    stay_down(time + 20, time + 40)
-    expect ask("position") == "position {time + 40},500,1500 idle\n"
-  })
-}
-
-test "a start drops nothing if its folder or its port is taken, or a pass is damaged"
-    with scenarios {
-  with_data(() => {
-    passes = book_a_b_and_c().list_of([1, 2, 3])
-    expect failed_start("--drop 1", port: 9000).contains("another server is using")
-    expect ask("list") == passes
-
-    send_sigterm()
-    holder = net.listen("127.0.0.1", 9000)
-    expect failed_start("--drop 1", port: 9000).contains("9000")
-    _ = take holder
-    start_server()
-    expect ask("list") == passes
-
-    send_sigterm()
-    change_a_byte("pass-1")
-    expect failed_start(each("", "--drop 2")).contains("damaged: data/pass-1")
-    change_a_byte("pass-1")
-    start_server()
-    expect ask("list") == passes
-  })
-}
-
-test "a start drops nothing if the disk fails, whichever sync is the first to" with scenarios {
-  with_data(() => {
-    passes = book_a_b_and_c().list_of([1, 2, 3])
-    kill()
-    var good_syncs = 0
-    loop {
-      set_disk_fault(:error_after(good_syncs), optional: true)
-      server = start_process("--drop 1")
-      code = server.wait_for_exit(5s) else break
-      expect code == 1 and not server.stderr().contains("dropped")
-
-      set_disk_fault(:ok)
-      start_server()
-      expect ask("list") == passes
-      kill()
-      good_syncs += 1
-    }
-
-    expect good_syncs >= 2 and ask("list").starts_with("passes 2\n")
-  })
-}
-
-// The pass with this name is a single point, at this time.
-fn is_listed(passes: Str, name: Str, time: Int) -> Bool {
-  passes.contains(" {name} {time} {time} upright 0\n")
-}
-
-test "whatever fails, clients that act at once were told the truth" with scenarios {
-  with_data(() => {
-    time = now() + 86_400
-    kept_key = book(1, "kept {time},0,1000")
-    gone_key = book(2, "gone {time + 100},0,1000")
-    lines: List<Text> = [
-      "book ann {time + 200},0,1000",
-      "book bob {time + 300},0,1000",
-      "cancel 2 {gone_key}",
-    ]
-    replies = simulate(except: [:clock_jump], () => {
-      tasks.map_index(3, i => ask(lines[i], connection: "client-{i}", timeout: 20s))
-    })
-
-    // What's listed now has to last too, even if it rests on a sync that failed.
-    passes = ask("list")
-    power_loss()
-    start_server()
-    expect ask("list") == passes and is_listed(passes, "kept", time)
-
-    if replies[2] != "" {
-      expect replies[2]
-        == if is_listed(passes, "gone", time + 100) { "not_saved 2\n" } else { "canceled 2\n" }
-    }
-
-    // No id has been left free for a later pass.
-    ids = passes.lines()[1..].filter_map(line => line.words().get(1)?.to_int())
-    _ = book(max(ids.max() else 0, 2) + 1, "last {time + 400},0,1000")
-
-    for i, name in ["ann", "bob"] {
-      start = time + 200 + 100 * i
-      match replies[i].words().list() {
-        ["booked", id, "upright", "0", key] => {
-          expect passes.contains("pass {id} {name} {start} {start} upright 0\n")
-          expect ask("plan {id}") == "plan {id} {start},0,1000\n"
-          expect ask("cancel {id} {key}") == "canceled {id}\n"
-        }
-        ["rejected", "not_saved"] => expect not is_listed(passes, name, start)
-        else => expect replies[i] == ""
-      }
-    }
-
-    expect ask("cancel 1 {kept_key}") == "canceled 1\n"
-  })
-}
-
-test "whatever fails during a start, no other pass is lost" with scenarios {
-  with_data(() => {
-    others = book_a_b_and_c().list_of([2, 3])
-    kill()
-    simulate(except: [:clock_jump], () => start_server("--drop 1 --azimuth-speed 500"))
-
-    // The port opens before the start is saved, so it takes an answer to show that that's done.
-    expect ask("list", connection: "ann", timeout: 20s) == others
-    power_loss()
-    start_server()
-    expect ask("list") == others
-  })
 }
 
 test "a shutdown lets a save that's under way finish, and exits with 0" with scenarios {
@@ -485,38 +189,10 @@ pub fn expect_positions(time: Int, positions: [(Int, Str)]) {
   close("watcher")
 }
 
-// What the server left on its disk before it had --park, once it had booked pass A for this time.
-const old_pass_time = 1_799_338_788
-const old_key = "58d85e53867e226e603e227e86a9e5f3"
-
-const old_index =
-  "843d0da645339d93d7820718d8c6828c2f40c800001b14ad3f6b4101828c2f40c819580219580201ed70c1c7"
-
-const old_pass = "86431bdf304943d85d79a099cba2020718d8c6828c2f40c819b0041970171b24bb3f6b828c2f40c8"
-  + "19b00419581b1b2ebb3f6b4161000158203538643835653533383637653232366536303365323237"
-  + "6538366139653566330085ba3c23"
-
-test "a folder from before there was parking still opens" with scenarios {
-  with_data(() => {
-    time = old_pass_time
-    move_clock(Duration.from_seconds(time - 200 - now()))
-    kill()
-    for (name, hex) in [("schedule", old_index[..]), ("pass-1", old_pass[..])] {
-      scenarios.write_file("data/{name}", codec.from_hex(hex) else panic("it's hex"))
-    }
-
-    wait_until(time - 100)
-    start_server("--park 0,9000")
-    expect ask("list") == "passes 1\npass 1 a {time} {time + 10} upright 0\n"
-    expect_positions(time, [(-99, "5400,1800 parking")])
-    expect ask("cancel 1 {old_key}") == "canceled 1\n"
-  })
-}
-
 // `listed` has the line that `list` gives for each pass, and `book_d` would book a fourth.
-type ThreePasses { time: Int, keys: List<Text>, listed: List<Text>, book_d: Text }
+pub data ThreePasses { time: Int, keys: List<Text>, listed: List<Text>, book_d: Text }
 
-fn book_a_b_and_c() -> ThreePasses {
+pub fn book_a_b_and_c() -> ThreePasses {
   time = now() + 3600
   var keys = List<Text>(), listed = List<Text>()
   for i, (name, direction) in [("a", "9000,1000"), ("b", "27000,2000"), ("c", "0,3000")] {
@@ -528,36 +204,8 @@ fn book_a_b_and_c() -> ThreePasses {
   ThreePasses { time, keys, listed, book_d: "book d {time + 1800},0,1000" }
 }
 
-fn ThreePasses.list_of(self, ids: [Int]) -> Text {
+pub fn ThreePasses.list_of(self, ids: [Int]) -> Text {
   "passes {ids.size}\n" + ids.map(id => @listed[id - 1]).join("")
-}
-
-test "nothing is saved while the folder is away, and the server goes on" with scenarios {
-  with_data(() => {
-    passes = book_a_b_and_c()
-    before = files_in("data")
-    io.rename("data", "old")
-    is_copied = each(true, false)
-    if is_copied { copy_files("old", "data") }
-
-    since = checkpoint()
-    expect ask(passes.book_d) == "rejected not_saved\n"
-    expect ask("book e {passes.time},9000,1000") == "rejected collides 1\n"
-    expect ask("cancel 1 {passes.keys[0]}") == "not_saved 1\n"
-    expect since.log_lines().count(line => line.contains("the folder that the server started on"))
-      == 2
-    expect ask("list") == passes.list_of([1, 2, 3])
-    expect_positions(passes.time, [(-3500, "9000,1000 waiting 1"), (-3499, "9000,1000 waiting 1")])
-    expect files_in("old") == before
-    expect if is_copied { files_in("data") == before } else { not io.exists("data") }
-
-    io.remove_tree("data")
-    io.rename("old", "data")
-    expect ask(passes.book_d).starts_with("booked 4 ")
-    kill()
-    start_server()
-    expect ask("list").starts_with("passes 4\n")
-  })
 }
 
 fn read_to_end(connection: Str) -> Text {
@@ -691,7 +339,7 @@ fn saved_file(name: Str) -> List<u8> {
 fn cut_short(name: Str) { scenarios.write_file("data/{name}", saved_file(name)[..20]) }
 
 // Doing this again puts the file right.
-fn change_a_byte(name: Str) {
+pub fn change_a_byte(name: Str) {
   var contents = saved_file(name)
   contents[contents.size / 2] ^= 1
   scenarios.write_file("data/{name}", contents)
@@ -722,16 +370,6 @@ test "a damaged or missing pass can be dropped, and the dish goes as if it had b
     for id in 2..=3 {
       expect ask("cancel {id} {passes.keys[id - 1]}") == "canceled {id}\n"
     }
-  })
-}
-
-test "the dish heads for an intact pass until the start that drops it" with scenarios {
-  with_data(() => {
-    _ = book_a_b_and_c()
-    send_sigterm()
-    wait_until(now() + 120)
-    start_server("--drop 1")
-    expect ask("position").ends_with(",9000,1000 slewing 2\n")
   })
 }
 
