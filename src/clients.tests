@@ -1,4 +1,4 @@
-// The rest of this module is tested through the whole server, in main.tests.
+// The rest of this module is tested through the whole server, in src/scenes.
 import server/scenarios
 
 test "a client is forgotten once its connection has closed" with scenarios {

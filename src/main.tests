@@ -1,8 +1,13 @@
-// These tests run the real main on a simulated network and clock.
+// Helpers for the scenes, which run the real main on a simulated network, disk and clock.
+//
+// The scenes are in src/scenes, a file for each subject. A helper stays at the top of its subject's
+// file until a second file needs it, and then comes here.
 import net
 import server/scenarios { checkpoint, close, kill, wait, write_bytes }
 import ./motion { Waypoint }
 import ./samples { at }
+
+// ---- Starting the server ----
 
 const server_port = 8090
 
@@ -48,24 +53,24 @@ pub fn failed_start(
   result.stderr
 }
 
-// Sends text on the named connection, which stays open, and returns what arrives within a second.
-pub fn send(connection: Str, text: Str) -> Text {
-  write_bytes(connection, text, 1s).bytes().utf8_lossy()
+// Kills the server at one second, and starts it with the default options at another.
+pub fn stay_down(from: Int, until: Int) {
+  wait_until(from)
+  kill()
+  wait_until(until)
+  start_server()
 }
 
-// Opens a bare socket, for a test that has to choose when it reads or half closes.
-pub fn connect() -> net.Conn { net.connect("127.0.0.1", server_port) }
+// ---- Time ----
 
 pub fn now() -> Int { checkpoint().at / 1000 }
 
-pub fn format_points(points: [Waypoint]) -> Text {
-  points
-    .map(point => "{point.time},{point.direction.azimuth},{point.direction.elevation}")
-    .join(" ")
-}
+// Waits until just after the start of that second.
+pub fn wait_until(time: Int) { wait_until_ms(time * 1000 + 50) }
 
-// Returns the command that books these points under the name ISS.
-pub fn book_line(points: [Waypoint]) -> Text { "book ISS {format_points(points)}\n" }
+pub fn wait_until_ms(ms: Int) { wait(Duration.from_ms(ms - checkpoint().at)) }
+
+// ---- Talking to the server ----
 
 // Sends one line on a new connection, since an old one doesn't outlast a restart. The reply is
 // empty if the server goes away first.
@@ -75,37 +80,9 @@ pub fn ask(line: Str, connection: Str = "once", timeout: Duration = 1s) -> Text 
   reply
 }
 
-// Books a name and its points, and returns the key. The pass has to get this id, and any MODE and
-// SKIPPED that are given.
-pub fn book(id: Int, pass: Str, mode_and_skipped: Str? = none) -> Text {
-  reply = ask("book {pass}")
-  expect reply.starts_with("booked {id} ")
-  if mode_and_skipped is some(words) { expect reply.starts_with("booked {id} {words} ") }
-  last_word(reply)
-}
-
-// Waits until just after the start of that second.
-pub fn wait_until(time: Int) { wait_until_ms(time * 1000 + 50) }
-
-pub fn wait_until_ms(ms: Int) { wait(Duration.from_ms(ms - checkpoint().at)) }
-
-// A low satellite that goes from east to west through the zenith, with a point every 30 seconds.
-pub fn sparse_overhead_pass(start: Int) -> List<Waypoint> {
-  [
-    at(start, 9000, 5000),
-    at(start + 30, 9000, 7500),
-    at(start + 60, 27_000, 7500),
-    at(start + 90, 27_000, 5000),
-  ]
-}
-
-pub fn last_word(line: Str) -> Text { line.words().last() else panic("the line is blank") }
-
-// Books pass 1, and returns the reply to `plan 1`, which is about as much as a socket holds.
-pub fn book_longest_pass(start: Int) -> Text {
-  points = List.filled_by(3600, i => at(start + i, i, 0))
-  _ = send("ann", book_line(points))
-  "plan 1 {format_points(points)}\n"
+// Sends text on the named connection, which stays open, and returns what arrives within a second.
+pub fn send(connection: Str, text: Str) -> Text {
+  write_bytes(connection, text, 1s).bytes().utf8_lossy()
 }
 
 // With any longer timeout, this would read until the server had nothing left to send.
@@ -116,12 +93,8 @@ pub fn send_without_reading(connection: Str, text: Str) {
 // This only listens, so it doesn't count as traffic.
 pub fn is_closed(connection: Str) -> Bool { write_bytes(connection, "", 1s).is_closed() }
 
-pub fn stay_down(from: Int, until: Int) {
-  wait_until(from)
-  kill()
-  wait_until(until)
-  start_server()
-}
+// Opens a bare socket, for a test that has to choose when it reads or half closes.
+pub fn connect() -> net.Conn { net.connect("127.0.0.1", server_port) }
 
 // Each is a number of seconds after `time`, and what a watcher and `position` both get then.
 pub fn expect_positions(time: Int, positions: [(Int, Str)]) {
@@ -137,9 +110,54 @@ pub fn expect_positions(time: Int, positions: [(Int, Str)]) {
   close("watcher")
 }
 
+pub fn last_word(line: Str) -> Text { line.words().last() else panic("the line is blank") }
+
+// Returns the second word of each line that begins with this one.
+pub fn ids_after(word: Str, lines: Str) -> List<Int> {
+  lines.lines().filter_map(line => line.strip_prefix("{word} ")?.words().first()?.to_int())
+}
+
+// ---- Passes ----
+
+// Books a name and its points, and returns the key. The pass has to get this id, and any MODE and
+// SKIPPED that are given.
+pub fn book(id: Int, pass: Str, mode_and_skipped: Str? = none) -> Text {
+  reply = ask("book {pass}")
+  expect reply.starts_with("booked {id} ")
+  if mode_and_skipped is some(words) { expect reply.starts_with("booked {id} {words} ") }
+  last_word(reply)
+}
+
+// Returns the command that books these points as ISS, for a test that has to `send` it itself.
+pub fn book_line(points: [Waypoint]) -> Text { "book ISS {format_points(points)}\n" }
+
+pub fn format_points(points: [Waypoint]) -> Text {
+  points
+    .map(point => "{point.time},{point.direction.azimuth},{point.direction.elevation}")
+    .join(" ")
+}
+
+// A low satellite that goes from east to west through the zenith, with a point every 30 seconds.
+pub fn sparse_overhead_pass(start: Int) -> List<Waypoint> {
+  [
+    at(start, 9000, 5000),
+    at(start + 30, 9000, 7500),
+    at(start + 60, 27_000, 7500),
+    at(start + 90, 27_000, 5000),
+  ]
+}
+
+// Books pass 1, and returns the reply to `plan 1`, which is about as much as a socket holds.
+pub fn book_longest_pass(start: Int) -> Text {
+  points = List.filled_by(3600, i => at(start + i, i, 0))
+  _ = send("ann", book_line(points))
+  "plan 1 {format_points(points)}\n"
+}
+
 // `listed` has the line that `list` gives for each pass, and `book_d` would book a fourth.
 pub data ThreePasses { time: Int, keys: List<Text>, listed: List<Text>, book_d: Text }
 
+// Books passes 1 to 3, which are ten minutes apart. The first is at `time`, an hour from now.
 pub fn book_a_b_and_c() -> ThreePasses {
   time = now() + 3600
   var keys = List<Text>(), listed = List<Text>()
@@ -156,10 +174,7 @@ pub fn ThreePasses.list_of(self, ids: [Int]) -> Text {
   "passes {ids.size}\n" + ids.map(id => @listed[id - 1]).join("")
 }
 
-// Returns the second word of each line that begins with this one.
-pub fn ids_after(word: Str, lines: Str) -> List<Int> {
-  lines.lines().filter_map(line => line.strip_prefix("{word} ")?.words().first()?.to_int())
-}
+// ---- The folder ----
 
 pub fn saved_file(name: Str) -> List<u8> {
   scenarios.read_file_bytes("data/{name}") else panic("there's no such file")
