@@ -1,5 +1,6 @@
-import ./direction { Azimuth }
-import ./samples { at, flyover, saved_pass, slow_speeds, straight_up, usual_speeds }
+import ./samples {
+  Step, at, flyover, points_after, saved_pass, slow_speeds, straight_up, usual_speeds,
+}
 
 fn new_mount() -> Mount { Mount(usual_speeds, 1500, none, 0) }
 
@@ -170,10 +171,6 @@ test "a pass isn't restored unless the dish is on it, or can get to its start" {
   expect restore([saved_pass(1, [at(5, 35_900, 0), at(15, 100, 0)])]).activity() == :tracking(1)
 }
 
-type Delay = Int where 1 <= it <= 250
-type Height = Int where 0 <= it <= 9000
-type Step = book(List<(Delay, Azimuth, Height)>) | cancel(u8) | wait(Delay)
-
 test "the dish moves the same way however seldom it's looked at" (
   steps: List<Step>,
   park: Direction?,
@@ -184,12 +181,7 @@ test "the dish moves the same way however seldom it's looked at" (
   for step in steps {
     match step {
       :book(moves) => {
-        var points = List<Waypoint>(), time = now
-        for (delay, azimuth, height) in moves {
-          time += delay
-          points.push(at(time, azimuth, height))
-        }
-
+        points = points_after(now, moves)
         _ = watched.book_points(points) catch _ { continue }
         _ = unwatched.book_points(points)
       }

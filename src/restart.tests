@@ -1,5 +1,4 @@
-import ./direction { Azimuth }
-import ./samples { at, saved_pass, slow_speeds, straight_up, usual_speeds }
+import ./samples { Step, at, points_after, saved_pass, slow_speeds, straight_up, usual_speeds }
 import ./track { Track }
 
 // Pass 1 turns the azimuth at 400 a second, and getting from there to pass 2 takes 500 a second.
@@ -96,10 +95,6 @@ test "of two saved passes that don't fit together, either can be dropped, even o
   expect resume(saved, usual_speeds, 1500, none, 200, [dropped]).dropped == [dropped]
 }
 
-type Delay = Int where 1 <= it <= 250
-type Height = Int where 0 <= it <= 9000
-type Step = book(List<(Delay, Azimuth, Height)>) | cancel(u8) | wait(Delay)
-
 fn snapshot_of(running: Mount) -> Snapshot {
   Snapshot {
     speeds: running.schedule.speeds,
@@ -120,12 +115,7 @@ test "a restart gives just the mount that there'd have been without it" (
   for step in steps {
     match step {
       :book(moves) => {
-        var points = List<Waypoint>(), time = now
-        for (delay, azimuth, height) in moves {
-          time += delay
-          points.push(at(time, azimuth, height))
-        }
-
+        points = points_after(now, moves)
         booking = running.offer("sat", "key", Track(points)) catch _ { continue }
         running.accept(booking)
         saved = snapshot_of(running)

@@ -38,6 +38,23 @@ pub fn saved_pass(id: Int, take commands: List<Waypoint>) -> SavedPass {
   SavedPass { id, name: "sat-{id}", key: "key-{id}", commands, is_flipped: false, skipped: 0 }
 }
 
+pub type Delay = Int where 1 <= it <= 250
+pub type Height = Int where 0 <= it <= 9000
+
+// One step in a generated history of a mount.
+pub type Step = book(List<(Delay, Azimuth, Height)>) | cancel(u8) | wait(Delay)
+
+// Returns a point for each move, which comes that many seconds after the one before.
+pub fn points_after(start: Int, moves: [(Delay, Azimuth, Height)]) -> List<Waypoint> {
+  var points = List<Waypoint>(), time = start
+  for (delay, azimuth, height) in moves {
+    time += delay
+    points.push(at(time, azimuth, height))
+  }
+
+  points
+}
+
 pub fn files_in(folder: Path) -> List<(Text, List<u8>)> {
   io.list_names(folder).map(name => (name, io.read("{folder}/{name}")))
 }
