@@ -1,7 +1,9 @@
 // Booking and listing passes, and the reasons for a rejection.
 import tasks
 import server/scenarios { checkpoint, write_bytes }
-import ../main { book_line, format_points, now, send, wait_until, with_server }
+import ../main {
+  ask, book_a_b_and_c, book_line, format_points, now, send, wait_until, with_data, with_server,
+}
 import ../samples { at, flyover }
 
 with scenarios
@@ -68,6 +70,22 @@ test "a bad booking is rejected and logged, and the connection stays open" {
     }
 
     expect since.log_lines().count(line => line.contains("booking rejected")) == 9
+  })
+}
+
+test "a booking with two things wrong is rejected for the one that's checked first" {
+  with_data(() => {
+    time = book_a_b_and_c().time
+    for (pass, reason) in [
+      ("1,2,3 oops", "bad_name"),
+      ("x {time},0,9001 {time},0,0", "bad_point"),
+      ("x {time},0,0 {time + 90_000},0,0 {time + 90_000},0,0", "out_of_order"),
+      ("x {time - 7200},0,0 {time + 90_000},0,0", "too_long"),
+      ("x {time - 7200},0,0 {time - 7199},601,0", "too_soon"),
+      ("x {time},0,0 {time + 1},601,0", "too_fast"),
+    ] {
+      expect ask("book {pass}") == "rejected {reason}\n"
+    }
   })
 }
 

@@ -1,6 +1,8 @@
 // A clock that jumps ahead, or is set back.
 import server/scenarios { kill, move_clock, wait }
-import ../main { ask, book, book_line, now, send, start_server, wait_until, with_data, with_server }
+import ../main {
+  ask, book, book_a_b_and_c, book_line, now, send, start_server, wait_until, with_data, with_server,
+}
 import ../samples { at }
 
 with scenarios
@@ -42,5 +44,22 @@ test "a restart cures a clock that had jumped ahead, and keeps what was booked" 
     expect ask("position") == "position {time - 3000},0,1000 waiting 1\n"
     expect ask("list") == "passes 1\npass 1 late {time + 86_400} {time + 86_400} upright 0\n"
     _ = book(2, "a {time},0,1000", "upright 0")
+  })
+}
+
+test "a restart brings back the passes that the clock jumped over, unless a change was saved" {
+  with_data(() => {
+    passes = book_a_b_and_c()
+    move_clock(3900s)
+    expect ask("list") == passes.list_of([2, 3])
+    move_clock(-3900s)
+    expect ask("list") == passes.list_of([2, 3])
+    expect ask("book x {passes.time - 600},0,1000") == "rejected too_soon\n"
+
+    is_canceled = each(false, true)
+    if is_canceled { expect ask("cancel 3 {passes.keys[2]}") == "canceled 3\n" }
+    kill()
+    start_server()
+    expect ask("list") == if is_canceled { passes.list_of([2]) } else { passes.list_of([1, 2, 3]) }
   })
 }

@@ -3,7 +3,8 @@ import error
 import tasks
 import server/scenarios { close, wait, write_bytes }
 import ../main {
-  book_longest_pass, connect, is_closed, now, send, send_without_reading, with_server,
+  ask, book, book_a_b_and_c, book_longest_pass, connect, is_closed, now, send, send_without_reading,
+  with_data, with_server,
 }
 
 with scenarios
@@ -12,6 +13,25 @@ test "a command may arrive in pieces, or with others" {
   with_server(() => {
     expect send("ann", "posi") == ""
     expect send("ann", "tion\nposition\nposition\n").count("position ") == 3
+  })
+}
+
+test "extra spaces, leading zeros and a needless unwatch do no harm" {
+  with_data(() => {
+    time = book_a_b_and_c().time
+    expect ask("unwatch") == "not_watching\n"
+    expect ask("  plan \t 002  ") == "plan 2 {time + 600},27000,2000\n"
+    _ = book(4, "d {time + 1800},00100,01000")
+    expect ask("plan 4") == "plan 4 {time + 1800},100,1000\n"
+    expect ask("plan 0") == "unknown 0\n"
+  })
+}
+
+test "capitals, a sign or a missing word make a bad command" {
+  with_data(() => {
+    _ = book_a_b_and_c()
+    reply = write_bytes("ann", each("LIST\n", "plan -1\n", "cancel 1\n"), 1s)
+    expect reply.bytes() == "error bad_command\n" and reply.is_closed()
   })
 }
 

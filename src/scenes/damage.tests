@@ -128,6 +128,34 @@ test "whatever befalls some passes, dropping those brings back all the others" (
   })
 }
 
+test "of two passes from different folders that don't fit together, either can be dropped" {
+  with_data(() => {
+    passes = book_a_b_and_c()
+    time = passes.time
+    send_sigterm()
+    io.rename("data", "first")
+    start_server()
+    _ = book(1, "x {time + 5000},0,1000")
+    _ = book(2, "y {time},0,1000")
+    send_sigterm()
+    io.copy_file("data/pass-2", "first/pass-2")
+    io.remove_tree("data")
+    io.rename("first", "data")
+
+    refusal = "what's saved is damaged: pass-2 doesn't fit with the rest "
+      + "(--drop 2 would give that pass up)"
+    for options in ["", "--drop 3"] { expect failed_start(options) == "error: {refusal}\n" }
+
+    if each(true, false) {
+      start_server("--drop 1")
+      expect ask("list") == "passes 2\npass 2 y {time} {time} upright 0\n{passes.listed[2]}"
+    } else {
+      start_server("--drop 2")
+      expect ask("list") == passes.list_of([1, 3])
+    }
+  })
+}
+
 test "no drop gets past a damaged index" {
   with_data(() => {
     _ = book_a_b_and_c()
@@ -248,5 +276,52 @@ test "a folder with nothing but a file called pass-0 is a new one" {
     scenarios.write_file("data/pass-0", "text")
     start_server()
     expect ask("list") == "passes 0\n" and scenarios.read_file("data/pass-0") == "text"
+  })
+}
+
+test "a start names a newer file before a damaged pass, and that before speeds that are too slow" {
+  with_data(() => {
+    passes = book_a_b_and_c()
+    send_sigterm()
+    whole = saved_file("pass-1")
+    cut_short("pass-1")
+    scenarios.write_file("data/pass-9", "text")
+    expect failed_start("--azimuth-speed 1")
+      == "error: the file data/pass-9 is newer than data/schedule "
+        + "(a backup has to be put into an empty folder)\n"
+
+    scenarios.remove_file("data/pass-9")
+    expect failed_start("--azimuth-speed 1")
+      == "error: what's saved is damaged: data/pass-1 is missing or has been changed "
+        + "(--drop 1 would give that pass up)\n"
+    expect failed_start("--azimuth-speed 1 --drop 1")
+      == "error: at these speeds the mount can't follow or reach pass 2\n"
+
+    scenarios.write_file("data/pass-1", whole)
+    start_server()
+    expect ask("list") == passes.list_of([1, 2, 3])
+  })
+}
+
+test "a start logs a pass that it clears away, then each drop once, and then the count" {
+  with_data(() => {
+    passes = book_a_b_and_c()
+    old_schedule = saved_file("schedule")
+    expect ask(passes.book_d).starts_with("booked 4 ")
+    send_sigterm()
+    scenarios.write_file("data/schedule", old_schedule)
+    cut_short("pass-1")
+
+    since = checkpoint()
+    start_server("--drop 3 --drop 4 --drop 1 --drop 3")
+    expect since.log_lines() == [
+      `warn: pass not restored, since it isn't in the schedule name="d" id=4`,
+      "info: booking dropped id=3",
+      "warn: drop ignored, since it isn't booked id=4",
+      "info: booking dropped id=1",
+      "info: passes restored count=1",
+    ]
+
+    expect io.list_names("data") == ["pass-2", "schedule"]
   })
 }

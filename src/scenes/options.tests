@@ -1,6 +1,7 @@
 // The options: their defaults, and the values that are refused.
+import io
 import server/scenarios
-import ../main { book, book_line, expect_positions, failed_start, now, send, with_server }
+import ../main { ask, book, book_line, expect_positions, failed_start, now, send, with_server }
 import ../samples { at, flyover }
 
 with scenarios
@@ -29,6 +30,28 @@ test "the options set the mount's limits" {
     expect send("ann", book_line(flyover(time, 8800))) == "rejected too_fast\n"
     expect send("ann", book_line([at(time, 0, 0), at(time + 1, 0, 201)])) == "rejected too_fast\n"
     _ = book(1, "ISS {time},0,0 {time + 1},1000,200")
+  })
+}
+
+test "the speeds and the keyhole may be at the ends of their ranges" {
+  with_server("--azimuth-speed 18000 --elevation-speed 1 --keyhole 9000", () => {
+    time = now() + 3600
+    _ = book(1, "x {time},0,0 {time + 1},0,5000 {time + 2},18000,2", "upright 1")
+    expect ask("plan 1") == "plan 1 {time},0,0 {time + 2},18000,2\n"
+  })
+}
+
+test "a bad option is named, and no folder is made" {
+  with_server(() => {
+    for (option, value) in [
+      ("--azimuth-speed", "0"),
+      ("--elevation-speed", "18001"),
+      ("--keyhole", "9001"),
+      ("--drop", "x"),
+    ] {
+      refusal = failed_start("{option} {value}", folder: "new", port: 9000, exit_code: 2)
+      expect refusal.lines()[0].contains(option) and not io.exists("new")
+    }
   })
 }
 

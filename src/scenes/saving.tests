@@ -3,8 +3,8 @@ import io
 import tasks
 import server/scenarios { checkpoint, kill, power_loss, set_disk_fault, wait, write_bytes }
 import ../main {
-  ask, book, book_a_b_and_c, expect_positions, format_points, now, send, sparse_overhead_pass,
-  start_server, wait_until, with_data, with_server,
+  ask, book, book_a_b_and_c, expect_positions, format_points, ids_after, now, send,
+  sparse_overhead_pass, start_server, wait_until, with_data, with_server,
 }
 import ../samples { copy_files, files_in }
 
@@ -41,6 +41,18 @@ test "bookings, cancels, keys and ids outlast a power cut" {
 
     expect ask("list") == "passes 0\n"
     _ = book(4, "a {time},0,1000")
+  })
+}
+
+test "passes that were booked out of order come back earliest first" {
+  with_data(() => {
+    passes = book_a_b_and_c()
+    _ = book(4, "d {passes.time + 300},0,1000")
+    expect ask("cancel 2 {passes.keys[1]}") == "canceled 2\n"
+    _ = book(5, "e {passes.time + 900},0,1000")
+    kill()
+    start_server()
+    expect ids_after("pass", ask("list")) == [1, 4, 5, 3]
   })
 }
 
