@@ -1,24 +1,18 @@
 // What a start makes of the mount that was saved, given the clock and the options that it has.
+import ./damage { BadPass, Damage }
 import ./direction { Direction }
 import ./motion { Second, Speeds, Waypoint, is_within_limits }
 import ./mount { Mount, Snapshot }
 import ./plan { Keyhole }
 import ./schedule { SavedPass }
-import ./store { drop_advice, pass_name }
 
 // `dropped` has the ids of the dropped passes that would have come back, or stopped the start.
 pub data Resumed { mount: Mount, dropped: List<Int> }
 
-pub type Refusal = damaged(id: Int) | too_slow(id: Int)
+pub data TooSlow { id: Int }
 
-Refusal is Shown {
-  fn text(self) -> LogLine {
-    match self {
-      :damaged(id) =>
-        "what's saved is damaged: {pass_name(id)} doesn't fit with the rest ({drop_advice(id)})"
-      :too_slow(id) => "at these speeds the mount can't follow or reach pass {id}"
-    }
-  }
+TooSlow is Shown {
+  fn text(self) -> LogLine { "at these speeds the mount can't follow or reach pass {@id}" }
 }
 
 pub fn resume(
@@ -28,7 +22,7 @@ pub fn resume(
   park: Direction?,
   now: Second,
   drops: [Int],
-) -> Resumed fails Refusal {
+) -> Resumed fails Damage | TooSlow {
   // What comes back is every pass that's neither over nor dropped, just as it was, and no other.
   claim if succeeds {
     result.mount.schedule.bookings.map(booking => booking.saved())
@@ -38,7 +32,12 @@ pub fn resume(
   }
 
   // A pass that's dropped is never what stops the start.
-  claim if fails :damaged(id) | :too_slow(id) { not drops.has(id) }
+  claim if fails TooSlow { id } { not drops.has(id) }
+  claim if fails Damage(damage) {
+    damage is :bad_passes(passes)
+      and passes.size >= 1
+      and every pass in passes { not drops.has(pass.id) }
+  }
 
   // Ids go on from where they were, and the new clock and options apply.
   claim if succeeds {
@@ -81,17 +80,20 @@ pub fn resume(
   }
 
   snapshot = Snapshot { speeds, park, dish, last_id, passes: kept }
-  restored = Mount.restore(snapshot, keyhole) catch misfit { fail Refusal.too_slow(misfit.id) }
+  restored = Mount.restore(snapshot, keyhole) catch misfit { fail TooSlow { id: misfit.id } }
   Resumed { mount: restored, dropped }
 }
 
 // Returns where the dish would be if the server had kept running.
-fn carry_on(saved: Snapshot, keyhole: Keyhole, now: Second) -> Waypoint fails Refusal {
+fn carry_on(saved: Snapshot, keyhole: Keyhole, now: Second) -> Waypoint fails Damage {
   claim if succeeds {
     result.time == max(saved.dish.time, now) and is_within_limits(saved.speeds, saved.dish, result)
   }
 
-  var running = Mount.restore(saved, keyhole) catch misfit { fail Refusal.damaged(misfit.id) }
+  var running = Mount.restore(saved, keyhole) catch misfit {
+    fail Damage.bad_passes([BadPass { id: misfit.id, fault: :misfit }])
+  }
+
   running.advance(now)
   running.dish
 }

@@ -49,19 +49,19 @@ test "the dish goes by the old park direction, or the lack of one, until the res
 
 test "speeds that are too slow are refused, with the earliest pass that they'd lose" {
   expect resume_at(60, 500).ids() == [1, 2]
-  expect resume_at(60, 499) fails :too_slow(2)
-  expect resume_at(60, 399) fails :too_slow(1)
+  expect resume_at(60, 499) fails TooSlow { id: 2 }
+  expect resume_at(60, 399) fails TooSlow { id: 1 }
 
   // The dish has 4400 to go in 9 seconds.
   expect resume_at(111, 489).ids() == [2]
-  expect resume_at(111, 488) fails :too_slow(2)
+  expect resume_at(111, 488) fails TooSlow { id: 2 }
 }
 
 test "a pass is dropped where the dish has got to, before the speeds are checked" {
   resumed = resume_at(105, 467, [1, 7])
   expect resumed.ids() == [2] and resumed.dropped == [1]
   expect resumed.mount.dish == at(105, 2000, 1000)
-  expect resume_at(105, 466, [1]) fails :too_slow(2)
+  expect resume_at(105, 466, [1]) fails TooSlow { id: 2 }
   expect resume_at(111, drops: [1]).dropped == []
 }
 
@@ -83,8 +83,9 @@ test "if the clock is behind, the dish parks from where the next pass needs it" 
 
 test "a pass that doesn't fit at the speeds that it was saved with is damage" {
   saved = Snapshot { ..two_passes(), speeds: Speeds { azimuth: 499, elevation: 600 } }
-  expect resume(saved, usual_speeds, 1500, none, 60, [3]) fails :damaged(2)
-  expect "{Refusal.damaged(2)}".contains("pass-2") and "{Refusal.damaged(2)}".contains("--drop 2")
+  damage = Damage.bad_passes([BadPass { id: 2, fault: :misfit }])
+  expect resume(saved, usual_speeds, 1500, none, 60, [3]) fails Damage(found) and found == damage
+  expect "{damage}".contains("pass-2") and "{damage}".contains("--drop 2")
 }
 
 test "of two saved passes that don't fit together, either can be dropped, even once it's over" {

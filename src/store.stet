@@ -1,19 +1,21 @@
 // The folder that keeps the bookings. Each pass has a file, which is written once. A small index
 // says which of them are booked, and a change is made by putting a new index in its place. So a
-// crash leaves all of a change or none, and any file that the index doesn't name is a leftover.
+// crash leaves all of a change or none.
+//
+// A pass's file that the index doesn't name is cleared away at the next save, if its pass is over,
+// canceled or dropped, or it has the next id, as a booking that was cut short would. One with a
+// later id stops the start. Files with other names aren't the server's, and are left alone.
 import bytes { Anywhere, Bytes }
 import crc
 import file_details
 import io
+import ./damage { BadPass, Damage, Fault }
 import ./direction { Direction }
+import ./file_names { draft_name, id_in, index_name, pass_name, undo_name }
 import ./motion { Speeds, Waypoint }
 import ./mount { LastId, Mount, Snapshot }
 import ./schedule { Booking, SavedPass }
 
-const index_name = "schedule"
-const draft_name = "schedule.new"
-const undo_name = "schedule.old"
-const pass_prefix = "pass-"
 const private_mode = 0o600
 
 // The ids are earliest pass first. The dish is as it was at the last change, and where it has gone
@@ -35,41 +37,6 @@ InUse is Shown {
   fn text(self) -> LogLine { "another server is using {@folder}" }
 }
 
-pub data Damaged { file: Text }
-
-Damaged is Shown {
-  fn text(self) -> LogLine {
-    "what's saved is damaged: {@file} is missing or has been changed"
-  }
-}
-
-pub data NewerThanIndex { file: Text, index: Text }
-
-NewerThanIndex is Shown {
-  fn text(self) -> LogLine {
-    "the file {@file} is newer than {@index} (a backup has to be put into an empty folder)"
-  }
-}
-
-// The passes that the index names, and that can't be read and weren't dropped.
-pub data LostPasses { passes: List<LostPass> }
-
-pub data LostPass { id: Int, cause: LogLine }
-
-LostPasses is Shown {
-  fn text(self) -> LogLine {
-    var line: LogLine = ""
-    for i, pass in @passes {
-      if i > 0 { line.add("; ") }
-      line.add("{pass.cause} ({drop_advice(pass.id)})")
-    }
-
-    line
-  }
-}
-
-pub fn drop_advice(id: Int) -> LogLine { "--drop {id} would give that pass up" }
-
 // The new index may or may not outlast a power cut. After any other failure, nothing has changed.
 pub data Unsure { cause: io.Error }
 
@@ -86,14 +53,6 @@ pub fn Store.open(path: Path) -> Store {
   Store { path, folder, lock, files }
 }
 
-pub fn pass_name(id: Int) -> Text { "{pass_prefix}{id}" }
-
-// Returns none for a name that the server would never give a pass's file.
-fn id_in(name: Str) -> Int? {
-  id = try (try name.strip_prefix(pass_prefix)).parse_digits(10)
-  if id > 0 and name == pass_name(id) { id } else { none }
-}
-
 // `given_up` has the ids of the dropped passes that couldn't be read. The snapshot is as if they
 // had been canceled at the last save.
 pub data Loaded { snapshot: Snapshot, given_up: List<Int> }
@@ -101,27 +60,25 @@ pub data Loaded { snapshot: Snapshot, given_up: List<Int> }
 // Returns none if nothing has ever been saved here.
 pub fn Store.load(self, drops: [Int]) -> Loaded? {
   if @files.is_empty() and not @folder.exists(index_name) { return none }
-  index = decode<Index>(@read(index_name)) else fail @damaged(index_name)
+  index =
+    @protect_and_read<Index>(index_name) else fail Damage.bad_index(@folder.name_of(index_name))
 
   // A booking that was cut short leaves a file with the next id. A later one means an old index.
-  if @files.keys().max() is some(highest) and highest > 0 and highest - 1 > index.last_id {
-    fail NewerThanIndex {
-      file: @folder.name_of(pass_name(highest)),
-      index: @folder.name_of(index_name),
-    }
+  if next_id(index.last_id) is some(next) and @files.keys().max() is some(last) and last > next {
+    fail Damage.newer_than_index(@folder.name_of(pass_name(last)), @folder.name_of(index_name))
   }
 
-  var passes = List<SavedPass>(), given_up = List<Int>(), lost = List<LostPass>()
+  var passes = List<SavedPass>(), given_up = List<Int>(), lost = List<BadPass>()
   for id in index.ids {
-    pass = @read_pass(id) catch LostPass(unread) {
-      if drops.has(id) { given_up.push(id) } else { lost.push(unread) }
+    pass = @load_pass(id) catch Fault(fault) {
+      if drops.has(id) { given_up.push(id) } else { lost.push(BadPass { id, fault }) }
       continue
     }
 
     passes.push(pass)
   }
 
-  if not lost.is_empty() { fail LostPasses { passes: lost } }
+  if not lost.is_empty() { fail Damage.bad_passes(lost) }
   Index { speeds, park, dish, last_id, .. } = index
   Loaded { snapshot: Snapshot { speeds, park, dish, last_id, passes }, given_up }
 }
@@ -131,36 +88,36 @@ pub data Unlisted { id: Int, name: Text? }
 
 // Returns the pass with the next id, if it has a file. The start's save will clear that away.
 pub fn Store.unlisted(self, started: Mount) -> Unlisted? {
-  id = try started.last_id.checked_add(1)
+  id = try next_id(started.last_id)
   if not @files.has(id) { return none }
-  pass = @read_pass(id) catch _ { return Unlisted { id, name: none } }
+  pass = @load_pass(id) catch _ { return Unlisted { id, name: none } }
   Unlisted { id, name: pass.name }
 }
 
-fn Store.read_pass(self, id: Int) -> SavedPass fails LostPass | io.Error {
+// Returns none if every id has been given out.
+fn next_id(last_id: LastId) -> Int? { last_id.checked_add(1) }
+
+fn Store.load_pass(self, id: Int) -> SavedPass fails Fault | io.Error {
   name = pass_name(id)
-  {
-    pass = decode<SavedPass>(@read(name)) else fail @damaged(name)
-    if pass.id != id { fail @damaged(name) }
-    pass
-  } catch e {
+  found = @protect_and_read<SavedPass>(name) catch e {
     // A shutdown says nothing about the file.
-    if e is io.Error(error) and error.reason is :canceled { fail error }
-    fail LostPass { id, cause: "{e}" }
+    if e.reason is :canceled { fail e }
+    fail Fault.unreadable("{e}")
   }
+
+  if take found is some(pass) and pass.id == id { return pass }
+  fail Fault.missing_or_changed(@folder.name_of(name))
 }
 
-fn Store.damaged(self, name: Str) -> Damaged { Damaged { file: @folder.name_of(name) } }
-
-fn Store.read(self, name: Str) -> List<u8> {
-  file = @folder.open(name) catch io.Error { reason: :missing, .. } { fail @damaged(name) }
-
-  // A file that was put back from a backup may have lost its mode.
+// Makes a file private, since one that was put back from a backup may have lost its mode, and then
+// reads its value. Returns none if it's missing, or isn't as it was written.
+fn Store.protect_and_read<T: Bytes<Anywhere> + Owned>(self, name: Str) -> T? {
+  file = @folder.open(name) catch io.Error { reason: :missing, .. } { return none }
   if (file_details.metadata_of(file).mode & 0o077) != 0 {
     file_details.set_metadata(@folder, name, mode: private_mode)
   }
 
-  file.read_all()
+  decode<T>(file.read_all())
 }
 
 // Saves the mount that a start has arrived at. A start that fails mustn't drop a pass, so the old
@@ -168,7 +125,7 @@ fn Store.read(self, name: Str) -> List<u8> {
 pub fn Store.save_start(edit self, started: Mount) {
   @check_path()
   if not @folder.exists(index_name) { return @commit(index_of(started)) }
-  @write(undo_name, @read(index_name))
+  @write(undo_name, @folder.open(index_name).read_all())
   @commit(index_of(started)) catch Unsure(unsure) {
     @folder.rename(undo_name, index_name, durable: false) catch _ { fail unsure }
     @folder.sync() catch _ { fail unsure }

@@ -101,7 +101,7 @@ test "an index from before two bookings is refused" {
   first_index = io.read("data/schedule")
   save_two_passes()
   io.save("data/schedule", first_index)
-  expect load() fails NewerThanIndex { file: "data/pass-2", index: "data/schedule" }
+  expect load() fails Damage.newer_than_index("data/pass-2", "data/schedule")
 }
 
 test "what a crash leaves of an unfinished booking isn't damage" {
