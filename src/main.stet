@@ -16,8 +16,8 @@ import ./mount { Mount }
 import ./owner { Requests }
 import ./plan { Keyhole }
 import ./protocol
-import ./restart { Resumed }
-import ./store { Loaded, Store, Unlisted }
+import ./restart { Loaded, Resumed }
+import ./store { Store, Unlisted }
 
 // Shares one simulated mount among tracking clients.
 data Options {
@@ -60,7 +60,7 @@ fn main() {
 
 fn serve(options: Options) {
   var store: Store? = if options.data is some(folder) { Store.open(folder.path()) } else { none }
-  var resumed = resume(store?.load(options.drop), options)
+  var resumed = resume(store?.load(), options)
   listener = net.listen(options.listen.host, options.listen.port)
 
   // This comes after all else that can fail, so that a start that fails changes nothing.
@@ -85,11 +85,9 @@ fn resume(take saved: Loaded?, options: Options) -> Resumed {
   speeds = Speeds { azimuth: options.azimuth_speed, elevation: options.elevation_speed }
   park = options.park?.direction
   now = owner.now()
-  Loaded { snapshot, given_up } = take saved
+  loaded = take saved
     else return Resumed { mount: Mount(speeds, options.keyhole, park, now), dropped: [] }
-  var resumed = restart.resume(snapshot, speeds, options.keyhole, park, now, options.drop)
-  resumed.dropped.extend(given_up)
-  resumed
+  restart.resume(loaded, speeds, options.keyhole, park, now, options.drop)
 }
 
 fn warn_of(pass: Unlisted) {

@@ -11,8 +11,17 @@ fn two_passes() -> Snapshot {
   Snapshot { speeds: usual_speeds, park: none, dish: at(50, 0, 0), last_id: 3, passes }
 }
 
+fn all_read(take snapshot: Snapshot) -> Loaded { Loaded { snapshot, unread: [] } }
+
 fn resume_at(now: Second, azimuth_speed: Int = 600, drops: [Int] = []) -> Resumed {
-  resume(two_passes(), Speeds { azimuth: azimuth_speed, elevation: 600 }, 1500, none, now, drops)
+  resume(
+    all_read(two_passes()),
+    Speeds { azimuth: azimuth_speed, elevation: 600 },
+    1500,
+    none,
+    now,
+    drops,
+  )
 }
 
 fn Resumed.ids(self) -> List<Int> { @mount.schedule.bookings.map(booking => booking.id) }
@@ -40,7 +49,7 @@ test "the dish goes by the old park direction, or the lack of one, until the res
 
   for (before, after, at_start, next) in cases {
     saved = Snapshot { ..two_passes(), park: before }
-    var resumed = resume(saved, usual_speeds, 1500, after, 125, [])
+    var resumed = resume(all_read(saved), usual_speeds, 1500, after, 125, [])
     expect resumed.mount.dish == at_start
     resumed.mount.advance(126)
     expect resumed.mount.dish == next
@@ -68,32 +77,45 @@ test "a pass is dropped where the dish has got to, before the speeds are checked
 test "if the clock is behind, every pass is kept, and the dish is where the next one needs it" {
   saved = Snapshot { ..two_passes(), dish: at(108, 3200, 1000) }
   (now, azimuth) = each((0, 0), (100, 0), (107, 2800))
-  resumed = resume(saved, usual_speeds, 1500, none, now, [])
+  resumed = resume(all_read(saved), usual_speeds, 1500, none, now, [])
   expect resumed.ids() == [1, 2] and resumed.mount.dish == at(now, azimuth, 1000)
-  expect resume(saved, usual_speeds, 1500, none, now, [1]).mount.dish == at(now, 9000, 1000)
-  expect resume(saved, usual_speeds, 1500, none, now, [1, 2]).mount.dish == at(now, 3200, 1000)
+  expect resume(all_read(saved), usual_speeds, 1500, none, now, [1]).mount.dish
+    == at(now, 9000, 1000)
+  expect resume(all_read(saved), usual_speeds, 1500, none, now, [1, 2]).mount.dish
+    == at(now, 3200, 1000)
 }
 
 test "if the clock is behind, the dish parks from where the next pass needs it" {
-  var resumed = resume(two_passes(), usual_speeds, 1500, straight_up, 10, [])
+  var resumed = resume(all_read(two_passes()), usual_speeds, 1500, straight_up, 10, [])
   expect resumed.mount.dish == at(10, 0, 1000) and resumed.mount.activity() == :parking
   resumed.mount.advance(11)
   expect resumed.mount.dish == at(11, 0, 1600)
 }
 
+test "a pass that couldn't be read has to be dropped, and then counts as dropped" {
+  lost = BadPass { id: 3, fault: :missing_or_changed("pass-3") }
+  loaded = Loaded { snapshot: two_passes(), unread: [lost] }
+  expect resume(loaded, usual_speeds, 1500, none, 60, [1]) fails Damage(found)
+    and found == :bad_passes([lost])
+
+  resumed = resume(loaded, usual_speeds, 1500, none, 60, [1, 3])
+  expect resumed.ids() == [2] and resumed.dropped.sorted() == [1, 3]
+}
+
 test "a pass that doesn't fit at the speeds that it was saved with is damage" {
   saved = Snapshot { ..two_passes(), speeds: Speeds { azimuth: 499, elevation: 600 } }
   damage = Damage.bad_passes([BadPass { id: 2, fault: :misfit }])
-  expect resume(saved, usual_speeds, 1500, none, 60, [3]) fails Damage(found) and found == damage
+  expect resume(all_read(saved), usual_speeds, 1500, none, 60, [3]) fails Damage(found)
+    and found == damage
   expect "{damage}".contains("pass-2") and "{damage}".contains("--drop 2")
 }
 
 test "of two saved passes that don't fit together, either can be dropped, even once it's over" {
   saved = Snapshot { ..two_passes(), speeds: Speeds { azimuth: 499, elevation: 600 } }
   (dropped, kept, dish) = each((1, 2, at(60, 4990, 1000)), (2, 1, at(60, 0, 1000)))
-  resumed = resume(saved, usual_speeds, 1500, none, 60, [dropped])
+  resumed = resume(all_read(saved), usual_speeds, 1500, none, 60, [dropped])
   expect resumed.ids() == [kept] and resumed.dropped == [dropped] and resumed.mount.dish == dish
-  expect resume(saved, usual_speeds, 1500, none, 200, [dropped]).dropped == [dropped]
+  expect resume(all_read(saved), usual_speeds, 1500, none, 200, [dropped]).dropped == [dropped]
 }
 
 fn snapshot_of(running: Mount) -> Snapshot {
@@ -128,6 +150,6 @@ test "a restart gives just the mount that there'd have been without it" (
       }
     }
 
-    expect resume(saved, speeds, 1500, park, now, []).mount == running
+    expect resume(all_read(saved), speeds, 1500, park, now, []).mount == running
   }
 }

@@ -14,6 +14,7 @@ import ./direction { Direction }
 import ./file_names { draft_name, id_in, index_name, pass_name, undo_name }
 import ./motion { Speeds, Waypoint }
 import ./mount { LastId, Mount, Snapshot }
+import ./restart { Loaded }
 import ./schedule { Booking, SavedPass }
 
 const private_mode = 0o600
@@ -53,12 +54,8 @@ pub fn Store.open(path: Path) -> Store {
   Store { path, folder, lock, files }
 }
 
-// `given_up` has the ids of the dropped passes that couldn't be read. The snapshot is as if they
-// had been canceled at the last save.
-pub data Loaded { snapshot: Snapshot, given_up: List<Int> }
-
 // Returns none if nothing has ever been saved here.
-pub fn Store.load(self, drops: [Int]) -> Loaded? {
+pub fn Store.load(self) -> Loaded? {
   if @files.is_empty() and not @folder.exists(index_name) { return none }
   index =
     @protect_and_read<Index>(index_name) else fail Damage.bad_index(@folder.name_of(index_name))
@@ -68,19 +65,18 @@ pub fn Store.load(self, drops: [Int]) -> Loaded? {
     fail Damage.newer_than_index(@folder.name_of(pass_name(last)), @folder.name_of(index_name))
   }
 
-  var passes = List<SavedPass>(), given_up = List<Int>(), lost = List<BadPass>()
+  var passes = List<SavedPass>(), unread = List<BadPass>()
   for id in index.ids {
     pass = @load_pass(id) catch Fault(fault) {
-      if drops.has(id) { given_up.push(id) } else { lost.push(BadPass { id, fault }) }
+      unread.push(BadPass { id, fault })
       continue
     }
 
     passes.push(pass)
   }
 
-  if not lost.is_empty() { fail Damage.bad_passes(lost) }
   Index { speeds, park, dish, last_id, .. } = index
-  Loaded { snapshot: Snapshot { speeds, park, dish, last_id, passes }, given_up }
+  Loaded { snapshot: Snapshot { speeds, park, dish, last_id, passes }, unread }
 }
 
 // The name is none if the file can't be read.

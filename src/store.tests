@@ -29,7 +29,12 @@ fn save_two_passes() {
   station.book([at(200, 0, 0)])
 }
 
-fn load() -> Snapshot? { Store.open("data").load([])?.snapshot }
+// Fails for any damage, as a start that drops nothing would.
+fn load(folder: Path = "data") -> Snapshot? {
+  loaded = try Store.open(folder).load()
+  if not loaded.unread.is_empty() { fail Damage.bad_passes(loaded.unread) }
+  loaded.snapshot
+}
 
 fn expect_damaged(file: Str) {
   expect load() fails e and "{e}".starts_with("what's saved is damaged: {file} is missing")
@@ -45,7 +50,7 @@ test "the mount loads as it was at the last change" {
   station.mount.advance(5)
   station.cancel(2)
   station.book([at(500, 0, 0)])
-  saved = station.store.load([])?.snapshot else panic("it was saved")
+  saved = station.store.load()?.snapshot else panic("it was saved")
   expect Mount.restore(saved, 1500) == station.mount
 }
 
@@ -155,7 +160,7 @@ test "a change is saved where a restart will look, or else fails and touches not
 
       // The restart is on a copy, since the folder is locked.
       copy_files("data", "spare")
-      saved = Store.open("spare").load([])?.snapshot else panic("it was saved")
+      saved = load("spare") else panic("it was saved")
       expect Mount.restore(saved, 1500) == station.mount
     } else {
       changes_before = Fs.changes_tried
@@ -190,10 +195,11 @@ test "strangers' files are never removed, and any that stops a start is named" (
   names = io.list_names("data")
   var store = Store.open("data")
   if highest > 0 {
-    expect store.load([]) fails e
+    expect store.load() fails e
       and "{e}".starts_with("the file data/pass-{highest} is newer than data/schedule")
   } else {
-    saved = store.load([]) else panic("it was saved")
+    saved = store.load() else panic("it was saved")
+    expect saved.unread.is_empty()
     store.save_start(Mount.restore(saved.snapshot, 1500))
   }
 
