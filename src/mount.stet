@@ -4,7 +4,9 @@ import ./direction { Direction }
 import ./motion { Second, Speeds, Waypoint, is_within_limits, shortcut }
 import ./parking { may_park_until }
 import ./plan { Keyhole, plan_pass, stays_within_limits }
-import ./schedule { Booking, SavedPass, Schedule, collide, first_in_the_way, leaves_time_for }
+import ./schedule {
+  Booking, SavedPass, Schedule, collide, first_in_the_way, is_place_for, leaves_time_for,
+}
 import ./track { Track }
 
 const max_bookings = 1000
@@ -137,17 +139,21 @@ pub proof fn fits_its_own_snapshot(mount: Mount, snapshot: Snapshot, position: I
 
 pub type Rejection = too_fast | too_soon | collides(id: Int) | full
 
-// Plans a pass, and returns its booking if the mount can fit it in. It's booked only by `accept`.
-pub fn Mount.offer(self, name: Str, key: Str, track: Track) -> Booking fails Rejection {
+// A pass that the mount can fit in, and its position in the schedule. It's good until the mount
+// next changes, which leaves time to save it.
+pub data Offer { booking: Booking, position: Size }
+
+// Plans a pass, and finds its place. It's booked only by `accept`.
+pub fn Mount.offer(self, name: Str, key: Str, track: Track) -> Offer fails Rejection {
   claim if succeeds {
-    can_accept(self, result) and plan_pass(track, @schedule.speeds, @keyhole) == result.plan
+    can_accept(self, result) and plan_pass(track, @schedule.speeds, @keyhole) == result.booking.plan
   }
 
   // It has the name and key that it was given.
   claim if succeeds {
-    result.name == name
-      and result.key == key
-      and result.skipped == track.points.size - result.plan.commands.size
+    result.booking.name == name
+      and result.booking.key == key
+      and result.booking.skipped == track.points.size - result.booking.plan.commands.size
   }
 
   // A pass that can be planned is offered just when the mount has the time and the room for it.
@@ -180,36 +186,38 @@ pub fn Mount.offer(self, name: Str, key: Str, track: Track) -> Booking fails Rej
   }
 
   planned = plan_pass(track, @schedule.speeds, @keyhole) else fail Rejection.too_fast
-  _ = @schedule.position_for(planned) catch collision { fail Rejection.collides(collision.id) }
+  position = @schedule.position_for(planned) catch collision {
+    fail Rejection.collides(collision.id)
+  }
+
   skipped = track.points.size - planned.commands.size
   id = @last_id.checked_add(1) else panic("there are fewer than 2^63 bookings")
-  Booking { id, name, key, plan: planned, skipped }
+  Offer { booking: Booking { id, name, key, plan: planned, skipped }, position }
 }
 
-// The booking has the next id, the dish can get to it, and it collides with nothing.
-pub spec fn can_accept(mount: Mount, booking: Booking) -> Bool {
+// The booking has the next id, the dish can get to it, and it collides with nothing on either side.
+pub spec fn can_accept(mount: Mount, offer: Offer) -> Bool {
+  Offer { booking, position } = offer
   booking.id == mount.last_id + 1
     and booking.plan.speeds == mount.schedule.speeds
     and is_on_course(mount.dish, booking)
-    and every other in mount.schedule.bookings {
-      not collide(mount.schedule.speeds, other.plan, booking.plan)
-    }
+    and is_place_for(mount.schedule, position, booking.plan)
 }
 
 // Books a pass that was offered.
-pub fn Mount.accept(edit self, booking: Booking) {
-  proved require can_accept(self, booking)
+pub fn Mount.accept(edit self, offer: Offer) {
+  proved require can_accept(self, offer)
   claim @dish == old @dish
   claim every other in old @schedule.bookings { @schedule.bookings.has(other) }
 
   // It adds just that pass, with the next id.
-  claim @last_id == old @last_id + 1 and booking.id == @last_id
-  claim @schedule.bookings.has(booking) and every other in @schedule.bookings {
-    other == booking or (old @schedule.bookings).has(other)
+  claim @last_id == old @last_id + 1 and offer.booking.id == @last_id
+  claim @schedule.bookings.has(offer.booking) and every other in @schedule.bookings {
+    other == offer.booking or (old @schedule.bookings).has(other)
   }
 
-  @schedule.add(booking) catch _ { panic("a pass that was offered collides with nothing") }
-  @last_id = booking.id
+  @schedule.insert(offer.position, offer.booking)
+  @last_id = offer.booking.id
 }
 
 pub fn Mount.may_cancel(self, id: Int, key: Str) -> Bool {

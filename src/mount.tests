@@ -5,9 +5,9 @@ import ./samples {
 fn new_mount() -> Mount { Mount(usual_speeds, 1500, none, 0) }
 
 fn Mount.book_points(edit self, take points: List<Waypoint>) -> Booking {
-  booking = @offer("sat", "key", Track(points))
-  @accept(booking)
-  booking
+  offer = @offer("sat", "key", Track(points))
+  @accept(offer)
+  offer.booking
 }
 
 fn Mount.state_at(edit self, now: Second) -> (Waypoint, Activity) {
@@ -81,7 +81,7 @@ test "an id isn't used again once its pass is canceled or over, and a rejection 
 
 test "an offer takes neither its time nor its id until it's accepted" {
   var mount = new_mount()
-  expect mount.offer("sat", "key", Track([at(10, 0, 0)])).id == 1
+  expect mount.offer("sat", "key", Track([at(10, 0, 0)])).booking.id == 1
   expect not mount.may_cancel(1, "key")
   expect mount.book_points([at(10, 0, 0)]).id == 1
   expect mount.may_cancel(1, "key") and not mount.may_cancel(1, "guess")

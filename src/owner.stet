@@ -74,8 +74,10 @@ fn answer(edit mount: Mount, edit store: Store?, request: Request) -> Reply fail
   // own answer for those points, or `not_saved` if the mount would have accepted it.
   claim if succeeds and request is :book(name, points) {
     match result {
-      :booked(pass, _) => any Mount.offer(_, _, _, asked) returned booking {
-        protocol.is_name(name) and points == asked.points and pass == protocol.summarize(booking)
+      :booked(pass, _) => any Mount.offer(_, _, _, asked) returned offer {
+        protocol.is_name(name)
+          and points == asked.points
+          and pass == protocol.summarize(offer.booking)
       }
       :rejected(:bad_name) => not protocol.is_name(name)
       :rejected(:flawed(_)) => points is not some(readable) or not track.is_valid(readable)
@@ -92,7 +94,9 @@ fn answer(edit mount: Mount, edit store: Store?, request: Request) -> Reply fail
   // With a folder, a client is told `booked` or `canceled` only once that very change is saved.
   claim if succeeds and old store is not none and result is :booked(pass, key) {
     any Store.save_booking(_, _, saved) returned _ {
-      protocol.summarize(saved) == pass and saved.key == key and mount.schedule.bookings.has(saved)
+      protocol.summarize(saved.booking) == pass
+        and saved.booking.key == key
+        and mount.schedule.bookings.has(saved.booking)
     }
   }
 
@@ -151,19 +155,19 @@ fn try_to_book(edit mount: Mount, edit store: Store?, name: Str, points: List<Wa
   if not protocol.is_name(name) { fail Reason.bad_name }
   readable = points else fail Reason.flawed(:bad_point)
   track = Track(readable) catch flaw { fail Reason.flawed(flaw) }
-  booking = mount.offer(name, codec.hex(Random.bytes(16)), track) catch rejection {
+  offer = mount.offer(name, codec.hex(Random.bytes(16)), track) catch rejection {
     fail Reason.refused(rejection)
   }
 
   if edit store is some(opened) {
-    opened.save_booking(mount, booking) catch io.Error(e) {
+    opened.save_booking(mount, offer) catch io.Error(e) {
       logging.log(:error, "booking not saved", [("cause", "{e}")])
       fail Reason.not_saved
     }
   }
 
-  mount.accept(booking)
-  booking
+  mount.accept(offer)
+  offer.booking
 }
 
 fn cancel(edit mount: Mount, edit store: Store?, id: Int, key: Str) -> Reply {

@@ -139,8 +139,8 @@ test "a restart gives just the mount that there'd have been without it" (
     match step {
       :book(moves) => {
         points = points_after(now, moves)
-        booking = running.offer("sat", "key", Track(points)) catch _ { continue }
-        running.accept(booking)
+        offer = running.offer("sat", "key", Track(points)) catch _ { continue }
+        running.accept(offer)
         saved = snapshot_of(running)
       }
       :cancel(id) => if running.cancel(id % 4, "key") { saved = snapshot_of(running) }

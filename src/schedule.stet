@@ -82,28 +82,19 @@ pub fn Schedule.new(speeds: Speeds) -> Schedule { Schedule { speeds } }
 
 pub data Collision { id: Int }
 
-// Fails with the earliest pass that's in the way.
-pub fn Schedule.add(edit self, take booking: Booking) fails Collision {
-  require booking.plan.speeds == @speeds
-  claim fails == any other in old @bookings { collide(@speeds, other.plan, (old booking).plan) }
-  claim if fails Collision { id } { id == first_in_the_way(old self, (old booking).plan)?.id }
-  claim if fails { @bookings == old @bookings } else { @bookings.has(old booking) }
-  claim every other in old @bookings { @bookings.has(other) }
-  claim every other in @bookings { other == old booking or (old @bookings).has(other) }
-
-  position = @position_for(booking.plan)
-  @bookings.insert(position, booking)
+// The passes before `position` leave time for the plan, and it leaves time for the rest.
+pub spec fn is_place_for(schedule: Schedule, position: Int, plan: Plan) -> Bool {
+  Schedule { speeds, bookings } = schedule
+  0 <= position <= bookings.size
+    and (every k in 0..position { leaves_time_for(speeds, bookings[k].plan, plan) })
+    and every k in position..bookings.size { leaves_time_for(speeds, plan, bookings[k].plan) }
 }
 
 // Returns how many passes would come before this one. Fails with the earliest that's in the way.
 pub fn Schedule.position_for(self, plan: Plan) -> Size fails Collision {
   claim fails == any other in @bookings { collide(@speeds, other.plan, plan) }
   claim if fails Collision { id } { id == first_in_the_way(self, plan)?.id }
-  claim if succeeds {
-    result <= @bookings.size
-      and (every k in 0..result { leaves_time_for(@speeds, @bookings[k].plan, plan) })
-      and every k in result..@bookings.size { leaves_time_for(@speeds, plan, @bookings[k].plan) }
-  }
+  claim if succeeds { is_place_for(self, result, plan) }
 
   var position = 0
   for i, other in @bookings {
@@ -124,6 +115,17 @@ pub fn Schedule.position_for(self, plan: Plan) -> Size fails Collision {
   }
 
   position
+}
+
+// Adds a pass at the position that `position_for` gave it.
+pub fn Schedule.insert(edit self, position: Size, take booking: Booking) {
+  require booking.plan.speeds == @speeds, position <= @bookings.size
+  proved require is_place_for(self, position, booking.plan)
+  claim @bookings.has(old booking)
+  claim every other in old @bookings { @bookings.has(other) }
+  claim every other in @bookings { other == old booking or (old @bookings).has(other) }
+
+  @bookings.insert(position, booking)
 }
 
 // Adds a pass after all the others, or returns false if one of them leaves no time for it.

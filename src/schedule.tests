@@ -6,6 +6,11 @@ fn booking(id: Int, take points: List<Waypoint>) -> Booking {
   Booking { id, name: "sat", key: "key", plan, skipped: 0 }
 }
 
+fn Schedule.add(edit self, take added: Booking) {
+  position = @position_for(added.plan)
+  @insert(position, added)
+}
+
 // Pass 1 runs from second 100 to 200, and turns from north to east.
 fn with_one_pass() -> Schedule {
   var schedule = Schedule(usual_speeds)

@@ -13,9 +13,9 @@ import ./damage { BadPass, Damage, Fault }
 import ./direction { Direction }
 import ./file_names { draft_name, id_in, index_name, pass_name, undo_name }
 import ./motion { Speeds, Waypoint }
-import ./mount { LastId, Mount, Snapshot }
+import ./mount { LastId, Mount, Offer, Snapshot }
 import ./restart { Loaded }
-import ./schedule { Booking, SavedPass }
+import ./schedule { SavedPass }
 
 const private_mode = 0o600
 
@@ -131,14 +131,13 @@ pub fn Store.save_start(edit self, started: Mount) {
   @folder.remove(undo_name, durable: false) catch _ {}  // The next start replaces it anyway.
 }
 
-// Saves the mount as it will be once it has accepted the booking.
-pub fn Store.save_booking(edit self, before: Mount, booking: Booking) {
-  require booking.id > before.last_id
+// Saves the mount as it will be once it has accepted the offer.
+pub fn Store.save_booking(edit self, before: Mount, offer: Offer) {
+  require offer.booking.id > before.last_id, offer.position <= before.schedule.bookings.size
 
   @check_path()
+  Offer { booking, position } = offer
   var index = index_of(before)
-  start = booking.plan.first().time
-  position = before.schedule.bookings.count(other => other.plan.first().time < start)
   index.ids.insert(position, booking.id)
   index.last_id = booking.id
   @files.add(booking.id)

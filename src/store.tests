@@ -13,9 +13,9 @@ fn Station.new(park: Direction? = none) -> Station {
 }
 
 fn Station.book(edit self, take points: List<Waypoint>) {
-  booking = @mount.offer("sat", "key", Track(points))
-  @store.save_booking(@mount, booking)
-  @mount.accept(booking)
+  offer = @mount.offer("sat", "key", Track(points))
+  @store.save_booking(@mount, offer)
+  @mount.accept(offer)
 }
 
 fn Station.cancel(edit self, id: Int) {
