@@ -220,30 +220,41 @@ pub fn Mount.accept(edit self, offer: Offer) {
   @last_id = offer.booking.id
 }
 
-pub fn Mount.may_cancel(self, id: Int, key: Str) -> Bool {
-  claim result == any booking in @schedule.bookings { booking.id == id and booking.key == key }
+// A pass whose key has been given, and its position in the schedule. Like an offer, it's good until
+// the mount next changes.
+pub type Cancellation { pub readonly id: Int, pub readonly position: Size }
 
-  @position_of(id, key) is not none
-}
-
-fn Mount.position_of(self, id: Int, key: Str) -> Size? {
-  @schedule.bookings.find_where(booking => {
-    booking.id == id and sha256.constant_time_eq(booking.key, key)
-  })
-}
-
-// Returns false if no pass has that id and key. A pass that's under way is dropped where it is.
-pub fn Mount.cancel(edit self, id: Int, key: Str) -> Bool {
-  claim result == any booking in old @schedule.bookings { booking.id == id and booking.key == key }
-  claim @schedule.bookings.size == old @schedule.bookings.size - if result { 1 } else { 0 }
-  claim @dish == old @dish and @last_id == old @last_id
-  claim every booking in old @schedule.bookings {
-    (booking.id == id and booking.key == key) or @schedule.bookings.has(booking)
+// Returns none if no pass has that id and key. The pass is removed only by `cancel`.
+pub fn Mount.allow_cancel(self, id: Int, key: Str) -> Cancellation? {
+  claim (result is not none)
+    == any booking in @schedule.bookings { booking.id == id and booking.key == key }
+  claim if result is some(allowed) {
+    can_cancel(self, allowed)
+      and allowed.id == id
+      and @schedule.bookings[allowed.position].key == key
   }
 
-  position = @position_of(id, key) else return false
-  @schedule.remove(position)
-  true
+  position = try @schedule.bookings.find_where(booking => {
+    booking.id == id and sha256.constant_time_eq(booking.key, key)
+  })
+
+  Cancellation { id, position }
+}
+
+pub spec fn can_cancel(mount: Mount, allowed: Cancellation) -> Bool {
+  mount.schedule.bookings.get(allowed.position)?.id == allowed.id
+}
+
+// Removes just that pass. If it's under way, the dish is free from wherever it has got to.
+pub fn Mount.cancel(edit self, allowed: Cancellation) {
+  proved require can_cancel(self, allowed)
+  claim @schedule.bookings.size == old @schedule.bookings.size - 1
+  claim @dish == old @dish and @last_id == old @last_id
+  claim every booking in old @schedule.bookings {
+    @schedule.bookings.has(booking) == (booking.id != allowed.id)
+  }
+
+  @schedule.remove(allowed.position)
 }
 
 // The dish at a later time has headed for the park direction all along, if it was free to.

@@ -1,5 +1,6 @@
 import ./samples {
-  Step, at, flyover, points_after, saved_pass, slow_speeds, straight_up, usual_speeds,
+  Step, at, flyover, points_after, saved_pass, slow_speeds, straight_up, try_to_cancel,
+  usual_speeds,
 }
 
 fn new_mount() -> Mount { Mount(usual_speeds, 1500, none, 0) }
@@ -55,8 +56,8 @@ test "after a pass is canceled partway, the dish heads for the next from where i
   _ = mount.book_points([at(10, 0, 0), at(20, 6000, 0)])
   _ = mount.book_points([at(30, 0, 0)])
   mount.advance(15)
-  expect not mount.cancel(1, "guess") and not mount.cancel(3, "key")
-  expect mount.cancel(1, "key")
+  expect not try_to_cancel(edit mount, 1, "guess") and not try_to_cancel(edit mount, 3, "key")
+  expect try_to_cancel(edit mount, 1, "key")
   expect mount.state_at(16) == (at(16, 2400, 0), :slewing(2))
 }
 
@@ -71,20 +72,20 @@ test "a full schedule has room again once a pass is over" {
 test "an id isn't used again once its pass is canceled or over, and a rejection takes none" {
   var mount = new_mount()
   expect mount.book_points([at(10, 0, 0)]).id == 1
-  expect mount.cancel(1, "key")
+  expect try_to_cancel(edit mount, 1, "key")
   expect mount.book_points([at(10, 0, 0)]).id == 2
   expect mount.book_points([at(10, 0, 0)]) fails :collides(2)
   mount.advance(11)
   expect mount.book_points([at(20, 0, 0)]).id == 3
-  expect not mount.cancel(1, "key") and not mount.cancel(2, "key")
+  expect not try_to_cancel(edit mount, 1, "key") and not try_to_cancel(edit mount, 2, "key")
 }
 
 test "an offer takes neither its time nor its id until it's accepted" {
   var mount = new_mount()
   expect mount.offer("sat", "key", Track([at(10, 0, 0)])).booking.id == 1
-  expect not mount.may_cancel(1, "key")
+  expect mount.allow_cancel(1, "key") is none
   expect mount.book_points([at(10, 0, 0)]).id == 1
-  expect mount.may_cancel(1, "key") and not mount.may_cancel(1, "guess")
+  expect mount.allow_cancel(1, "key") is not none and mount.allow_cancel(1, "guess") is none
 }
 
 test "the mount waits for a clock that was set back" {
@@ -125,7 +126,7 @@ test "a slow dish that's parked sets off in time, and parks again if the pass is
   expect mount.state_at(819) == (at(819, 0, 9000), :parked)
   expect mount.state_at(820) == (at(820, 0, 9000), :slewing(1))
   expect mount.state_at(830) == (at(830, 1000, 3000), :slewing(1))
-  expect mount.cancel(1, "key")
+  expect try_to_cancel(edit mount, 1, "key")
   expect mount.state_at(831) == (at(831, 900, 3600), :parking)
 }
 
@@ -185,7 +186,8 @@ test "the dish moves the same way however seldom it's looked at" (
         _ = watched.book_points(points) catch _ { continue }
         _ = unwatched.book_points(points)
       }
-      :cancel(id) => expect watched.cancel(id % 4, "key") == unwatched.cancel(id % 4, "key")
+      :cancel(id) => expect try_to_cancel(edit watched, id % 4, "key")
+        == try_to_cancel(edit unwatched, id % 4, "key")
       :wait(delay) => {
         for second in 1..=delay {
           before = watched.dish

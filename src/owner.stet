@@ -171,7 +171,7 @@ fn try_to_book(edit mount: Mount, edit store: Store?, name: Str, points: List<Wa
 }
 
 fn cancel(edit mount: Mount, edit store: Store?, id: Int, key: Str) -> Reply {
-  if not mount.may_cancel(id, key) { return :unknown(id) }
+  allowed = mount.allow_cancel(id, key) else return :unknown(id)
   if edit store is some(opened) {
     opened.save_cancel(mount, id) catch io.Error(e) {
       logging.log(
@@ -184,7 +184,7 @@ fn cancel(edit mount: Mount, edit store: Store?, id: Int, key: Str) -> Reply {
     }
   }
 
-  _ = mount.cancel(id, key)
+  mount.cancel(allowed)
   logging.log(:info, "booking canceled", numbers: [("id", id)])
   :canceled(id)
 }

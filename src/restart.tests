@@ -1,4 +1,6 @@
-import ./samples { Step, at, points_after, saved_pass, slow_speeds, straight_up, usual_speeds }
+import ./samples {
+  Step, at, points_after, saved_pass, slow_speeds, straight_up, try_to_cancel, usual_speeds,
+}
 import ./track { Track }
 
 // Pass 1 turns the azimuth at 400 a second, and getting from there to pass 2 takes 500 a second.
@@ -143,7 +145,7 @@ test "a restart gives just the mount that there'd have been without it" (
         running.accept(offer)
         saved = snapshot_of(running)
       }
-      :cancel(id) => if running.cancel(id % 4, "key") { saved = snapshot_of(running) }
+      :cancel(id) => if try_to_cancel(edit running, id % 4, "key") { saved = snapshot_of(running) }
       :wait(delay) => {
         now += delay
         running.advance(now)

@@ -2,6 +2,7 @@
 import io
 import ./direction { Azimuth, Direction, Elevation }
 import ./motion { Second, Speeds, Waypoint }
+import ./mount { Mount }
 import ./plan { Plan, plan_pass }
 import ./schedule { SavedPass }
 import ./track { Track }
@@ -36,6 +37,13 @@ pub fn usual_plan(take points: List<Waypoint>) -> Plan? {
 
 pub fn saved_pass(id: Int, take commands: List<Waypoint>) -> SavedPass {
   SavedPass { id, name: "sat-{id}", key: "key-{id}", commands, is_flipped: false, skipped: 0 }
+}
+
+// Returns false if no pass has that id and key.
+pub fn try_to_cancel(edit mount: Mount, id: Int, key: Str) -> Bool {
+  allowed = mount.allow_cancel(id, key) else return false
+  mount.cancel(allowed)
+  true
 }
 
 pub type Delay = Int where 1 <= it <= 250

@@ -1,5 +1,5 @@
 import system { FakeDisk }
-import ./samples { at, copy_files, flyover, straight_up, usual_speeds }
+import ./samples { at, copy_files, flyover, straight_up, try_to_cancel, usual_speeds }
 import ./track { Track }
 
 with Fs, Disk, FileInfo, FileControl = FakeDisk.new()
@@ -20,7 +20,7 @@ fn Station.book(edit self, take points: List<Waypoint>) {
 
 fn Station.cancel(edit self, id: Int) {
   @store.save_cancel(@mount, id)
-  expect @mount.cancel(id, "key")
+  expect try_to_cancel(edit @mount, id, "key")
 }
 
 fn save_two_passes() {
