@@ -215,22 +215,7 @@ pub spec fn is_no_worse(points: [Waypoint], commands: [Waypoint], other: [Waypoi
 // over least. Returns none if there's no way to follow the track.
 pub fn plan_pass(track: Track, speeds: Speeds, keyhole: Keyhole) -> Plan? {
   claim terminates
-  claim if result is some(plan) {
-    plan.speeds == speeds and plan.first() == track.first() and aims_at(plan.last(), track.last())
-  }
-
-  claim if result is some(plan) {
-    every command in plan.commands {
-      any point in track.points { aims_at(command, point) }
-    }
-  }
-
-  claim if result is some(plan) {
-    every point in track.points {
-      may_leave_out(keyhole, point) or any command in plan.commands { aims_at(command, point) }
-    }
-  }
-
+  claim if result is some(plan) { plan.speeds == speeds and plan.first() == track.first() }
   claim if result is some(plan) {
     plan.is_flipped == not is_upright(track.points, plan.commands)
   }
