@@ -9,12 +9,12 @@ import serving
 import sockets
 import tasks
 import server/mailbox
+import ./best_plan { Keyhole }
 import ./clients
 import ./direction { Direction }
 import ./motion { Speed, Speeds }
 import ./mount { Mount }
 import ./owner { Requests }
-import ./plan { Keyhole }
 import ./protocol
 import ./restart { Loaded, Resumed }
 import ./store { Store, Unlisted }

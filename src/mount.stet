@@ -1,9 +1,11 @@
 // The simulated mount: its dish, and the passes that it has promised to track.
 import sha256
+import ./best_plan { Keyhole }
 import ./direction { Direction }
 import ./motion { Second, Speeds, Waypoint, is_within_limits, shortcut }
 import ./parking { may_park_until }
-import ./plan { Keyhole, plan_pass, stays_within_limits }
+import ./plan { stays_within_limits }
+import ./planner { plan_pass }
 import ./schedule {
   Booking, SavedPass, Schedule, collide, first_in_the_way, is_place_for, leaves_time_for,
 }

@@ -5,9 +5,9 @@ import codec
 import io
 import logging
 import server/mailbox
+import ./best_plan { is_way_to_track }
 import ./motion { Second, Waypoint }
 import ./mount { Mount }
-import ./plan { is_way_to_track }
 import ./protocol { Reason, Reply, Request }
 import ./schedule { Booking }
 import ./store { Store, Unsure }

@@ -1,141 +1,53 @@
-// Why no way to track a pass beats the planner's: no single hop beats the best one from its point,
-// and any way is a chain of such hops.
+// Why a dish that follows a plan meets each command, and never moves faster than its limits.
 part of plan
 
-// Returns the cost of the route that `hops` gives from one point to the end, if there is one.
-spec fn cost_from(hops: [Hop?], at: Int) -> Cost? {
-  if at == hops.size - 1 { return Cost {} }
-  if 0 <= at < hops.size { hops[at]?.cost } else { none }
+// The mount can get from any command to any later one.
+pub proof fn skip_ahead(plan: Plan, from: Int, to: Int) {
+  require 0 <= from <= to < plan.commands.size
+  claim is_within_limits(plan.speeds, plan.commands[from], plan.commands[to])
+  claim plan.commands[from].time + (to - from) <= plan.commands[to].time
+
+  if from < to { skip_ahead(plan, from, to - 1) }
 }
 
-spec fn is_at_most(cost: Cost, skipped: Int, spin_count: Int, turnover_count: Int) -> Bool {
-  if cost.skipped != skipped { return cost.skipped < skipped }
-  if cost.spins != spin_count { return cost.spins < spin_count }
-  cost.turnovers <= turnover_count
-}
+pub proof fn meets_each_command(plan: Plan, index: Int) {
+  require 0 <= index < plan.commands.size
+  claim plan.waypoint_at(plan.commands[index].time) == plan.commands[index]
 
-spec fn has_right_cost(hop: Hop, from: Int, hops: [Hop?]) -> Bool {
-  cost_from(hops, hop.to) is some(after)
-    and hop.cost.skipped == after.skipped + hop.to - from - 1
-    and hop.cost.spins == after.spins + hop.move.spins
-    and hop.cost.turnovers == after.turnovers + hop.move.turnovers
-}
-
-// Going straight to the point `to`, by the cheapest move, would cost no less than `best` does.
-spec fn beats_hops_to(
-  to: Int,
-  best: Hop?,
-  points: [Waypoint],
-  from: Int,
-  hops: [Hop?],
-  speeds: Speeds,
-) -> Bool {
-  if not 0 <= from < to < points.size { return true }
-  after = cost_from(hops, to) else return true
-  skipped = after.skipped + to - from - 1
-  move = cheapest_move(speeds, points[from], points[to]) else return true
-  best is some(hop)
-    and is_at_most(hop.cost, skipped, after.spins + move.spins, after.turnovers + move.turnovers)
-}
-
-spec fn may_leave_out_between(points: [Waypoint], from: Int, to: Int, keyhole: Keyhole) -> Bool {
-  0 <= from and to <= points.size and every i in from + 1..to { may_leave_out(keyhole, points[i]) }
-}
-
-spec fn is_best(
-  best: Hop?,
-  points: [Waypoint],
-  from: Int,
-  hops: [Hop?],
-  speeds: Speeds,
-  keyhole: Keyhole,
-) -> Bool {
-  (if best is some(hop) { from < hop.to and has_right_cost(hop, from, hops) } else { true })
-    and every to in from + 1..points.size {
-      if may_leave_out_between(points, from, to, keyhole) {
-        beats_hops_to(to, best, points, from, hops, speeds)
-      }
-    }
-}
-
-proof fn only_upright_is_predicted(track: Track, at: Int, is_flipped: Bool) {
-  require 0 <= at < track.points.size
-  claim track.points.has(flip_if(is_flipped, track.points[at])) == not is_flipped
-}
-
-proof fn times_rise(speeds: Speeds, commands: [Waypoint], from: Int, to: Int) {
-  require can_follow(speeds, commands), 0 <= from <= to < commands.size
-  claim commands[from].time + (to - from) <= commands[to].time
-
-  if from < to { times_rise(speeds, commands, from, to - 1) }
-}
-
-// The points between those of two consecutive commands are all in the keyhole.
-proof fn leaves_out_between(
-  track: Track,
-  speeds: Speeds,
-  keyhole: Keyhole,
-  way: [Waypoint],
-  step: Int,
-  from: Int,
-  to: Int,
-) {
-  require is_way_to_track(track.points, speeds, keyhole, way), 1 <= step < way.size
-  require 0 <= from < track.points.size, aims_at(way[step - 1], track.points[from])
-  require 0 <= to < track.points.size, aims_at(way[step], track.points[to])
-  claim from < to and may_leave_out_between(track.points, from, to, keyhole)
-
-  prove every i in 0..step { way[i].time <= way[step - 1].time } by {
-    times_rise(speeds, way, i, step - 1)
+  time = plan.commands[index].time
+  if plan.first().time < time < plan.last().time {
+    leg = plan.leg_at(time)
+    if leg < index { skip_ahead(plan, leg + 1, index) } else { skip_ahead(plan, index, leg) }
   }
 }
 
-// Following `way` up to its command `step`, which aims at the point `at`, and then the best route
-// from there, costs no less than the best route from the start.
-proof fn beats_detour(
-  track: Track,
-  hops: [Hop?],
-  speeds: Speeds,
-  keyhole: Keyhole,
-  way: [Waypoint],
-  step: Int,
-  at: Int,
-) {
-  require hops.size == track.points.size
-  require every i in 0..hops.size { is_best(hops[i], track.points, i, hops, speeds, keyhole) }
-  require is_way_to_track(track.points, speeds, keyhole, way)
-  require 0 <= step < way.size, 0 <= at < track.points.size, aims_at(way[step], track.points[at])
-  decreases step
-  claim if cost_from(hops, at) is some(rest) {
-    cost_from(hops, 0) is some(best)
-      and is_at_most(
-        best,
-        at - step + rest.skipped,
-        spins(way[..step + 1]) + rest.spins,
-        turnovers(track.points, way[..step + 1]) + rest.turnovers,
-      )
-  }
+proof fn is_on_leg(plan: Plan, leg: Int, time: Second) {
+  require 0 <= leg < plan.commands.size - 1
+  require plan.commands[leg].time <= time <= plan.commands[leg + 1].time
+  claim plan.waypoint_at(time) == motion.between(plan.commands[leg], plan.commands[leg + 1], time)
 
-  points = track.points
-  if step > 0 and points.find_where(point => aims_at(way[step - 1], point)) is some(from) {
-    leaves_out_between(track, speeds, keyhole, way, step, from, at)
-    beats_detour(track, hops, speeds, keyhole, way, step - 1, from)
-    was_flipped = way[step - 1] != points[from]
-    is_flipped = way[step] != points[at]
-    only_upright_is_predicted(track, from, was_flipped)
-
-    // Flipping both ends of a move doesn't change it, so the planner tried this one or a cheaper.
-    prove is_within_limits(speeds, points[from], flip_if(was_flipped != is_flipped, points[at]))
-    prove beats_hops_to(at, hops[from], points, from, hops, speeds)
+  meets_each_command(plan, leg)
+  meets_each_command(plan, leg + 1)
+  if plan.commands[leg].time < time < plan.commands[leg + 1].time {
+    found = plan.leg_at(time)
+    if found < leg { skip_ahead(plan, found + 1, leg) }
   }
 }
 
-proof fn beats_way(track: Track, hops: [Hop?], speeds: Speeds, keyhole: Keyhole, way: [Waypoint]) {
-  require hops.size == track.points.size
-  require every i in 0..hops.size { is_best(hops[i], track.points, i, hops, speeds, keyhole) }
-  require is_way_to_track(track.points, speeds, keyhole, way)
-  claim cost_from(hops, 0) is some(best)
-    and is_at_most(best, track.points.size - way.size, spins(way), turnovers(track.points, way))
+pub proof fn stays_within_limits(plan: Plan, earlier: Second, later: Second) {
+  require earlier <= later
+  decreases later - earlier
+  claim is_within_limits(plan.speeds, plan.waypoint_at(earlier), plan.waypoint_at(later))
 
-  beats_detour(track, hops, speeds, keyhole, way, way.size - 1, track.points.size - 1)
+  from = max(earlier, plan.first().time)
+  to = min(later, plan.last().time)
+  if from < to {
+    leg = plan.leg_at(from)
+    leg_end = plan.commands[leg + 1]
+    stop = min(to, leg_end.time)
+    is_on_leg(plan, leg, from)
+    is_on_leg(plan, leg, stop)
+    motion.between_is_within_limits(plan.speeds, plan.commands[leg], leg_end, from, stop)
+    stays_within_limits(plan, stop, later)
+  }
 }

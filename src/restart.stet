@@ -2,11 +2,11 @@
 //
 // All that `--drop` does is decided here. A damaged pass is dropped as if it had been canceled at
 // the last save, and an intact one as if it were canceled now.
+import ./best_plan { Keyhole }
 import ./damage { BadPass, Damage }
 import ./direction { Direction }
 import ./motion { Second, Speeds, Waypoint, is_within_limits }
 import ./mount { Mount, Snapshot }
-import ./plan { Keyhole }
 import ./schedule { SavedPass }
 
 // What was read from the folder. The snapshot leaves out the passes that are `unread`.

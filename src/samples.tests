@@ -3,7 +3,8 @@ import io
 import ./direction { Azimuth, Direction, Elevation }
 import ./motion { Second, Speeds, Waypoint }
 import ./mount { Mount }
-import ./plan { Plan, plan_pass }
+import ./plan { Plan }
+import ./planner { plan_pass }
 import ./schedule { SavedPass }
 import ./track { Track }
 
