@@ -318,53 +318,73 @@ pub fn Mount.advance(edit self, now: Second) {
   claim every booking in @schedule.bookings { booking.plan.last().time >= now }
   claim if old @dish.time < now { keeps_to_parking(old self, @dish) }
 
-  while @dish.time < now {
-    // A dish that's free to park gets to `now` in one go.
-    invariant if (old self).is_free_until(now) {
-      self == old self or (@dish.time == now and keeps_to_parking(old self, @dish))
-    }
+  if now <= @dish.time { return }
+  while @schedule.bookings.first() is some(next) and next.plan.last().time < now {
+    // A dish that's free to park until `now` has no pass to finish.
+    invariant if (old self).is_free_until(now) { self == old self }
+    invariant @dish.time < now
+    decreases @schedule.bookings.size
 
-    decreases (@schedule.bookings.size, now - @dish.time)
+    @finish_next_pass()
+  }
 
+  if @schedule.bookings.is_empty() {
+    @rest(now)
+  } else {
+    @park_before_next_pass(now)
     @follow_next_pass(now)
   }
 }
 
-// Moves on to `now`, or to the end of the next pass if that's over by then.
+// Leaves the dish at the end of the next pass, which is then no longer booked.
+fn Mount.finish_next_pass(edit self) {
+  require not @schedule.bookings.is_empty()
+
+  next = @schedule.bookings[0].plan
+  proof stays_within_limits(next, @dish.time, max(@dish.time, next.last().time))
+  @dish = next.last()
+  @schedule.remove(0)
+}
+
+// With no pass booked, the dish heads for the park direction, or else stays where it is.
+fn Mount.rest(edit self, now: Second) {
+  require @dish.time <= now
+  proved require @schedule.bookings.is_empty()
+
+  @dish = @schedule.speeds.head_for(@dish, @park else @dish.direction, now)
+}
+
+// Moves on to `now`, or to the last minute before the next pass if that's sooner. It does nothing
+// without a park direction.
+fn Mount.park_before_next_pass(edit self, now: Second) {
+  require not @schedule.bookings.is_empty()
+
+  park = @park else return
+  start = @schedule.bookings[0].plan.first()
+  @dish = parking.pass_the_time(@schedule.speeds, @dish, park, start, now)
+  proof stays_on_course(@schedule, @dish)
+}
+
+// Moves on to `now`, by slewing to the next pass's start, waiting there and tracking it.
 fn Mount.follow_next_pass(edit self, now: Second) {
-  require @dish.time < now
-  claim @dish.time <= now and @last_id == old @last_id
-  claim @schedule.bookings.size
-    == old @schedule.bookings.size - if @dish.time < now { 1 } else { 0 }
-  claim every booking in old @schedule.bookings {
-    booking.plan.last().time < now or @schedule.bookings.has(booking)
-  }
+  require not @schedule.bookings.is_empty()
+  require @dish.time <= now <= @schedule.bookings[0].plan.last().time
 
-  claim if (old self).is_free_until(now) { @dish.time == now and keeps_to_parking(old self, @dish) }
+  next = @schedule.bookings[0].plan
+  proof stays_within_limits(next, @dish.time, now)
+  @dish = @schedule.speeds.slew(@dish, next.waypoint_at(now), now)
+  proof stays_on_course(@schedule, @dish)
+}
 
-  next = @schedule.bookings.first() else {
-    @dish = @schedule.speeds.head_for(@dish, @park else @dish.direction, now)
-    return
-  }
+// A dish that's on course for the next pass can reach each later one by way of its end.
+proof fn stays_on_course(schedule: Schedule, dish: Waypoint) {
+  require schedule.bookings.size >= 1, is_on_course(dish, schedule.bookings[0])
+  claim every booking in schedule.bookings { is_on_course(dish, booking) }
 
-  target = next.plan.waypoint_at(now)
-  proof stays_within_limits(next.plan, @dish.time, now)
-  if target.time < now {
-    @dish = target
-    @schedule.remove(0)
-    return
-  }
-
-  if @park is some(park) {
-    @dish = parking.pass_the_time(@schedule.speeds, @dish, park, next.plan.first(), now)
-  }
-
-  @dish = @schedule.speeds.slew(@dish, target, now)
-  proof stays_within_limits(next.plan, now, next.plan.last().time)
-
-  // The dish can reach each later pass by way of this one's end.
-  prove every i in 1..@schedule.bookings.size { is_on_course(@dish, @schedule.bookings[i]) } by {
-    shortcut(@schedule.speeds, @dish, next.plan.last(), @schedule.bookings[i].plan.first())
+  next = schedule.bookings[0].plan
+  stays_within_limits(next, dish.time, next.last().time)
+  prove every i in 1..schedule.bookings.size { is_on_course(dish, schedule.bookings[i]) } by {
+    shortcut(schedule.speeds, dish, next.last(), schedule.bookings[i].plan.first())
   }
 }
 
