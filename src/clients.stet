@@ -2,12 +2,12 @@
 // one that sends a great many doesn't hold up the others.
 import conns { Conns }
 import net
-import sockets { Sockets }
 import streams
 import tasks
 import server/mailbox
 import ./owner { Requests }
 import ./protocol
+import ./stopping
 
 const limits = conns.Limits {
   max_unsent_bytes: 64 << 10,
@@ -99,31 +99,19 @@ fn Clients.stream_position(edit self) {
   }
 }
 
-// Gives the replies that are still waiting a moment to go out. A connection that has any left after
-// that is reset.
+// The last step of a stop, which gives the replies that are still waiting a moment to go out.
 fn Clients.close_all(edit self) {
   for _, edit client in @by_id {
     client.close(edit @sockets, "")
-    make_room(client.socket)
+    stopping.make_room(client.socket)
   }
 
-  tasks.uncanceled(1s, () => {
+  tasks.uncanceled(stopping.time_for_replies, () => {
     while not @sockets.is_empty() and not tasks.is_canceled() {
       @sockets.wait()
       while @sockets.next() is not none {}
     }
   })
-}
-
-// Has the system take all that's waiting for a client, however slowly it reads. The system goes on
-// delivering that after the server has exited. If it refuses, the client has to read in time.
-fn make_room(socket: net.ConnId) {
-  _ = Sockets.set_option(socket, :unsent_limit, :number(1 << 20))
-
-  // Linux may grant little more than 400 KB, so asking could shrink a buffer that has grown.
-  if Sockets.get_option(socket, :send_buffer) is :ok(:number(size)) and size < 400_000 {
-    _ = Sockets.set_option(socket, :send_buffer, :number(1 << 20))
-  }
 }
 
 // Its next line waits for whatever is held, so that no later reply can overtake that.
@@ -150,9 +138,9 @@ fn Client.take_turn(edit self, edit sockets: Conns<Int>) {
   command = protocol.parse(@lines.line()) else return @close(edit sockets, "error bad_command\n")
   match take command {
     :ask(request) => {
-      // A shutdown waits for the reply, since the owner finishes a change that it has begun. The
+      // A stop waits for the reply, since the owner finishes a change that it has begun. The
       // call fails if the owner has stopped.
-      reply = as_cleanup(() => mailbox.call(Requests, request)) catch _ {
+      reply = stopping.let_finish(() => mailbox.call(Requests, request)) catch _ {
         return @close(edit sockets, "")
       }
 

@@ -17,6 +17,7 @@ import ./mount { Mount }
 import ./owner { Requests }
 import ./protocol
 import ./restart { Loaded, Resumed }
+import ./stopping
 import ./store { Store, Unlisted }
 
 // Shares one simulated mount among tracking clients.
@@ -54,7 +55,7 @@ Park is FromText {
 fn main() {
   options = cli.read<Options>("mount")
   _serving = serving.begin()
-  _ = sockets.until_signal([:term, :int], 5s, () => serve(options))
+  _ = sockets.until_signal([:term, :int], stopping.time_limit, () => serve(options))
   logging.info("stopped")
 }
 
@@ -67,7 +68,7 @@ fn serve(options: Options) {
   if edit store is some(opened) {
     // The warning comes first, so that no crash can take the file and leave nothing in the log.
     if opened.unlisted(resumed.mount) is some(pass) { warn_of(pass) }
-    as_cleanup(() => opened.save_start(resumed.mount))
+    stopping.let_finish(() => opened.save_start(resumed.mount))
     log_start(resumed, options.drop)
   }
 

@@ -10,12 +10,13 @@ import ./motion { Second, Waypoint }
 import ./mount { Mount }
 import ./protocol { Reason, Reply, Request }
 import ./schedule { Booking }
+import ./stopping
 import ./store { Store, Unsure }
 import ./track { Track }
 
 pub shared port Requests = mailbox.Mailbox<Request, Reply>
 
-// A caller waits through a shutdown, so it has to be told when no answer is coming.
+// A caller waits through a stop (see stopping.stet), so it has to be told when no answer is coming.
 unique type OpenMailbox {} cleanup Requests.close()
 
 // Answers requests until the task is canceled, or it can't tell whether a change was saved.
@@ -24,8 +25,8 @@ pub fn run(edit mount: Mount, edit store: Store?) fails Unsure {
   while mailbox.receive(Requests) is some((ticket, request)) {
     mount.advance(now())
 
-    // A shutdown lets a save finish, since one that's cut short may not know how far it got.
-    reply = as_cleanup(() => answer(edit mount, edit store, request))
+    // A save that a stop cut short might not know how far it got.
+    reply = stopping.let_finish(() => answer(edit mount, edit store, request))
     Requests.reply(ticket, reply)
   }
 }

@@ -96,7 +96,7 @@ fn next_id(last_id: LastId) -> Int? { last_id.checked_add(1) }
 fn Store.load_pass(self, id: Int) -> SavedPass fails Fault | io.Error {
   name = pass_name(id)
   found = @protect_and_read<SavedPass>(name) catch e {
-    // A shutdown says nothing about the file.
+    // A stop says nothing about the file.
     if e.reason is :canceled { fail e }
     fail Fault.unreadable("{e}")
   }
