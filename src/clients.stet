@@ -30,7 +30,7 @@ type Client {
 }
 
 type Clients {
-  sockets: Conns<Int> = Conns<Int>.new(limits),
+  connections: Conns<Int> = Conns<Int>.new(limits),
   by_id: Map<Int, Client> = Map(),
   last_id: Int = 0,
   last_streamed: Moment = Moment.epoch(),
@@ -41,8 +41,8 @@ pub fn serve(listener: net.Conn) {
   var clients = Clients {}
   while not tasks.is_canceled() {
     clients.wait(listener)
-    while clients.sockets.next() is some(event) { clients.handle(event) }
-    for _, edit client in clients.by_id { client.take_turn(edit clients.sockets) }
+    while clients.connections.next() is some(event) { clients.handle(event) }
+    for _, edit client in clients.by_id { client.take_turn(edit clients.connections) }
     clients.stream_position()
   }
 
@@ -53,7 +53,7 @@ fn Clients.wait(edit self, listener: net.Conn) {
   until_next_second = @last_streamed + 1s - Clock.now()
   is_busy = @by_id.any((_, client) => client.is_ready())
   timeout = if is_busy { 0s } else { min(until_next_second, 1s) }
-  tasks.limit_waits(timeout, () => @sockets.wait_and_accept([listener.id()]))
+  tasks.limit_waits(timeout, () => @connections.wait_and_accept([listener.id()]))
 }
 
 fn Clients.handle(edit self, take event: conns.Event<Int>) {
@@ -61,25 +61,26 @@ fn Clients.handle(edit self, take event: conns.Event<Int>) {
     :accepted(socket, _) => {
       @last_id += 1
       client = Client { id: @last_id, socket: socket.id() }
-      if @sockets.add(@last_id, socket) { @by_id[@last_id] = client }
+      if @connections.add(@last_id, socket) { @by_id[@last_id] = client }
     }
     :data(id, bytes) => {
-      edit client = @by_id.get(id) else panic("a connection has a client until it closes")
+      edit client = client_of(edit @by_id, id)
       client.input.extend(bytes)
       client.has_backlog = true
-      @sockets.pause(id, true)  // No more is read until these lines have been answered.
+      @connections.pause(id, true)  // No more is read until these lines have been answered.
     }
     :read_closed(id) => {
-      edit client = @by_id.get(id) else panic("a connection has a client until it closes")
+      edit client = client_of(edit @by_id, id)
       client.has_finished_sending = true
       client.has_backlog = true
     }
-    :writable(id) => {
-      edit client = @by_id.get(id) else panic("a connection has a client until it closes")
-      client.send_held(edit @sockets)
-    }
+    :writable(id) => client_of(edit @by_id, id).send_held(edit @connections)
     :closed(id, _) => _ = @by_id.swap_remove(id)
   }
+}
+
+fn client_of(by_id: Map<Int, Client>, id: Int) -> edit Client {
+  by_id.get(id) else panic("a connection has a client until it closes")
 }
 
 // Sends the position to each watcher, once in each second. If the last one is still held, this one
@@ -95,21 +96,21 @@ fn Clients.stream_position(edit self) {
   for _, edit client in @by_id {
     if not client.is_watching { continue }
     client.held_position = line
-    client.send_held(edit @sockets)
+    client.send_held(edit @connections)
   }
 }
 
 // The last step of a stop, which gives the replies that are still waiting a moment to go out.
 fn Clients.close_all(edit self) {
   for _, edit client in @by_id {
-    client.close(edit @sockets, "")
+    client.close(edit @connections, "")
     stopping.make_room(client.socket)
   }
 
   tasks.uncanceled(stopping.time_for_replies, () => {
-    while not @sockets.is_empty() and not tasks.is_canceled() {
-      @sockets.wait()
-      while @sockets.next() is not none {}
+    while not @connections.is_empty() and not tasks.is_canceled() {
+      @connections.wait()
+      while @connections.next() is not none {}
     }
   })
 }
@@ -119,61 +120,64 @@ fn Client.is_ready(self) -> Bool {
   @has_backlog and @held_reply is none and @held_position is none and not @is_closing
 }
 
-fn Client.take_turn(edit self, edit sockets: Conns<Int>) {
+fn Client.take_turn(edit self, edit connections: Conns<Int>) {
   if not @is_ready() { return }
 
   // A last line without its newline is dropped, since it may be a command that was cut short.
   has_line = @lines.next_from_buffer(edit @input, ended: false) catch _ {
-    return @close(edit sockets, "error line_too_long\n")
+    return @close(edit connections, "error line_too_long\n")
   }
 
   if not has_line {
     @has_backlog = false
-    sockets.pause(@id, false)
-    if @has_finished_sending and not @is_watching { @close(edit sockets, "") }
+    connections.pause(@id, false)
+    if @has_finished_sending and not @is_watching { @close(edit connections, "") }
     return
   }
 
   // The client may be speaking another protocol, as a web page that posts to this port would.
-  command = protocol.parse(@lines.line()) else return @close(edit sockets, "error bad_command\n")
+  command =
+    protocol.parse(@lines.line()) else return @close(edit connections, "error bad_command\n")
   match take command {
     :ask(request) => {
       // A stop waits for the reply, since the owner finishes a change that it has begun. The
       // call fails if the owner has stopped.
       reply = stopping.let_finish(() => mailbox.call(Requests, request)) catch _ {
-        return @close(edit sockets, "")
+        return @close(edit connections, "")
       }
 
-      @send(edit sockets, protocol.format(reply))
+      @send(edit connections, protocol.format(reply))
     }
     :watch => {
       @is_watching = true
-      @send(edit sockets, "watching\n")
+      @send(edit connections, "watching\n")
     }
     :unwatch => {
       @is_watching = false
-      @send(edit sockets, "not_watching\n")
+      @send(edit connections, "not_watching\n")
     }
   }
 }
 
-fn Client.send(edit self, edit sockets: Conns<Int>, take reply: Text) {
-  if sockets.send(@id, reply) is :full { @held_reply = reply }
+fn Client.send(edit self, edit connections: Conns<Int>, take reply: Text) {
+  if connections.send(@id, reply) is :full { @held_reply = reply }
 }
 
-fn Client.send_held(edit self, edit sockets: Conns<Int>) {
-  if @held_reply.take() is some(reply) { @send(edit sockets, reply) }
-  if @held_reply is none and @held_position is some(line) and sockets.send(@id, line) is not :full {
+fn Client.send_held(edit self, edit connections: Conns<Int>) {
+  if @held_reply.take() is some(reply) { @send(edit connections, reply) }
+  if @held_reply is none
+      and @held_position is some(line)
+      and connections.send(@id, line) is not :full {
     @held_position = none
   }
 }
 
 // Closes the connection once its replies and `last_words` have gone out, and answers it no more.
-fn Client.close(edit self, edit sockets: Conns<Int>, last_words: Str) {
+fn Client.close(edit self, edit connections: Conns<Int>, last_words: Str) {
   rest = (@held_reply.take() else "") + last_words
-  sockets.set_max_unsent(@id, sockets.unsent_bytes(@id) + rest.size)
-  _ = sockets.send(@id, rest)
-  sockets.pause(@id, false)
-  sockets.close(@id)
+  connections.set_max_unsent(@id, connections.unsent_bytes(@id) + rest.size)
+  _ = connections.send(@id, rest)
+  connections.pause(@id, false)
+  connections.close(@id)
   @is_closing = true
 }
