@@ -36,5 +36,3 @@ pub fn Track.new(take points: List<Waypoint>) -> Track fails Flaw {
 }
 
 pub fn Track.first(self) -> Waypoint { @points[0] }
-
-pub fn Track.last(self) -> Waypoint { @points[@points.size - 1] }
