@@ -35,11 +35,14 @@ Rules 4 and 5 go by the options when the pass was booked, since a plan is never 
 - A point exactly at the zenith is commanded only as predicted or as its flip, though any azimuth
   points there. Its flip makes the pass `flipped`. If neither can be reached and it can't be left
   out, the pass is `too_fast`.
+- The slew between passes is never a spin.
 - A plan is chosen without regard to the passes around it, so a pass gets `collides` or `too_soon`
   even if another plan would fit.
 - The slew to the next pass is from where the plan ends. If that's over the top, it takes 30 seconds
   at the default speeds to start a pass just where the dish is looking.
 - Two passes can't share a second, even if they point the same way. The first one booked keeps it.
+- A name looks like a point if it's three runs of digits joined by two commas, in range or not. A
+  space ends a name, and what follows is read as points.
 - A booking outlasts its connection. Canceling a pass that's under way frees the dish at once.
 - A client that's cut off before it reads `booked` has no key, and its retry `collides` with its own
   pass.
@@ -52,23 +55,34 @@ Rules 4 and 5 go by the options when the pass was booked, since a plan is never 
 - Between two commands both axes move evenly, so the dish is off the satellite while it crosses
   points that were left out. For a 400 km orbit that's up to about 8 degrees at the default options,
   10 at speeds of 300 or 400, and 16 at 300 with `--keyhole 2500`.
-- A slow dish that has left off parking early goes back to `parking` if its azimuth comes round to
-  where the park direction is on its way, for as long as that can't make it late.
+- A dish that's over the top comes back to park, even if it's looking at the same part of the sky.
+- Parking isn't a pass. It has no id, isn't listed, and collides with nothing.
+- A slow dish leaves off parking at the last second that gets it to its pass in time. It goes back
+  to `parking` if its azimuth comes round to where the park direction is on its way, for as long as
+  that can't make it late.
 
 ### The clock
 - If the clock is set back, the dish waits for it to catch up.
 - A jump ahead isn't logged. The passes that it jumps over leave the folder at the next booking or
   cancel, even once the clock is right.
-- After a start with the clock behind what was saved, the dish is where the next pass needs it, or
-  where it was saved if there's none. With `--park`, it parks from there.
+- A start with the clock behind what was saved keeps every saved pass. The dish is where the next
+  pass needs it, or where it was saved if there's none. With `--park`, it parks from there.
 
 ### The folder
 - Other replies and positions wait while a change is being saved. So on a slow disk, a watcher that
   keeps up can still miss positions when several clients make changes at once.
 - Every start saves, so a folder that's full or read-only is one that can't be used.
+- The index may have a `.new` or an `.old` beside it. The files of passes that are over or canceled
+  go at the next change or start.
+- A last write that a crash cut short isn't damage. The id of a pass that's `not restored` is given
+  again, and of several files that are newer than `schedule`, the start names the highest.
+- While the server is down, the dish goes by the old speeds, and the old `--park` or the lack of
+  one.
 - New speeds have to suit all of a kept plan, even the part that has already been tracked.
-- The log's count of passes that came back leaves out those that were dropped. A pass that ended
-  while the server was down isn't booked, so `--drop` ignores it, unless it's damaged.
+- `--drop` acts before the speeds are checked, as a cancel would at that moment. A damaged pass's
+  plan is lost, so it goes as if it had been canceled at the last save.
+- A start logs each drop, and then how many passes came back. A drop of an id that isn't booked is
+  logged and ignored. A pass that ended while the server was down isn't booked, unless it's damaged.
 - Pass files that read well but don't fit together, as from two backups, are damaged too. The start
   names the later one, and dropping either will do. Every pass that's dropped at that start then
   counts as damaged.
@@ -83,8 +97,8 @@ Rules 4 and 5 go by the options when the pass was booked, since a plan is never 
   it may be a booking that was cut short.
 - A position waits its turn behind a watcher's replies. If it's still held back a second later, the
   next one takes its place. So a watcher that falls behind misses positions, but never replies.
-- Up to 256 clients are served at once, and more wait. A connection is closed after an hour with no
-  traffic, or a minute in which it takes none of what's waiting for it. The system reports that in
-  steps of 128 KB or more, so a client that reads long replies at 1 KB a second is cut off too.
-- At a stop, lines that haven't had their turn get no reply, and change nothing. A client that sends
-  more once the server has gone is reset, and loses any replies that are still on their way.
+- The system reports what a client has taken in steps of 128 KB or more, so one that reads long
+  replies at 1 KB a second is cut off as if it had taken none.
+- At a stop, lines that haven't had their turn get no reply, and change nothing. The system goes on
+  delivering replies once the server has gone, but a client that sends more is then reset, and loses
+  those that are still on their way.
