@@ -45,7 +45,7 @@ Unsure is Shown {
   fn text(self) -> LogLine { "can't tell whether a change was saved: {@cause}" }
 }
 
-// Makes the folder if it's missing, and keeps other servers out until the result is dropped.
+// Makes the folder if it's missing, and keeps other servers out for as long as the store lasts.
 pub fn Store.open(path: Path) -> Store {
   io.make_private_folders(path)
   folder = io.Folder.open_to_edit(path)
