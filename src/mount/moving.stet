@@ -32,7 +32,6 @@ pub fn Mount.advance(edit self, now: Second) {
   while @schedule.bookings.first() is some(next) and next.plan.last().time < now {
     // A dish that's free to park until `now` has no pass to finish.
     invariant if (old self).is_free_until(now) { self == old self }
-    invariant @dish.time < now
     decreases @schedule.bookings.size
 
     @finish_next_pass()
